@@ -1,0 +1,42 @@
+// Stretches of one night, in whole minutes.
+
+// How many minutes have really passed since noon on the day that the night begins. Two days leave
+// room for an incident that runs on through the next morning.
+pub type Minute = Int where 0 <= it <= 2880
+
+// The minutes from `from` up to, but not including, `to`.
+pub data Span { from: Minute, to: Minute } where from < to
+
+pub fn Span.length(self) -> Minute { @to - @from }
+
+pub fn Span.has(self, minute: Int) -> Bool { @from <= minute < @to }
+
+pub fn Span.contains(self, other: Span) -> Bool { @from <= other.from and other.to <= @to }
+
+// Counts the minutes of this span that fall in any of `spans`. It goes minute by minute, so one
+// that's in several of them still counts once.
+pub fn Span.minutes_in(self, spans: [Span]) -> Minute {
+  claim result == range_list(@from, @to).count(minute => spans.any(span => span.has(minute)))
+  claim result <= @length()
+
+  var count = 0
+  for minute in @from..@to {
+    if spans.any(span => span.has(minute)) { count += 1 }
+  }
+
+  count
+}
+
+pub proof fn covering_more_counts_more(whole: Span, fewer: [Span], more: [Span]) {
+  require every span in fewer { more.any(other => other.contains(span)) }
+  claim whole.minutes_in(fewer) <= whole.minutes_in(more)
+
+  prove every minute in range_list(whole.from, whole.to) {
+    if fewer.any(span => span.has(minute)) { more.any(span => span.has(minute)) }
+  }
+}
+
+test "a minute that's in two spans counts once, and one that's outside doesn't count" {
+  spans = [Span { from: 5, to: 20 }, Span { from: 15, to: 30 }, Span { from: 95, to: 110 }]
+  expect Span { from: 10, to: 100 }.minutes_in(spans) == 25
+}
