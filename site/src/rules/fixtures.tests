@@ -1,0 +1,28 @@
+// Short ways for tests to write dates, interruptions and nights.
+import time { Date }
+import ./clock { ClockChange, ClockTime }
+import ./name { Name }
+import ./night { Interruption, Length, Night }
+import ./policy { standard }
+
+pub fn date(text: Str) -> Date { Date.parse(text) else panic("that isn't a date") }
+
+pub fn woken(time: Str, minutes: Length, cause: Name = "Disk full") -> Interruption {
+  at = ClockTime.read(time) else panic("that isn't a time")
+  Interruption { id: "{time} {minutes} {cause}", at, minutes, cause }
+}
+
+pub fn night_of(
+  interruptions: List<Interruption>,
+  person: Name = "Ana",
+  on: Str = "2026-03-02",
+) -> Night {
+  Night {
+    date: date(on),
+    rostered: person,
+    covered_by: person,
+    policy: standard,
+    clocks: ClockChange {},
+    interruptions,
+  }
+}

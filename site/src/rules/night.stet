@@ -1,0 +1,135 @@
+// One night on call, and all that follows from it.
+import time { Date }
+import ./clock { ClockChange, ClockTime }
+import ./name { Name }
+import ./policy { Policy }
+import ./recovery { Recovery, Toll, heavier_toll_owes_no_less, owes_no_less, recover }
+import ./rest {
+  Rest, Sleep, is_covered_by, measure, more_incidents_never_add_rest, overlap_counts_once,
+  quiet_night_is_whole,
+}
+import ./span { Minute, Span }
+
+pub type Length = Int where 1 <= it <= 720, "must be from 1 to 720 minutes"
+
+pub data Interruption {
+  key id: Text,
+  at: ClockTime,
+  minutes: Length,
+  cause: Name,
+  note: Text = "",
+  is_second_time: Bool = false,  // Whether `at` is in the hour that's repeated when clocks go back.
+}
+
+pub fn Interruption.span(self, clocks: ClockChange) -> Span {
+  claim result.length() == @minutes
+
+  from = clocks.minute_of(@at.in_night(), is_second_time: @is_second_time)
+  Span { from, to: from + @minutes }
+}
+
+pub data Night {
+  key date: Date,     // The date of its evening.
+  rostered: Name?,    // Whose turn it was.
+  covered_by: Name?,  // Who really had the pager.
+  policy: Policy,
+  clocks: ClockChange,
+  interruptions: List<Interruption>,
+}
+
+pub table Grade | label: Str {
+  quiet         | "Quiet"
+  disturbed     | "Disturbed"
+  bad           | "Bad"
+}
+
+pub data Outcome { rest: Rest, toll: Toll, recovery: Recovery, grade: Grade }
+
+pub fn Night.sleep(self) -> Sleep { @policy.sleep(@clocks) }
+
+pub fn Night.incidents(self) -> List<Span> { @interruptions.map(it => it.span(@clocks)) }
+
+pub fn Night.is_swapped(self) -> Bool { @covered_by != @rostered }
+
+// The clocks going forward can't turn a quiet night into a bad one.
+pub fn Night.needed_rest(self) -> Minute { min(@policy.needed_rest, @sleep().hours.length()) }
+
+fn Night.usual_start(self) -> Minute { @clocks.minute_of(@policy.hours.usual_start.next_day()) }
+
+pub fn Night.assess(self) -> Outcome {
+  // Nobody is told to start work while they're still on an incident from before the usual start.
+  claim every incident in @incidents() {
+    if incident.from < @usual_start() { incident.to <= @usual_start() + result.recovery.delay }
+  }
+
+  claim (result.grade == :bad) == (result.rest.longest < @needed_rest())
+
+  incidents = @incidents()
+  rest = measure(@sleep(), incidents)
+  toll = Toll {
+    lost: rest.lost,
+    shortfall: max(0, @needed_rest() - rest.longest),
+    overrun: overrun_past(@usual_start(), incidents),
+  }
+
+  Outcome { rest, toll, recovery: recover(@policy, toll), grade: grade_of(toll) }
+}
+
+fn overrun_past(start: Minute, incidents: [Span]) -> Minute {
+  claim every incident in incidents {
+    if incident.from < start { incident.to <= start + result }
+  }
+
+  claim result == 0
+    or incidents.any(incident => incident.from < start and incident.to == start + result)
+
+  var end = start
+  for incident in incidents {
+    if incident.from < start { end = max(end, incident.to) }
+  }
+
+  end - start
+}
+
+fn grade_of(toll: Toll) -> Grade {
+  if toll.shortfall > 0 { :bad } else if toll.lost > 0 { :disturbed } else { :quiet }
+}
+
+pub spec fn is_no_better(after: Outcome, before: Outcome) -> Bool {
+  after.rest.longest <= before.rest.longest
+    and after.rest.lost >= before.rest.lost
+    and owes_no_less(after.recovery, before.recovery)
+    and Int(after.grade) >= Int(before.grade)
+}
+
+// Adding interruptions never lengthens the rest that's recorded, or reduces the recovery that's
+// owed.
+pub proof fn adding_never_helps(night: Night, more: Night) {
+  require more.policy == night.policy, more.clocks == night.clocks
+  require every interruption in night.interruptions { more.interruptions.has(interruption) }
+  claim is_no_better(more.assess(), night.assess())
+
+  prove every incident in night.incidents() { more.incidents().has(incident) }
+
+  more_incidents_never_add_rest(night.sleep(), night.incidents(), more.incidents())
+  heavier_toll_owes_no_less(night.policy, night.assess().toll, more.assess().toll)
+}
+
+// Nobody earns anything from an interruption that repeats another, or falls within it.
+pub proof fn repeats_earn_nothing(night: Night, more: Night) {
+  require more.policy == night.policy, more.clocks == night.clocks
+  require is_covered_by(night.incidents(), more.incidents())
+  require is_covered_by(more.incidents(), night.incidents())
+  claim more.assess().recovery == night.assess().recovery
+
+  overlap_counts_once(night.sleep(), night.incidents(), more.incidents())
+}
+
+pub proof fn quiet_night_owes_nothing(night: Night) {
+  require night.interruptions.is_empty()
+  claim night.assess().grade == :quiet
+  claim night.assess().recovery.time_off == 0
+  claim night.assess().recovery.start == night.policy.hours.usual_start
+
+  quiet_night_is_whole(night.sleep(), night.incidents())
+}

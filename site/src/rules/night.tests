@@ -1,0 +1,46 @@
+import ./clock { at }
+import ./fixtures { night_of, woken }
+
+test "five minutes at 03:00 make a bad night, since no stretch is long enough" {
+  outcome = night_of([woken("03:00", 5)]).assess()
+  expect outcome.toll == Toll { lost: 20, shortfall: 60, overrun: 0 }
+  expect (outcome.grade, outcome.recovery.start, outcome.recovery.time_off) == (:bad, at(10), 30)
+}
+
+test "a night with exactly the rest that's needed is only disturbed" {
+  expect night_of([woken("04:00", 5)]).assess().grade == :disturbed
+  expect night_of([woken("03:59", 5)]).assess().grade == :bad
+}
+
+test "an incident can run through midnight" {
+  outcome = night_of([woken("23:50", 30)]).assess()
+  expect (outcome.rest.lost, outcome.rest.longest) == (45, 385)
+}
+
+test "work doesn't start until the morning's incident is over" {
+  expect night_of([woken("06:50", 200)]).assess().recovery.start == at(10, 15)
+  expect night_of([woken("09:00", 200)]).assess().recovery.start == at(9)
+}
+
+test "a quiet night isn't bad just because the clocks went forward" {
+  quiet = night_of([])
+  night = Night {
+    ..quiet,
+    policy: Policy { ..quiet.policy, needed_rest: 480 },
+    clocks: ClockChange { at: at(1).in_night(), shift: 60 },
+  }
+
+  expect (night.assess().rest.longest, night.assess().grade) == (420, :quiet)
+}
+
+test "an interruption that joins two wake-ups into one takes nothing away" {
+  apart = [woken("01:00", 10), woken("02:30", 10)]
+  expect night_of(apart).assess().recovery.time_off == 60
+  expect night_of(apart + [woken("01:45", 5)]).assess().recovery.time_off == 120
+}
+
+test "any night can be assessed" (night: Night) {
+  rest = night.assess().rest
+  expect rest.on_incidents <= rest.lost
+  expect rest.lost + rest.stretches.sum(it => it.length()) == night.sleep().hours.length()
+}
