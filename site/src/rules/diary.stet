@@ -1,0 +1,128 @@
+// All that a team has recorded. The figures are never stored, and are always worked out from this.
+import json { Json }
+import time { Date }
+import ./clock { ClockChange }
+import ./history { History }
+import ./name { Name }
+import ./night { Interruption, Night, adding_never_helps, is_no_better }
+import ./policy { Policy, standard }
+import ./rota { Rota }
+
+// No diary goes back further than this, which keeps a mistyped year from making the page crawl.
+pub const earliest_date = Date { year: 2000, month: 1, day: 1 }
+
+pub data Diary {
+  zone: Text,  // The time zone whose clock changes the nights follow.
+  rotas: History<Rota>,
+  policies: History<Policy> = History {},
+  swaps: Map<Date, Name> = Map(),
+  log: Map<Date, List<Interruption>> = Map(),
+  is_sample: Bool = false,
+}
+
+pub Diary is Json
+
+pub fn Diary.new(zone: Str, start: Date, rota: Rota) -> Diary {
+  var rotas = History<Rota> {}
+  rotas.set_from(start, rota)
+  Diary { zone, rotas }
+}
+
+pub fn Diary.rostered(self, date: Date) -> Name? {
+  rota = try @rotas.on(date)
+  rota.value.person_on(rota.from, date)
+}
+
+pub fn Diary.covered_by(self, date: Date) -> Name? {
+  if @swaps.get(date) is some(person) { person } else { @rostered(date) }
+}
+
+pub fn Diary.policy_on(self, date: Date) -> Policy { @policies.on(date)?.value else standard }
+
+pub fn Diary.interruptions_on(self, date: Date) -> List<Interruption> { @log.get(date) else [] }
+
+pub fn Diary.night(self, date: Date, clocks: ClockChange) -> Night {
+  Night {
+    date,
+    rostered: @rostered(date),
+    covered_by: @covered_by(date),
+    policy: @policy_on(date),
+    clocks,
+    interruptions: @interruptions_on(date),
+  }
+}
+
+pub fn Diary.nights(self, dates: [Date], changes: Map<Date, ClockChange>) -> List<Night> {
+  dates.map(date => @night(date, changes.get(date) else ClockChange {}))
+}
+
+pub fn Diary.add(edit self, date: Date, interruption: Interruption) {
+  claim @interruptions_on(date) == (old self).interruptions_on(date) + [interruption]
+  claim every other: Date {
+    other == date or @interruptions_on(other) == (old self).interruptions_on(other)
+  }
+
+  claim identical(self, Diary { ..old self, log: @log })
+
+  @log[date] = @interruptions_on(date) + [interruption]
+}
+
+// Adding an interruption to the diary makes no night any better, on that date or on another.
+pub fn adding_to_diary_never_helps(
+  diary: Diary,
+  date: Date,
+  interruption: Interruption,
+  any_date: Date,
+  clocks: ClockChange,
+) -> ProofOnly<Bool> {
+  claim result
+
+  var changed = copy diary
+  changed.add(date, interruption)
+  (before, after) = (diary.night(any_date, clocks), changed.night(any_date, clocks))
+  proof adding_never_helps(before, after)
+  proof_only(is_no_better(after.assess(), before.assess()))
+}
+
+pub fn Diary.remove(edit self, date: Date, id: Str) {
+  if edit @log.get(date) is some(logged) { logged.retain(it => it.id != id) }
+}
+
+// This takes the place of any interruption that has its id, so doing it twice does no harm.
+pub fn Diary.save(edit self, date: Date, interruption: Interruption) {
+  @remove(date, interruption.id)
+  @add(date, interruption)
+}
+
+pub fn Diary.hand_over(edit self, dates: [Date], person: Name) {
+  claim every date: Date {
+    @covered_by(date) == if dates.has(date) { some(person) } else { (old self).covered_by(date) }
+  }
+
+  claim identical(self, Diary { ..old self, swaps: @swaps })
+
+  for date in dates {
+    if @rostered(date) == person { _ = @swaps.swap_remove(date) } else { @swaps[date] = person }
+  }
+}
+
+pub fn Diary.set_rota(edit self, from: Date, rota: Rota) {
+  // A new rota changes no earlier night, and undoes no swap.
+  claim every date: Date {
+    if date < from or @swaps.has(date) { @covered_by(date) == (old self).covered_by(date) }
+  }
+
+  claim identical(self, Diary { ..old self, rotas: @rotas })
+
+  @rotas.set_from(from, rota)
+}
+
+pub fn Diary.set_policy(edit self, from: Date, policy: Policy) {
+  claim every date: Date {
+    @policy_on(date) == if date >= from { policy } else { (old self).policy_on(date) }
+  }
+
+  claim identical(self, Diary { ..old self, policies: @policies })
+
+  @policies.set_from(from, policy)
+}

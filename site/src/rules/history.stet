@@ -1,0 +1,20 @@
+// A setting that changes on given dates, so that changing it doesn't rewrite earlier nights.
+import time { Date }
+
+pub data Dated<T> { from: Date, value: T }
+
+pub data History<T> { changes: List<Dated<T>> = [] }
+
+pub fn History.on<T: Copy>(self, date: Date) -> Dated<T>? {
+  @changes.last_where(change => change.from <= date)
+}
+
+// The value holds from this date on, in place of any that were to begin later.
+pub fn History.set_from<T: Copy + Owned + Equal>(edit self, from: Date, value: T) {
+  claim every date: Date {
+    @on(date) == if date >= from { some(Dated { from, value }) } else { (old self).on(date) }
+  }
+
+  @changes.retain(change => change.from < from)
+  @changes.push(Dated { from, value })
+}
