@@ -1,0 +1,49 @@
+// The only file that asks the device what time it is, and when a zone's clocks change.
+import locale
+import time { Date, TimeOfDay }
+import ./rules/clock { ClockChange, MinuteOfDay, Shift, day }
+
+// From this hour on, the page opens at tonight and no longer at last night.
+const evening_hour = 20
+
+var now = Clock.now()
+
+pub live today = wall_date(@now)
+pub live last_night = shifted(@today, -1)
+
+// The latest night that has begun, and so can have interruptions.
+pub live current_night = wall_date(@now - 1h * evening_hour)
+
+// A page that's left open overnight has to be right in the morning.
+task keep_time {
+  loop {
+    await sleep(1m)
+    @now = Clock.now()
+  }
+}
+
+fn wall_date(moment: Moment) -> Date { locale.local_date(moment) else time.date(moment) }
+
+pub fn device_zone() -> Text { locale.zone_name() else "UTC" }
+
+// It stops at the ends of the calendar.
+pub fn shifted(date: Date, days: Int) -> Date { date.plus_days(days) else date }
+
+// A zone that this browser doesn't know is taken to have no changes.
+pub fn clocks_on(date: Date, zone: Str) -> ClockChange {
+  find_change(date, zone) else ClockChange {}
+}
+
+fn find_change(date: Date, zone: Str) -> ClockChange? {
+  noon = try locale.moment_at(date, TimeOfDay { hour: 12, minute: 0, second: 0, ms: 0 }, zone)
+  before = try locale.utc_offset(noon, zone)
+  after = try locale.utc_offset(noon + 1m * (day - 1), zone)
+  if after == before { return none }
+
+  var minute = 0
+  while locale.utc_offset(noon + 1m * minute, zone) == before { minute += 1 }
+  ClockChange {
+    at: try MinuteOfDay.of(minute),
+    shift: try Shift.of((after - before).ms() / 60_000),
+  }
+}

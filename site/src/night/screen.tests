@@ -1,0 +1,66 @@
+import test_tabs { BrowserTab, css, open_blank_tab, wait }
+import ../pages { last_night, open_with, team }
+import ../rules/diary { Diary }
+import ../rules/fixtures { woken }
+
+with test_tabs
+
+fn verdict(tab: BrowserTab) -> List<Text> { tab.texts(css(".start h2, .start p, .figures dd")) }
+
+test "a quiet night means the usual start" {
+  expect verdict(open_with(team()))
+    == ["Start work at 09:00", "No rest was lost, so it's the usual start.", "8h", "0m", "0m"]
+}
+
+test "the verdict names the shortfall when that decides the start" {
+  expect verdict(open_with(last_night([woken("02:50", 20)]))) == [
+    "Start work at 10:15",
+    "The longest rest was 1h 10m short of the 5h that's needed.",
+    "3h 50m",
+    "35m",
+    "45m",
+  ]
+}
+
+test "the verdict names an incident that ran into the working day" {
+  expect verdict(open_with(last_night([woken("06:40", 200)])))
+    == ["Start work at 10:00", "An incident ran 1h past the usual start.", "7h 40m", "20m", "30m"]
+}
+
+test "a wrecked night earns the day off" {
+  expect verdict(open_with(last_night([woken("01:00", 260)])))
+    == ["Take the day off", "That makes up for 4h 35m of lost rest.", "2h", "4h 35m", "4h 45m"]
+}
+
+test "the arrows step from night to night" {
+  tab = open_with(team([("2027-02-27", woken("05:00", 45))]))
+  tab.click("Previous night")
+  expect tab.texts(css("hgroup > *")) == ["Saturday night", "Sat, Feb 27 to Sun, Feb 28"]
+  expect tab.texts(css(".start h2")) == ["Start work at 10:00"]
+  tab.click("Next night")
+  expect tab.texts(css("h1, .start h2")) == ["Last night", "Start work at 09:00"]
+}
+
+test "a page that's left open moves on to tonight in the evening, which becomes last night" {
+  tab = open_with(team())
+  wait(10h + 55m)
+  expect tab.texts(css("hgroup > *")) == ["Last night", "Sun, Feb 28 to Mon, Mar 1"]
+  wait(10m)
+  expect tab.texts(css("hgroup > *")) == ["Tonight", "Mon, Mar 1 to Tue, Mar 2"]
+  wait(4h)
+  expect tab.texts(css("hgroup > *")) == ["Last night", "Mon, Mar 1 to Tue, Mar 2"]
+}
+
+test "last night goes by the device's own date" {
+  tab = open_blank_tab()
+  tab.set_time_zone("Pacific/Honolulu")
+  tab.visit("/")
+  expect tab.texts(css("hgroup > *")) == ["Tonight", "Sun, Feb 28 to Mon, Mar 1"]
+}
+
+test "rest is counted in real hours on the nights when the clocks change" {
+  tab = open_with(Diary { ..team(), zone: "Europe/London" }, "/?night=2026-10-24")
+  expect verdict(tab)[2] == "9h"
+  tab.visit("/?night=2026-03-28")
+  expect verdict(tab)[2] == "7h"
+}

@@ -1,0 +1,38 @@
+// The answers that someone wants first thing in the morning.
+import ../rules/night { Night, Outcome }
+import ../words { duration }
+
+pub view Verdict(night: Night, outcome: Outcome) {
+  <div class="verdict">
+    <div class="start" role="status">
+      <h2>
+        if outcome.recovery.start is some(start) {
+          "Start work at " <strong>"{start}"</strong>
+        } else {
+          "Take " <strong>"the day off"</strong>
+        }
+      </h2>
+      <p>{reason(night, outcome)}</p>
+    </div>
+    <dl class="figures">
+      <div><dt>"Longest unbroken rest"</dt><dd>{duration(outcome.rest.longest)}</dd></div>
+      <div><dt>"Rest lost"</dt><dd>{duration(outcome.rest.lost)}</dd></div>
+      <div><dt>"Time off earned"</dt><dd>{duration(outcome.recovery.time_off)}</dd></div>
+    </dl>
+  </div>
+}
+
+// It names whichever of the three tolls decided the start.
+fn reason(night: Night, outcome: Outcome) -> Text {
+  toll = outcome.toll
+  if outcome.recovery.delay == 0 { return "No rest was lost, so it's the usual start." }
+  if toll.overrun > max(toll.lost, toll.shortfall) {
+    return "An incident ran {duration(toll.overrun)} past the usual start."
+  }
+
+  if toll.shortfall > toll.lost {
+    return "The longest rest was {duration(toll.shortfall)} short of the {duration(night.needed_rest())} that's needed."
+  }
+
+  "That makes up for {duration(toll.lost)} of lost rest."
+}

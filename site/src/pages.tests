@@ -1,0 +1,27 @@
+// What the page tests share. Their clock starts at 09:00 UTC on Monday, March 1, 2027.
+import json
+import test_tabs { BrowserTab, open_blank_tab }
+import ./rules/diary { Diary }
+import ./rules/fixtures { date }
+import ./rules/night { Interruption }
+import ./rules/rota { Rota }
+
+// In February, Ana has the 17th, 18th, 23rd and 24th, Ben the 19th, 20th, 25th and 26th, and Cy the
+// 21st, 22nd, 27th and 28th, which is last night.
+pub fn team(log: [(Str, Interruption)] = []) -> Diary {
+  var diary = Diary("UTC", date("2027-02-17"), Rota { order: ["Ana", "Ben", "Cy"], nights_each: 2 })
+  for (night, interruption) in log { diary.add(date(night), interruption) }
+  diary
+}
+
+pub fn last_night(interruptions: [Interruption]) -> Diary {
+  team(interruptions.map(it => ("2027-02-28", it)))
+}
+
+pub fn open_with(diary: Diary, address: Str = "/") -> BrowserTab {
+  tab = open_blank_tab()
+  tab.visit("/")
+  tab.store(:unsent, "diary", json.encode(diary))
+  tab.visit(address)
+  tab
+}

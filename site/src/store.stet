@@ -1,0 +1,16 @@
+// The diary that's saved in this browser. Other files change it only through the functions here.
+import storage
+import time { Date }
+import ./local_time
+import ./rules/diary { Diary }
+import ./rules/night { Night }
+import ./rules/sample { sample_diary }
+
+live sample = sample_diary(local_time.device_zone(), local_time.last_night)
+
+// In this area a save outlasts a crash of the browser.
+live saved = storage.slot("diary", @sample, area: :unsent)
+
+pub live diary: Diary = @saved.value
+
+pub fn night_on(date: Date) -> Night { @diary.night(date, local_time.clocks_on(date, @diary.zone)) }

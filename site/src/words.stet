@@ -1,0 +1,17 @@
+// How lengths of time and dates are written, everywhere on the page.
+import locale
+import time { Date }
+
+pub fn duration(minutes: Int) -> Text {
+  match (minutes / 60, minutes % 60) {
+    (0, rest) => "{rest}m"
+    (hours, 0) => "{hours}h"
+    (hours, rest) => "{hours}h {rest}m"
+  }
+}
+
+expect [0, 45, 60, 125].map(duration) == ["0m", "45m", "1h", "2h 5m"]
+
+pub fn short_date(date: Date) -> Text {
+  "{locale.date(date, :short_weekday)}, {locale.date(date, :month_and_day)}"
+}
