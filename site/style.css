@@ -34,3 +34,8 @@ h2 { font-size: 1.25rem; font-weight: 500; }
     radial-gradient(55% 90% at 108% 112%, #e8875a59, transparent),
     linear-gradient(160deg, #10122e, #1d1f52 65%, #2b2560);
 }
+
+.phase-rest { background: var(--rest); }
+.phase-incident { background: var(--incident); }
+.phase-settling { background: var(--settling); }
+.phase-too_short { background: repeating-linear-gradient(135deg, var(--settling) 0 1.5px, transparent 1.5px 5px); }

@@ -1,6 +1,8 @@
 // How lengths of time and dates are written, everywhere on the page.
 import locale
 import time { Date }
+import ./rules/clock { ClockChange }
+import ./rules/span { Span }
 
 pub fn duration(minutes: Int) -> Text {
   match (minutes / 60, minutes % 60) {
@@ -14,4 +16,8 @@ expect [0, 45, 60, 125].map(duration) == ["0m", "45m", "1h", "2h 5m"]
 
 pub fn short_date(date: Date) -> Text {
   "{locale.date(date, :short_weekday)}, {locale.date(date, :month_and_day)}"
+}
+
+pub fn times(span: Span, clocks: ClockChange) -> Text {
+  "{clocks.time_at(span.from)}–{clocks.time_at(span.to)}"
 }

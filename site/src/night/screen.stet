@@ -6,6 +6,7 @@ import ../layout { Layout }
 import ../local_time { shifted }
 import ../store
 import ../words { short_date }
+import ./timeline { Timeline }
 import ./verdict { Verdict }
 
 view NightScreen(night: Date? = none) at "/" in Layout {
@@ -35,6 +36,7 @@ view NightPage(date: Date) {
   </header>
   <div class="sky dark">
     <Verdict night={@night} outcome={@outcome}/>
+    <Timeline night={@night} rest={@outcome.rest}/>
   </div>
 }
 

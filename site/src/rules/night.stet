@@ -49,6 +49,10 @@ pub fn Night.sleep(self) -> Sleep { @policy.sleep(@clocks) }
 
 pub fn Night.incidents(self) -> List<Span> { @interruptions.map(it => it.span(@clocks)) }
 
+pub fn Night.in_order(self) -> List<Interruption> {
+  @interruptions.sorted_by(it => it.span(@clocks).from)
+}
+
 pub fn Night.is_swapped(self) -> Bool { @covered_by != @rostered }
 
 // The clocks going forward can't turn a quiet night into a bad one.

@@ -1,0 +1,71 @@
+.timeline { margin: 0; user-select: none; }
+
+.markers, .bands, .axis { position: relative; }
+
+.markers span {
+  position: absolute;
+  height: 22px;
+  border-bottom: 3px solid var(--incident);
+  font-size: 0.8rem;
+  font-weight: 600;
+  line-height: 18px;
+  white-space: nowrap;
+}
+
+.bands {
+  height: 84px;
+  margin: 6px 0 0;
+  padding: 0;
+  border-radius: 8px;
+  background: #ffffff0d;
+  list-style: none;
+}
+
+.bands li {
+  position: absolute;
+  inset-block: 0;
+  display: grid;
+  place-items: center;
+  margin: 0;
+  container-type: inline-size;
+}
+
+.bands li span { display: grid; text-align: center; white-space: nowrap; }
+.bands li b { font: 400 1.2rem/1.3 var(--font-heading); }
+.bands .longest { background: linear-gradient(#c3c9ff, #9aa5fa); color: #14163a; }
+
+@container (width < 76px) { .bands li small { display: none; } .bands li b { font-size: 0.85rem; } }
+@container (width < 48px) { .bands li span { display: none; } }
+
+.axis { height: 1.9rem; }
+
+.axis span {
+  position: absolute;
+  padding-top: 9px;
+  translate: -50%;
+  background: linear-gradient(#ffffff59 0 0) top / 1px 6px no-repeat;
+  color: var(--muted-foreground);
+  font-size: 0.78rem;
+  font-variant-numeric: tabular-nums;
+}
+
+@media (width < 640px) { .axis span:nth-child(even) { color: transparent; } }
+
+figcaption {
+  display: flex;
+  flex-wrap: wrap;
+  gap: 0.35rem 1.5rem;
+  margin-top: 0.75rem;
+  color: var(--muted-foreground);
+  font-size: 0.85rem;
+}
+
+figcaption b { color: #eef0ff; font-weight: 600; }
+
+figcaption i {
+  display: inline-block;
+  width: 0.8em;
+  height: 0.8em;
+  margin-right: 0.5em;
+  border-radius: 3px;
+}

@@ -1,0 +1,77 @@
+// A picture of one night, from bedtime to getting up.
+import ../rules/night { Night }
+import ../rules/phases { Band, Phase, bands, minutes_of }
+import ../rules/rest { Rest }
+import ../words { duration, times }
+import ./scale { Scale }
+
+pub view Timeline(night: Night, rest: Rest) {
+  live scale = Scale(night)
+  live drawn = bands(night, rest)
+
+  <figure class="timeline">
+    <Markers night={night} scale={@scale}/>
+    <ol class="bands" aria-label="The night, in order">
+      for i, band in @drawn key i {
+        <BandView
+          night={night}
+          band={band}
+          scale={@scale}
+          is_longest={band.phase == :rest and band.span.length() == rest.longest}
+        />
+      }
+    </ol>
+    <div class="axis" aria-hidden="true">
+      for minute in @scale.hour_marks() {
+        <span style.left="{@scale.left(minute)}%">"{night.clocks.time_at(minute)}"</span>
+      }
+    </div>
+    <figcaption>
+      for phase in Phase.all {
+        <span>
+          <i class="phase-{phase.name}"></i>
+          "{phase.label} "
+          <b>{duration(minutes_of(phase, @drawn))}</b>
+        </span>
+      }
+    </figcaption>
+  </figure>
+}
+
+view BandView(night: Night, band: Band, scale: Scale, is_longest: Bool) {
+  live description = "{band.phase.label}, {times(band.span, night.clocks)}"
+
+  <li
+    class="phase-{band.phase.name}"
+    class.longest={is_longest}
+    style.left="{scale.left(band.span.from)}%"
+    style.width="{scale.width(band.span.length())}%"
+    aria-label={@description}
+    data-tip={@description}
+  >
+    if band.phase == :rest {
+      <span>
+        <b>{duration(band.span.length())}</b> if is_longest { <small>"longest rest"</small> }
+      </span>
+    }
+  </li>
+}
+
+// Each marker has the number that its interruption has in the list.
+view Markers(night: Night, scale: Scale) {
+  live ordered = night.in_order()
+  live lanes = scale.lanes(@ordered.map(it => it.span(night.clocks)))
+
+  <div class="markers" aria-hidden="true" style.height="{(@lanes.max() else 0) * 26 + 26}px">
+    for i, interruption in @ordered {
+      <span
+        style.left="{scale.left(interruption.span(night.clocks).from)}%"
+        style.width="{scale.width(interruption.minutes)}%"
+        style.bottom="{(@lanes.get(i) else 0) * 26}px"
+        data-tip={interruption.cause}
+      >
+        "{i + 1}"
+      </span>
+    }
+  </div>
+}
