@@ -39,3 +39,17 @@ h2 { font-size: 1.25rem; font-weight: 500; }
 .phase-incident { background: var(--incident); }
 .phase-settling { background: var(--settling); }
 .phase-too_short { background: repeating-linear-gradient(135deg, var(--settling) 0 1.5px, transparent 1.5px 5px); }
+
+.sky.waiting { place-items: center; padding-block: 5rem; font: 1.4rem var(--font-heading); }
+
+.panels {
+  display: grid;
+  grid-template-columns: repeat(auto-fit, minmax(min(100%, 19rem), 1fr));
+  align-items: start;
+  gap: 2rem;
+}
+
+.panels > section:not(.card) { padding-top: 0; border-top: 0; }
+
+.pair { display: grid; grid-template-columns: 1fr 1fr; align-items: start; gap: 0.75rem; }
+.pair input { width: 100%; min-width: 0; }

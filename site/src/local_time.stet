@@ -1,7 +1,7 @@
 // The only file that asks the device what time it is, and when a zone's clocks change.
 import locale
 import time { Date, TimeOfDay }
-import ./rules/clock { ClockChange, MinuteOfDay, Shift, day }
+import ./rules/clock { ClockChange, ClockTime, MinuteOfDay, Shift, day, noon }
 
 // From this hour on, the page opens at tonight and no longer at last night.
 const evening_hour = 20
@@ -29,19 +29,28 @@ pub fn device_zone() -> Text { locale.zone_name() else "UTC" }
 // It stops at the ends of the calendar.
 pub fn shifted(date: Date, days: Int) -> Date { date.plus_days(days) else date }
 
+pub fn is_still_to_come(night: Date, at: ClockTime) -> Bool {
+  date = if at.since_midnight < noon { shifted(night, 1) } else { night }
+  locale.moment_at(date, time_of_day(at.since_midnight)) is some(moment) and moment > Clock.now()
+}
+
+fn time_of_day(minute: MinuteOfDay) -> TimeOfDay {
+  TimeOfDay.from_ms_since_midnight(minute * 60_000)
+}
+
 // A zone that this browser doesn't know is taken to have no changes.
 pub fn clocks_on(date: Date, zone: Str) -> ClockChange {
   find_change(date, zone) else ClockChange {}
 }
 
 fn find_change(date: Date, zone: Str) -> ClockChange? {
-  noon = try locale.moment_at(date, TimeOfDay { hour: 12, minute: 0, second: 0, ms: 0 }, zone)
-  before = try locale.utc_offset(noon, zone)
-  after = try locale.utc_offset(noon + 1m * (day - 1), zone)
+  start = try locale.moment_at(date, time_of_day(noon), zone)
+  before = try locale.utc_offset(start, zone)
+  after = try locale.utc_offset(start + 1m * (day - 1), zone)
   if after == before { return none }
 
   var minute = 0
-  while locale.utc_offset(noon + 1m * minute, zone) == before { minute += 1 }
+  while locale.utc_offset(start + 1m * minute, zone) == before { minute += 1 }
   ClockChange {
     at: try MinuteOfDay.of(minute),
     shift: try Shift.of((after - before).ms() / 60_000),

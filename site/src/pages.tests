@@ -8,9 +8,9 @@ import ./rules/rota { Rota }
 
 // In February, Ana has the 17th, 18th, 23rd and 24th, Ben the 19th, 20th, 25th and 26th, and Cy the
 // 21st, 22nd, 27th and 28th, which is last night.
-pub fn team(log: [(Str, Interruption)] = []) -> Diary {
+pub fn team(logged: [(Str, Interruption)] = []) -> Diary {
   var diary = Diary("UTC", date("2027-02-17"), Rota { order: ["Ana", "Ben", "Cy"], nights_each: 2 })
-  for (night, interruption) in log { diary.add(date(night), interruption) }
+  for (night, interruption) in logged { diary.add(date(night), interruption) }
   diary
 }
 
@@ -24,4 +24,11 @@ pub fn open_with(diary: Diary, address: Str = "/") -> BrowserTab {
   tab.store(:unsent, "diary", json.encode(diary))
   tab.visit(address)
   tab
+}
+
+pub fn log(tab: BrowserTab, at: Str, minutes: Str, cause: Str) {
+  tab.type("Woken at", at)
+  tab.type("Minutes it took", minutes)
+  tab.type("Woken by", cause)
+  tab.click("Log it")
 }

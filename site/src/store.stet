@@ -3,7 +3,7 @@ import storage
 import time { Date }
 import ./local_time
 import ./rules/diary { Diary }
-import ./rules/night { Night }
+import ./rules/night { Interruption, Night }
 import ./rules/sample { sample_diary }
 
 live sample = sample_diary(local_time.device_zone(), local_time.last_night)
@@ -12,5 +12,12 @@ live sample = sample_diary(local_time.device_zone(), local_time.last_night)
 live saved = storage.slot("diary", @sample, area: :unsent)
 
 pub live diary: Diary = @saved.value
+pub live causes = @diary.causes()
 
 pub fn night_on(date: Date) -> Night { @diary.night(date, local_time.clocks_on(date, @diary.zone)) }
+
+pub fn save_interruption(date: Date, interruption: Interruption) {
+  @saved.change(it => it.save(date, interruption))
+}
+
+pub fn remove_interruption(date: Date, id: Str) { @saved.change(it => it.remove(date, id)) }

@@ -4,10 +4,17 @@ import locale
 import time { Date }
 import ../layout { Layout }
 import ../local_time { shifted }
+import ../rules/entry { Entry }
+import ../rules/night { Interruption, Night }
 import ../store
 import ../words { short_date }
+import ./entry_form { EntryForm }
+import ./interruptions { Interruptions }
 import ./timeline { Timeline }
 import ./verdict { Verdict }
+
+// What's typed outlasts the screen, so an entry that was begun on the wrong night isn't lost.
+var entry = Entry {}
 
 view NightScreen(night: Date? = none) at "/" in Layout {
   live date = night else local_time.current_night
@@ -17,7 +24,6 @@ view NightScreen(night: Date? = none) at "/" in Layout {
 
 view NightPage(date: Date) {
   live night = store.night_on(date)
-  live outcome = @night.assess()
 
   <title>"{heading(date)} · Broken Nights Log"</title>
   <header>
@@ -34,9 +40,39 @@ view NightPage(date: Date) {
       </a>
     </div>
   </header>
+  if date > local_time.current_night {
+    <p class="sky dark waiting">"This night hasn't begun."</p>
+  } else if @night.covered_by is none and @night.interruptions.is_empty() {
+    <p class="sky dark waiting">"Nobody was on the rota for this night."</p>
+  } else {
+    <Report night={@night}/>
+  }
+}
+
+view Report(night: Night) {
+  live outcome = night.assess()
+
+  fn log(interruption: Interruption) {
+    store.save_interruption(night.date, interruption)
+    @entry = Entry {}
+    Window.focus("new-at")
+  }
+
   <div class="sky dark">
-    <Verdict night={@night} outcome={@outcome}/>
-    <Timeline night={@night} rest={@outcome.rest}/>
+    <Verdict night={night} outcome={@outcome}/>
+    <Timeline night={night} rest={@outcome.rest}/>
+  </div>
+  <div class="panels">
+    <section class="card stack">
+      <h2>"Log an interruption"</h2>
+      <EntryForm prefix="new" night={night} entry={edit @entry} on.done={log(value)}>
+        <button class="primary">"Log it"</button>
+      </EntryForm>
+    </section>
+    <section class="stack">
+      <h2>"Interruptions"</h2>
+      <Interruptions night={night}/>
+    </section>
   </div>
 }
 

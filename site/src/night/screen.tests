@@ -1,7 +1,8 @@
 import test_tabs { BrowserTab, css, open_blank_tab, wait }
 import ../pages { last_night, open_with, team }
 import ../rules/diary { Diary }
-import ../rules/fixtures { woken }
+import ../rules/fixtures { date, woken }
+import ../rules/rota { Rota }
 
 with test_tabs
 
@@ -59,7 +60,8 @@ test "last night goes by the device's own date" {
 }
 
 test "rest is counted in real hours on the nights when the clocks change" {
-  tab = open_with(Diary { ..team(), zone: "Europe/London" }, "/?night=2026-10-24")
+  london = Diary("Europe/London", date("2026-01-01"), Rota { order: ["Ana"], nights_each: 7 })
+  tab = open_with(london, "/?night=2026-10-24")
   expect verdict(tab)[2] == "9h"
   tab.visit("/?night=2026-03-28")
   expect verdict(tab)[2] == "7h"

@@ -56,6 +56,16 @@ pub fn Diary.nights(self, dates: [Date], changes: Map<Date, ClockChange>) -> Lis
   dates.map(date => @night(date, changes.get(date) else ClockChange {}))
 }
 
+// The causes that have been logged, with the commonest first.
+pub fn Diary.causes(self) -> List<Name> {
+  var counts = Map<Name, Int>()
+  for _, logged in @log {
+    for interruption in logged { counts.get_or_insert(interruption.cause, 0) += 1 }
+  }
+
+  counts.keys().sorted_by(cause => -counts[cause])
+}
+
 pub fn Diary.add(edit self, date: Date, interruption: Interruption) {
   claim @interruptions_on(date) == (old self).interruptions_on(date) + [interruption]
   claim every other: Date {

@@ -1,0 +1,84 @@
+// An interruption as it's being typed.
+import unicode
+import ./clock { ClockChange, ClockTime }
+import ./name { Name, read_name }
+import ./night { Interruption, Length }
+
+pub data Entry {
+  at: Text = "",
+  length: Text = "",
+  cause: Text = "",
+  note: Text = "",
+  is_second_time: Bool = false,
+}
+
+pub table Mistake | field: Str | message: Str {
+  no_time         | "at"       | "Give the time that you were woken, such as 02:40."
+  skipped_time    | "at"       | "The clocks skipped that time when they went forward."
+  future_time     | "at"       | "That time is still to come. Is this the right night?"
+  no_length       | "length"   | "Give a length from 1 minute to 12 hours, such as 25 or 1h 10m."
+  no_cause        | "cause"    | "Say what woke you, in a few words."
+}
+
+pub fn Entry.of(logged: Interruption) -> Entry {
+  Entry {
+    at: "{logged.at}",
+    length: "{logged.minutes}",
+    cause: logged.cause,
+    note: logged.note,
+    is_second_time: logged.is_second_time,
+  }
+}
+
+pub fn Entry.is_ambiguous(self, clocks: ClockChange) -> Bool {
+  ClockTime.read(@at) is some(time) and clocks.repeats(time.in_night())
+}
+
+pub fn Entry.read(self, id: Str, clocks: ClockChange, causes: [Name]) -> Interruption {
+  at = ClockTime.read(@at) else fail Mistake.no_time
+  if clocks.skips(at.in_night()) { fail Mistake.skipped_time }
+  Interruption {
+    id,
+    at,
+    minutes: read_length(@length) else fail Mistake.no_length,
+    cause: read_name(@cause, causes) else fail Mistake.no_cause,
+    note: unicode.trim(@note),
+    is_second_time: @is_second_time and @is_ambiguous(clocks),
+  }
+}
+
+// Reads minutes, as in "25" or "25 min", or hours and minutes, as in "1h 10m" or "1:10".
+pub fn read_length(typed: Str) -> Length? {
+  plain = typed.lower_ascii().replace(":", "h")
+  (before, after) = plain.cut('h')
+  rest = after else return Length.of(try read_minutes(before))
+  hours = try u8.of(try before.trim().parse_digits(10))
+  minutes = if rest.is_blank() { 0 } else { try read_minutes(rest) }
+  if minutes < 60 { Length.of(Int(hours) * 60 + minutes) } else { none }
+}
+
+fn read_minutes(typed: Str) -> Int? {
+  (digits, unit) = typed.trim().cut('m')
+  if (unit else "") is not ("" | "in" | "ins" | "inutes") { return none }
+  digits.trim().parse_digits(10)
+}
+
+test "a length can be typed in minutes, or in hours and minutes" {
+  for typed in ["70", " 70 min", "70m", "1h10", "1H 10m", "1:10"] {
+    expect read_length(typed) == 70
+  }
+
+  expect read_length("12h") == 720
+}
+
+test "a length that's unclear or out of range is refused" {
+  for typed in [
+    "", "0", "-5", "721", "1.5h", "1h 60", "1 5", "5 months", "h", "99999999999999999999",
+  ] {
+    expect read_length(typed) is none
+  }
+}
+
+test "reading any entry never panics" (entry: Entry, clocks: ClockChange) {
+  _ = entry.read("id", clocks, []) catch _ { return }
+}
