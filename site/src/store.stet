@@ -5,6 +5,7 @@ import ./local_time
 import ./rules/diary { Diary }
 import ./rules/night { Interruption, Night }
 import ./rules/sample { sample_diary }
+import ./rules/swap { Swap }
 
 live sample = sample_diary(local_time.device_zone(), local_time.last_night)
 
@@ -12,6 +13,7 @@ live sample = sample_diary(local_time.device_zone(), local_time.last_night)
 live saved = storage.slot("diary", @sample, area: :unsent)
 
 pub live diary: Diary = @saved.value
+pub live people = @diary.people()
 pub live causes = @diary.causes()
 
 pub fn night_on(date: Date) -> Night { @diary.night(date, local_time.clocks_on(date, @diary.zone)) }
@@ -21,3 +23,5 @@ pub fn save_interruption(date: Date, interruption: Interruption) {
 }
 
 pub fn remove_interruption(date: Date, id: Str) { @saved.change(it => it.remove(date, id)) }
+
+pub fn swap(agreed: Swap) { @saved.change(it => agreed.apply(edit it)) }

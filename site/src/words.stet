@@ -21,3 +21,8 @@ pub fn short_date(date: Date) -> Text {
 pub fn times(span: Span, clocks: ClockChange) -> Text {
   "{clocks.time_at(span.from)}–{clocks.time_at(span.to)}"
 }
+
+pub fn date_range(dates: [Date]) -> Text {
+  (first, last) = (dates.first() else return "", dates[dates.size - 1])
+  if first == last { short_date(first) } else { "{short_date(first)} to {short_date(last)}" }
+}

@@ -8,6 +8,7 @@ import ../rules/entry { Entry }
 import ../rules/night { Interruption, Night }
 import ../store
 import ../words { short_date }
+import ./cover { Cover }
 import ./entry_form { EntryForm }
 import ./interruptions { Interruptions }
 import ./timeline { Timeline }
@@ -32,6 +33,7 @@ view NightPage(date: Date) {
       <p>"{short_date(date)} to {short_date(shifted(date, 1))}"</p>
     </hgroup>
     <div class="row">
+      <Cover night={@night}/>
       <a class="button icon" href="/?night={shifted(date, -1)}" aria-label="Previous night">
         <Icon name={icons.chevron_left}/>
       </a>

@@ -56,6 +56,12 @@ pub fn Diary.nights(self, dates: [Date], changes: Map<Date, ClockChange>) -> Lis
   dates.map(date => @night(date, changes.get(date) else ClockChange {}))
 }
 
+// Everyone who has been on a rota or taken a swap, in alphabetical order.
+pub fn Diary.people(self) -> List<Name> {
+  names = @rotas.changes.flat_map(change => change.value.order) + @swaps.values()
+  Set.of(names).keys().sorted()
+}
+
 // The causes that have been logged, with the commonest first.
 pub fn Diary.causes(self) -> List<Name> {
   var counts = Map<Name, Int>()
