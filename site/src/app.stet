@@ -1,10 +1,9 @@
 // Broken Nights Log. The rules are in rules/, the saved diary in store.stet, and each screen has a
 // folder of its own.
-import calls { CallError }
 import ./layout { Layout }
 import ./night/screen
 
-view NotFound(error: CallError) at else in Layout {
+view NotFound() at else in Layout {
   <title>"Not found · Broken Nights Log"</title>
   <div class="empty">
     <h1>"There's nothing at this address"</h1>

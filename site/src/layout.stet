@@ -3,6 +3,8 @@ import icons { Icon }
 import router
 import widgets/toasts
 import widgets/tooltips
+import ./store
+import ./team/setup { SampleNotice }
 
 pub view Layout(children: view()) {
   live section = router.segments().first() else ""
@@ -16,7 +18,10 @@ pub view Layout(children: view()) {
         </a>
       </nav>
     </header>
-    <main class="flow">children()</main>
+    <main class="flow">
+      if store.diary.is_sample { <SampleNotice/> }
+      children()
+    </main>
     <toasts.ToastList/>
     <tooltips.Tooltips/>
   </div>

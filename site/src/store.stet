@@ -25,3 +25,8 @@ pub fn save_interruption(date: Date, interruption: Interruption) {
 pub fn remove_interruption(date: Date, id: Str) { @saved.change(it => it.remove(date, id)) }
 
 pub fn swap(agreed: Swap) { @saved.change(it => agreed.apply(edit it)) }
+
+// Another tab may have started a real diary meanwhile, and that one is kept.
+pub fn replace_sample(own: Diary) {
+  @saved.change(it => if it.is_sample { it = copy own })
+}

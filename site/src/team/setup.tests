@@ -1,0 +1,51 @@
+import test_tabs { BrowserTab, css, open_tab, role }
+import ../pages { log }
+
+with test_tabs
+
+fn open_setup() -> BrowserTab {
+  tab = open_tab("/")
+  tab.click("Start your own diary")
+  tab
+}
+
+test "a new diary has none of the sample, and last night is ready to log" {
+  tab = open_setup()
+  tab.type("Add people", "Ana, Ben, ana")
+  tab.press("enter")
+  tab.type("Add people", "Cy")
+  tab.click("Start the diary")
+  tab.reload()
+  expect not tab.is_visible("Start your own diary")
+  expect tab.texts(css(".cover b, .start h2")) == ["Ana", "Start work at 09:00"]
+  log(tab, "05:00", "45", "Disk full")
+  expect tab.texts(css(".start h2")) == ["Start work at 10:00"]
+
+  // Cy was typed but never added, and still gets the third week.
+  tab.visit("/?night=2027-03-14")
+  expect tab.texts(css(".cover b")) == ["Cy"]
+}
+
+test "the form shows when each turn begins, as people are moved and removed" {
+  tab = open_setup()
+  tab.type("Add people", "Ana, Ben, Cy")
+  tab.click("Add")
+  tab.type("Nights in a turn", "3")
+  tab.click("Remove Ben")
+  tab.drag(css(".person", text: "Cy"), css(".person", text: "Ana"))
+  expect tab.texts(css(".person, .first-turn"))
+    == ["Cy", "from Sun, Feb 28", "Ana", "from Wed, Mar 3"]
+}
+
+test "a diary isn't started without people, a turn length and a sensible date" {
+  tab = open_setup()
+  tab.click("Start the diary")
+  expect tab.texts(role(:alert)) == ["Add at least one person."]
+  tab.type("Add people", "Ana")
+  for (nights, from) in [("0", "2027-02-01"), ("", "2027-02-01"), ("7", "0027-02-01")] {
+    tab.type("Nights in a turn", nights)
+    tab.type("First turn begins", from)
+    tab.click("Start the diary")
+    expect tab.is_visible("Start the diary")
+  }
+}
