@@ -15,7 +15,7 @@
 }
 
 h1 { font-size: 2rem; font-weight: 500; letter-spacing: -0.01em; }
-h2 { font-size: 1.25rem; font-weight: 500; }
+h2 { font-family: var(--font-heading); font-size: 1.3rem; font-weight: 500; }
 
 .sky {
   display: grid;
@@ -25,12 +25,12 @@ h2 { font-size: 1.25rem; font-weight: 500; }
   color: #eef0ff;
   --muted-foreground: #b4b9e4;
   background:
-    radial-gradient(1px 1px at 31% 14%, #fffc 99%, transparent),
-    radial-gradient(1.5px 1.5px at 44% 27%, #fff9 99%, transparent),
-    radial-gradient(1px 1px at 53% 9%, #fffa 99%, transparent),
-    radial-gradient(1.5px 1.5px at 68% 12%, #fffc 99%, transparent),
-    radial-gradient(1px 1px at 83% 7%, #fff8 99%, transparent),
-    radial-gradient(1px 1px at 94% 15%, #fffa 99%, transparent),
+    radial-gradient(1px 1px at 31% 14px, #fffc 99%, transparent),
+    radial-gradient(1.5px 1.5px at 44% 22px, #fff9 99%, transparent),
+    radial-gradient(1px 1px at 56% 12px, #fffa 99%, transparent),
+    radial-gradient(1.5px 1.5px at 71% 26px, #fffc 99%, transparent),
+    radial-gradient(1px 1px at 83% 15px, #fff8 99%, transparent),
+    radial-gradient(1px 1px at 96% 34px, #fffa 99%, transparent),
     radial-gradient(55% 90% at 108% 112%, #e8875a59, transparent),
     linear-gradient(160deg, #10122e, #1d1f52 65%, #2b2560);
 }
@@ -53,3 +53,31 @@ h2 { font-size: 1.25rem; font-weight: 500; }
 
 .pair { display: grid; grid-template-columns: 1fr 1fr; align-items: start; gap: 0.75rem; }
 .pair input { width: 100%; min-width: 0; }
+
+.grade-quiet { background: var(--rest); }
+.grade-disturbed { background: var(--settling); }
+.grade-bad { background: var(--incident); }
+
+.legend {
+  display: flex;
+  flex-wrap: wrap;
+  gap: 0.35rem 1.5rem;
+  margin-top: 0.75rem;
+  color: var(--muted-foreground);
+  font-size: 0.85rem;
+}
+
+.legend b { color: var(--foreground); font-weight: 600; }
+.legend i { display: inline-block; width: 0.8em; height: 0.8em; margin-right: 0.5em; border-radius: 3px; }
+
+.headline h2 { font-size: clamp(1.6rem, 4vw, 2.3rem); font-weight: 400; line-height: 1.15; overflow-wrap: anywhere; }
+.headline strong { color: var(--moon); font-weight: 400; }
+
+.footnote { font-size: 0.87rem; }
+
+.named { display: inline-flex; align-items: center; gap: 0.6rem; }
+.named b { font-weight: 600; }
+
+.share { display: inline-grid; grid-template-columns: 6rem 3.6rem; align-items: center; gap: 0.25rem; }
+.share .track { height: 8px; border-radius: 4px; background: var(--muted); }
+.share i { display: block; height: 100%; border-radius: 4px; background: var(--incident); }

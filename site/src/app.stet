@@ -1,7 +1,8 @@
 // Broken Nights Log. The rules are in rules/, the saved diary in store.stet, and each screen has a
 // folder of its own.
+import ./burden/screen as burden_screen
 import ./layout { Layout }
-import ./night/screen
+import ./night/screen as night_screen
 
 view NotFound() at else in Layout {
   <title>"Not found · Broken Nights Log"</title>

@@ -7,15 +7,12 @@ import ./store
 import ./team/setup { SampleNotice }
 
 pub view Layout(children: view()) {
-  live section = router.segments().first() else ""
-
   <div class="shell">
     <header>
       <a class="brand" href="/"><Icon name={icons.moon_star}/>"Broken Nights Log"</a>
       <nav>
-        <a href="/" aria-current={if @section == "" { "page" }}>
-          <Icon name={icons.bed}/>"Night"
-        </a>
+        <a href="/" aria-current={current("")}><Icon name={icons.bed}/>"Night"</a>
+        <a href="/burden" aria-current={current("burden")}><Icon name={icons.scale}/>"Burden"</a>
       </nav>
     </header>
     <main class="flow">
@@ -25,4 +22,8 @@ pub view Layout(children: view()) {
     <toasts.ToastList/>
     <tooltips.Tooltips/>
   </div>
+}
+
+fn current(section: Str) -> Literal? {
+  if (router.segments().first() else "") == section { "page" } else { none }
 }

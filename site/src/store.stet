@@ -18,6 +18,10 @@ pub live causes = @diary.causes()
 
 pub fn night_on(date: Date) -> Night { @diary.night(date, local_time.clocks_on(date, @diary.zone)) }
 
+pub fn nights_on(dates: [Date]) -> List<Night> {
+  @diary.nights(dates, Map.of(dates, date => (date, local_time.clocks_on(date, @diary.zone))))
+}
+
 pub fn save_interruption(date: Date, interruption: Interruption) {
   @saved.change(it => it.save(date, interruption))
 }

@@ -50,22 +50,3 @@
 }
 
 @media (width < 640px) { .axis span:nth-child(even) { color: transparent; } }
-
-figcaption {
-  display: flex;
-  flex-wrap: wrap;
-  gap: 0.35rem 1.5rem;
-  margin-top: 0.75rem;
-  color: var(--muted-foreground);
-  font-size: 0.85rem;
-}
-
-figcaption b { color: #eef0ff; font-weight: 600; }
-
-figcaption i {
-  display: inline-block;
-  width: 0.8em;
-  height: 0.8em;
-  margin-right: 0.5em;
-  border-radius: 3px;
-}

@@ -26,7 +26,7 @@ pub view Timeline(night: Night, rest: Rest) {
         <span style.left="{@scale.left(minute)}%">"{night.clocks.time_at(minute)}"</span>
       }
     </div>
-    <figcaption>
+    <figcaption class="legend">
       for phase in Phase.all {
         <span>
           <i class="phase-{phase.name}"></i>

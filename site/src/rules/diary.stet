@@ -53,7 +53,22 @@ pub fn Diary.night(self, date: Date, clocks: ClockChange) -> Night {
 }
 
 pub fn Diary.nights(self, dates: [Date], changes: Map<Date, ClockChange>) -> List<Night> {
+  claim result.map(night => night.date) == dates
+
+  // A swap overrides the rota.
+  claim every night in result {
+    night.covered_by
+      == if @swaps.has(night.date) { @swaps.get(night.date) } else { @rostered(night.date) }
+  }
+
+  claim every night in result { night.interruptions == (@log.get(night.date) else []) }
+
   dates.map(date => @night(date, changes.get(date) else ClockChange {}))
+}
+
+pub fn Diary.first_date(self) -> Date? {
+  dates = @rotas.changes.map(change => change.from) + @swaps.keys() + @log.keys()
+  max(earliest_date, try dates.min())
 }
 
 // Everyone who has been on a rota or taken a swap, in alphabetical order.

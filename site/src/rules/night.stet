@@ -53,7 +53,7 @@ pub fn Night.in_order(self) -> List<Interruption> {
   @interruptions.sorted_by(it => it.span(@clocks).from)
 }
 
-pub fn Night.is_swapped(self) -> Bool { @covered_by != @rostered }
+pub fn Night.is_swapped(self) -> Bool { @rostered is not none and @covered_by != @rostered }
 
 // The clocks going forward can't turn a quiet night into a bad one.
 pub fn Night.needed_rest(self) -> Minute { min(@policy.needed_rest, @sleep().hours.length()) }

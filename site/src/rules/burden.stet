@@ -1,0 +1,88 @@
+// Compares people by the nights that they really covered.
+import fields
+import ./name { Name }
+import ./night { Night }
+
+pub data Burden {
+  person: Name,
+  nights: Int = 0,
+  swapped_in: Int = 0,  // How many of those nights were someone else's turn.
+  bad: Int = 0,
+  lost: Int = 0,
+  time_off: Int = 0,
+}
+
+pub Burden is fields.Fields
+
+// These are per night covered, so that taking more turns doesn't look like having worse luck.
+pub fn Burden.bad_per_million(self) -> Int { @bad * 1_000_000 / max(@nights, 1) }
+pub fn Burden.lost_per_night(self) -> Int { (@lost + @nights / 2) / max(@nights, 1) }
+
+pub spec fn is_true_to(burden: Burden, nights: [Night]) -> Bool {
+  covered = nights.filter(night => night.covered_by == burden.person)
+  burden.nights == covered.size
+    and burden.swapped_in
+      == covered.count(night => night.rostered is some(other) and other != burden.person)
+    and burden.bad == covered.count(night => night.assess().grade == :bad)
+    and burden.lost == covered.sum(night => night.assess().rest.lost)
+    and burden.time_off == covered.sum(night => night.assess().recovery.time_off)
+}
+
+fn burden_of(person: Name, nights: [Night]) -> Burden {
+  claim result.person == person and is_true_to(result, nights)
+
+  covered = nights.filter(night => night.covered_by == person)
+  outcomes = covered.map(night => night.assess())
+  Burden {
+    person,
+    nights: covered.size,
+    swapped_in: covered.count(night => night.is_swapped()),
+    bad: outcomes.count(outcome => outcome.grade == :bad),
+    lost: outcomes.sum(outcome => outcome.rest.lost),
+    time_off: outcomes.sum(outcome => outcome.recovery.time_off),
+  }
+}
+
+// The person with the largest share of bad nights comes first, and lost rest breaks a tie.
+pub fn burdens(nights: [Night]) -> List<Burden> {
+  claim every burden in result { is_true_to(burden, nights) }
+
+  // No covered night is left out, and nobody is listed twice.
+  claim every night in nights {
+    night.covered_by is none or result.any(burden => night.covered_by == burden.person)
+  }
+
+  claim every i, a in result {
+    every j, b in result { i == j or a.person != b.person }
+  }
+
+  claim every i in 1..result.size {
+    result[i - 1].bad_per_million() >= result[i].bad_per_million()
+  }
+
+  people = Set.of(nights.filter_map(night => night.covered_by)).keys()
+  var found = people.map(person => burden_of(person, nights))
+  spec unsorted = found
+  found.sort_by(burden => -burden.lost_per_night())
+  found.sort_by(burden => -burden.bad_per_million())
+  prove is_permutation(found, unsorted)
+  prove every person in people { unsorted.any(burden => burden.person == person) }
+  prove every person in people { found.any(burden => burden.person == person) }
+  found
+}
+
+// With fewer nights than this, one unlucky one would decide the comparison.
+pub const fewest_to_compare = 5
+
+pub data Standout { burden: Burden, others_bad: Int, others_nights: Int }
+
+// Finds whoever keeps getting the bad nights: more than one of them, and at least half as often
+// again as everyone else. `ranked` is in the order that `burdens` gives.
+pub fn find_standout(ranked: [Burden]) -> Standout? {
+  worst = try ranked.first_where(burden => burden.nights >= fewest_to_compare and burden.bad > 1)
+  others_bad = ranked.sum(burden => burden.bad) - worst.bad
+  others_nights = ranked.sum(burden => burden.nights) - worst.nights
+  if others_nights < fewest_to_compare { return none }
+  if worst.bad * others_nights * 2 < others_bad * worst.nights * 3 { return none }
+  Standout { burden: worst, others_bad, others_nights }
+}
