@@ -77,7 +77,3 @@ h2 { font-family: var(--font-heading); font-size: 1.3rem; font-weight: 500; }
 
 .named { display: inline-flex; align-items: center; gap: 0.6rem; }
 .named b { font-weight: 600; }
-
-.share { display: inline-grid; grid-template-columns: 6rem 3.6rem; align-items: center; gap: 0.25rem; }
-.share .track { height: 8px; border-radius: 4px; background: var(--muted); }
-.share i { display: block; height: 100%; border-radius: 4px; background: var(--incident); }

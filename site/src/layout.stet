@@ -13,6 +13,7 @@ pub view Layout(children: view()) {
       <nav>
         <a href="/" aria-current={current("")}><Icon name={icons.bed}/>"Night"</a>
         <a href="/burden" aria-current={current("burden")}><Icon name={icons.scale}/>"Burden"</a>
+        <a href="/causes" aria-current={current("causes")}><Icon name={icons.siren}/>"Causes"</a>
       </nav>
     </header>
     <main class="flow">

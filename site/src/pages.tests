@@ -1,6 +1,6 @@
 // What the page tests share. Their clock starts at 09:00 UTC on Monday, March 1, 2027.
 import json
-import test_tabs { BrowserTab, open_blank_tab }
+import test_tabs { BrowserTab, css, open_blank_tab }
 import ./rules/diary { Diary }
 import ./rules/fixtures { date }
 import ./rules/night { Interruption }
@@ -31,4 +31,10 @@ pub fn log(tab: BrowserTab, at: Str, minutes: Str, cause: Str) {
   tab.type("Minutes it took", minutes)
   tab.type("Woken by", cause)
   tab.click("Log it")
+}
+
+// Reads each row of the screen's table, without its avatar or its badge.
+pub fn table_rows(tab: BrowserTab) -> List<Text> {
+  cells = tab.texts(css("tbody .named b, tbody td:not(:first-child)"))
+  cells.chunks(tab.count(css("thead th"))).list().map(row => row.join(" | "))
 }

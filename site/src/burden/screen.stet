@@ -5,6 +5,7 @@ import extra/data_table { column }
 import ../layout { Layout }
 import ../period { PeriodHeader }
 import ../rules/burden { Burden, burdens, find_standout }
+import ../share { Share }
 import ../words { duration, percent }
 import ./strips { Strips }
 
@@ -77,10 +78,7 @@ view BurdenTable(ranked: List<Burden>) {
         "burden.person" => <span class="named">
           <Avatar name={burden.person} aria-hidden="true"/><b>{burden.person}</b>
         </span>
-        "bad_share" => <span class="share">
-          <span class="track"><i style.width="{F64(row.bad_share) / 10_000.0}%"></i></span>
-          {percent(burden.bad, burden.nights)}
-        </span>
+        "bad_share" => <Share part={burden.bad} whole={burden.nights}/>
         "lost_per_night" => "{duration(row.lost_per_night)}"
         "burden.time_off" => "{duration(burden.time_off)}"
         else => "{@table.cell_text(row, field)}"

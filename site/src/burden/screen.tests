@@ -1,5 +1,5 @@
-import test_tabs { BrowserTab, css }
-import ../pages { open_with, team }
+import test_tabs { css }
+import ../pages { open_with, table_rows, team }
 import ../rules/diary { Diary }
 import ../rules/fixtures { date, woken }
 import ../rules/rota { Rota }
@@ -22,17 +22,13 @@ fn hard_on_ben() -> Diary {
   diary
 }
 
-fn cells(tab: BrowserTab) -> List<Text> {
-  tab.texts(css("tbody .named b, tbody td:not(:first-child)"))
-}
-
 test "each person's figures are for the nights that they covered" {
   tab = open_with(hard_on_ben(), "/burden")
   expect tab.texts(css(".headline > *")) == [
     "Ben keeps getting the bad nights",
     "3 of 5 nights covered were bad. That's 60%, against 14% for everyone else.",
   ]
-  expect cells(tab).chunks(7).list().map(row => row.join(" | ")) == [
+  expect table_rows(tab) == [
     "Ben | 60% | 3 | 5 | 1 | 37m | 3h 15m",
     "Cy | 25% | 1 | 4 | 0 | 10m | 45m",
     "Ana | 0% | 0 | 3 | 0 | 8m | 30m",

@@ -1,14 +1,12 @@
 // Where things go on a night's timeline.
-import ../rules/night { Night }
 import ../rules/span { Minute, Span }
 
 pub data Scale { shown: Span }
 
 // It shows the sleeping hours with a margin, and stretches to take in every incident.
-pub fn Scale.new(night: Night) -> Scale {
-  hours = night.sleep().hours
+pub fn Scale.new(hours: Span, incidents: [Span]) -> Scale {
   var from = max(0, hours.from - 30), to = hours.to + 30
-  for incident in night.incidents() {
+  for incident in incidents {
     (from, to) = (min(from, incident.from), max(to, incident.to))
   }
 

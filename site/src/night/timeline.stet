@@ -1,4 +1,5 @@
 // A picture of one night, from bedtime to getting up.
+import ../rules/clock { ClockChange }
 import ../rules/night { Night }
 import ../rules/phases { Band, Phase, bands, minutes_of }
 import ../rules/rest { Rest }
@@ -6,7 +7,7 @@ import ../words { duration, times }
 import ./scale { Scale }
 
 pub view Timeline(night: Night, rest: Rest) {
-  live scale = Scale(night)
+  live scale = Scale(night.sleep().hours, night.incidents())
   live drawn = bands(night, rest)
 
   <figure class="timeline">
@@ -21,11 +22,7 @@ pub view Timeline(night: Night, rest: Rest) {
         />
       }
     </ol>
-    <div class="axis" aria-hidden="true">
-      for minute in @scale.hour_marks() {
-        <span style.left="{@scale.left(minute)}%">"{night.clocks.time_at(minute)}"</span>
-      }
-    </div>
+    <Axis scale={@scale} clocks={night.clocks}/>
     <figcaption class="legend">
       for phase in Phase.all {
         <span>
@@ -36,6 +33,14 @@ pub view Timeline(night: Night, rest: Rest) {
       }
     </figcaption>
   </figure>
+}
+
+pub view Axis(scale: Scale, clocks: ClockChange) {
+  <div class="axis" aria-hidden="true">
+    for minute in scale.hour_marks() {
+      <span style.left="{scale.left(minute)}%">"{clocks.time_at(minute)}"</span>
+    }
+  </div>
 }
 
 view BandView(night: Night, band: Band, scale: Scale, is_longest: Bool) {
