@@ -1,6 +1,7 @@
 // Broken Nights Log. The rules are in rules/, the saved diary in store.stet, and each screen has a
 // folder of its own.
 import ./burden/screen as burden_screen
+import ./calendar/screen as calendar_screen
 import ./causes/screen as causes_screen
 import ./layout { Layout }
 import ./night/screen as night_screen

@@ -12,6 +12,9 @@ pub view Layout(children: view()) {
       <a class="brand" href="/"><Icon name={icons.moon_star}/>"Broken Nights Log"</a>
       <nav>
         <a href="/" aria-current={current("")}><Icon name={icons.bed}/>"Night"</a>
+        <a href="/calendar" aria-current={current("calendar")}>
+          <Icon name={icons.calendar_days}/>"Calendar"
+        </a>
         <a href="/burden" aria-current={current("burden")}><Icon name={icons.scale}/>"Burden"</a>
         <a href="/causes" aria-current={current("causes")}><Icon name={icons.siren}/>"Causes"</a>
       </nav>

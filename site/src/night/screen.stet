@@ -44,7 +44,7 @@ view NightPage(date: Date) {
   </header>
   if date > local_time.current_night {
     <p class="sky dark waiting">"This night hasn't begun."</p>
-  } else if @night.covered_by is none and @night.interruptions.is_empty() {
+  } else if not @night.is_recorded() {
     <p class="sky dark waiting">"Nobody was on the rota for this night."</p>
   } else {
     <Report night={@night}/>

@@ -55,6 +55,9 @@ pub fn Night.in_order(self) -> List<Interruption> {
 
 pub fn Night.is_swapped(self) -> Bool { @rostered is not none and @covered_by != @rostered }
 
+// A night that nobody covered wasn't a quiet one, and has no figures unless something is logged.
+pub fn Night.is_recorded(self) -> Bool { @covered_by is not none or not @interruptions.is_empty() }
+
 // The clocks going forward can't turn a quiet night into a bad one.
 pub fn Night.needed_rest(self) -> Minute { min(@policy.needed_rest, @sleep().hours.length()) }
 
