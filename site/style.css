@@ -46,8 +46,10 @@ h2 { font-family: var(--font-heading); font-size: 1.3rem; font-weight: 500; }
   display: grid;
   grid-template-columns: repeat(auto-fit, minmax(min(100%, 19rem), 1fr));
   align-items: start;
-  gap: 2rem;
+  gap: 1rem;
 }
+
+.card > h2 { margin: 0; }
 
 .panels > section:not(.card) { padding-top: 0; border-top: 0; }
 

@@ -5,6 +5,7 @@ import ./calendar/screen as calendar_screen
 import ./causes/screen as causes_screen
 import ./layout { Layout }
 import ./night/screen as night_screen
+import ./policy/screen as policy_screen
 
 view NotFound() at else in Layout {
   <title>"Not found · Broken Nights Log"</title>

@@ -17,6 +17,9 @@ pub view Layout(children: view()) {
         </a>
         <a href="/burden" aria-current={current("burden")}><Icon name={icons.scale}/>"Burden"</a>
         <a href="/causes" aria-current={current("causes")}><Icon name={icons.siren}/>"Causes"</a>
+        <a href="/policy" aria-current={current("policy")}>
+          <Icon name={icons.scroll_text}/>"Policy"
+        </a>
       </nav>
     </header>
     <main class="flow">

@@ -4,6 +4,7 @@ import time { Date }
 import ./local_time
 import ./rules/diary { Diary }
 import ./rules/night { Interruption, Night }
+import ./rules/policy { Policy }
 import ./rules/sample { sample_diary }
 import ./rules/swap { Swap }
 
@@ -34,3 +35,5 @@ pub fn swap(agreed: Swap) { @saved.change(it => agreed.apply(edit it)) }
 pub fn replace_sample(own: Diary) {
   @saved.change(it => if it.is_sample { it = copy own })
 }
+
+pub fn set_policy(from: Date, policy: Policy) { @saved.change(it => it.set_policy(from, policy)) }

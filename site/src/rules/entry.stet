@@ -47,14 +47,16 @@ pub fn Entry.read(self, id: Str, clocks: ClockChange, causes: [Name]) -> Interru
   }
 }
 
+fn read_length(typed: Str) -> Length? { Length.of(try read_duration(typed)) }
+
 // Reads minutes, as in "25" or "25 min", or hours and minutes, as in "1h 10m" or "1:10".
-pub fn read_length(typed: Str) -> Length? {
+pub fn read_duration(typed: Str) -> Int? {
   plain = typed.lower_ascii().replace(":", "h")
   (before, after) = plain.cut('h')
-  rest = after else return Length.of(try read_minutes(before))
+  rest = after else return read_minutes(before)
   hours = try u8.of(try before.trim().parse_digits(10))
   minutes = if rest.is_blank() { 0 } else { try read_minutes(rest) }
-  if minutes < 60 { Length.of(Int(hours) * 60 + minutes) } else { none }
+  if minutes < 60 { Int(hours) * 60 + minutes } else { none }
 }
 
 fn read_minutes(typed: Str) -> Int? {

@@ -1,10 +1,11 @@
 // Half a year of a made-up team, so that a first visit has something to explore.
 import random
 import time { Date }
-import ./clock { ClockTime, at }
-import ./diary { Diary }
+import ./clock { ClockChange, ClockTime, at }
+import ./diary { Diary, earliest_date }
 import ./name { Name }
-import ./night { Interruption, Length }
+import ./night { Interruption, Length, Night }
+import ./policy { Policy }
 import ./rota { Rota }
 
 const team: List<Name> = ["Priya", "Marcus", "Ines", "Tom", "Wen"]
@@ -50,6 +51,17 @@ fn Trouble.strike(self, date: Date, edit dice: random.Rng) -> Interruption {
     at: ClockTime.from_reading(at(@hour).in_night() + dice.below(@spread)),
     minutes: @minutes / 2 + dice.below(@minutes),
     cause: @cause,
+  }
+}
+
+pub fn example_night(policy: Policy) -> Night {
+  Night {
+    date: earliest_date,
+    rostered: none,
+    covered_by: none,
+    policy,
+    clocks: ClockChange {},
+    interruptions: the_last_night(),
   }
 }
 

@@ -1,0 +1,147 @@
+// The screen where a team sets its own terms, and sees at once what they'd mean.
+import locale
+import time { Date }
+import widgets/toasts
+import ../layout { Layout }
+import ../local_time
+import ../night/timeline { Timeline }
+import ../night/verdict { Verdict }
+import ../rules/diary { earliest_date }
+import ../rules/policy { Policy, standard }
+import ../rules/sample { example_night }
+import ../store
+import ./typed { Field, Problem, Typed }
+
+view PolicyScreen() at "/policy" in Layout {
+  live changes = store.diary.policies.changes
+  live latest = @changes.last()?.value else standard
+
+  <title>"Policy · Broken Nights Log"</title>
+  <header>
+    <hgroup>
+      <h1>"Policy"</h1>
+      <p>
+        if @changes.last() is some(change) {
+          if change.from <= earliest_date {
+            "Your team's terms, for every night."
+          } else {
+            "Your team's terms from {locale.date(change.from)}. Earlier nights keep the terms that they had."
+          }
+        } else {
+          "These are only suggestions, so put in your team's own terms."
+        }
+      </p>
+    </hgroup>
+  </header>
+  <PolicyForm
+    key="{@changes.size} {Typed.of(@latest).texts.join(" ")}"
+    saved={@latest}
+    is_first={@changes.is_empty()}
+  />
+}
+
+// A team's first terms are usually meant for every night, and later ones for the nights to come.
+view PolicyForm(saved: Policy, is_first: Bool) {
+  var typed = Typed.of(saved)
+  var is_for_all = is_first
+  var from: Date? = local_time.today
+  var problem: Problem? = none
+  live readable: Policy? = @typed.read() catch _ { none }
+
+  // A mistake is only marked here, since a message that came on leaving a field would move the
+  // button from under the click.
+  fn save() {
+    policy = @typed.read() catch found {
+      @problem = found
+      Window.focus("policy-{found.field.name}")
+      return
+    }
+
+    store.set_policy(if @is_for_all { earliest_date } else { @from else return }, policy)
+    toasts.show("The policy is saved.", kind: :success)
+  }
+
+  <form
+    autocomplete="off"
+    on.submit={save()}
+    on.input={@problem = none}
+    on.change={if @readable is some(policy) { @typed = Typed.of(policy) }}
+  >
+    <div class="panels">
+      <Group
+        title="Sleep"
+        fields={[:bedtime, :get_up, :settling, :shortest_sleep]}
+        typed={edit @typed}
+        problem={@problem}
+      />
+      <Group
+        title="Starting late"
+        fields={[:usual_start, :latest_start, :needed_rest]}
+        typed={edit @typed}
+        problem={@problem}
+      />
+      <Group
+        title="Time off"
+        fields={[:time_off_percent, :least_time_off, :step]}
+        typed={edit @typed}
+        problem={@problem}
+      />
+    </div>
+    <footer class="scope">
+      <label>
+        <input type="checkbox" checked={edit @is_for_all}/>
+        "Apply it to every night, even those that have passed"
+      </label>
+      if not @is_for_all {
+        <input
+          type="date"
+          aria-label="First night under this policy"
+          required
+          min="{earliest_date}"
+          value={edit @from}
+        />
+      }
+      <button class="primary">
+        if @is_for_all { "Save for every night" } else { "Save from this night on" }
+      </button>
+    </footer>
+  </form>
+  if @readable is some(policy) {
+    <Preview policy={policy}/>
+  } else {
+    <p class="sky dark waiting">"The example comes back once the terms make sense."</p>
+  }
+}
+
+view Group(title: Str, fields: List<Field>, edit typed: Typed, problem: Problem?) {
+  <section class="card stack">
+    <h2>{title}</h2>
+    for field in fields {
+      <div class="field">
+        <label for="policy-{field.name}">{field.label}</label>
+        <input
+          id="policy-{field.name}"
+          aria-invalid={problem?.field == field}
+          aria-describedby="hint-{field.name}"
+          value={edit @typed.texts[Int(field)]}
+        />
+        if problem is some(found) and found.field == field {
+          <small id="hint-{field.name}" class="danger" role="alert">{found.message}</small>
+        } else {
+          <small id="hint-{field.name}" class="muted">{field.hint}</small>
+        }
+      </div>
+    }
+  </section>
+}
+
+view Preview(policy: Policy) {
+  live night = example_night(policy)
+  live outcome = @night.assess()
+
+  <div class="sky dark">
+    <p class="eyebrow">"An example night, under the terms above"</p>
+    <Verdict night={@night} outcome={@outcome}/>
+    <Timeline night={@night} rest={@outcome.rest}/>
+  </div>
+}

@@ -1,0 +1,72 @@
+import test_tabs { BrowserTab, css, role }
+import ../pages { open_with, team }
+import ../rules/fixtures { woken }
+
+with test_tabs
+
+fn open_policy() -> BrowserTab {
+  open_with(
+    team([("2027-02-20", woken("05:00", 45)), ("2027-02-21", woken("05:00", 45))]),
+    "/policy",
+  )
+}
+
+fn figures(tab: BrowserTab) -> List<Text> { tab.texts(css(".start h2, .figures dd")) }
+
+fn figures_on(tab: BrowserTab, night: Str) -> List<Text> {
+  tab.visit("/?night={night}")
+  figures(tab)
+}
+
+test "every term reaches the example, and nothing is saved until it's asked for" {
+  tab = open_policy()
+  terms = [
+    ("Bedtime", "10pm"),
+    ("Getting up", "6"),
+    ("Time to fall asleep again", "10"),
+    ("Shortest real sleep", "35"),
+    ("Usual start", "830"),
+    ("Latest start", "12"),
+    ("Unbroken rest needed", "6h"),
+    ("Share of lost rest", "150"),
+    ("Least time off", "1h"),
+    ("Round up to", "20"),
+  ]
+
+  for (label, text) in terms { tab.type(label, text) }
+  tab.press("tab")
+
+  // The rest is 22:00–02:10, 03:05–03:40 and 03:55–06:00, and the longest is 1h 50m short.
+  expect figures(tab) == ["Start work at 10:30", "4h 10m", "1h 10m", "2h"]
+  expect tab.value("Bedtime") == "22:00" and tab.value("Share of lost rest") == "150%"
+  expect figures_on(tab, "2027-02-20") == ["Start work at 10:00", "6h", "1h", "1h"]
+}
+
+test "the first policy is for every night, and a later one leaves earlier nights alone" {
+  tab = open_policy()
+  tab.type("Share of lost rest", "200")
+  tab.click("Save for every night")
+  tab.type("Share of lost rest", "50")
+  tab.type("First night under this policy", "2027-02-21")
+  tab.click("Save from this night on")
+  expect figures_on(tab, "2027-02-20")[3] == "2h"
+  expect figures_on(tab, "2027-02-21")[3] == "30m"
+}
+
+test "a policy that makes no sense isn't saved, and the field says why" {
+  tab = open_policy()
+  mistakes = [
+    ("Unbroken rest needed", "9h", "That's longer than the whole night."),
+    ("Usual start", "6", "Work can't start before getting up."),
+    ("Bedtime", "", "This has to be a time, such as 23:00."),
+  ]
+
+  for (label, text, message) in mistakes {
+    tab.type(label, text)
+    tab.click("Save for every night")
+    expect tab.texts(role(:alert)) == [message] and tab.is_focused(label)
+  }
+
+  tab.reload()
+  expect tab.value("Unbroken rest needed") == "5h"
+}

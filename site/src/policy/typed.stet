@@ -1,0 +1,106 @@
+// A policy as it's being typed.
+import ../rules/clock { ClockTime }
+import ../rules/entry { read_duration }
+import ../rules/policy { Flaw, Hours, LeastTimeOff, NeededRest, Percent, Policy, Step, find_flaw }
+import ../rules/rest { Settling, ShortestSleep }
+import ../words { duration }
+
+pub table Field    | label: Str                  | allowed: Str            | hint: Str {
+  bedtime          | "Bedtime"                   | "a time, such as 23:00" | ""
+  get_up           | "Getting up"                | "a time, such as 07:00" | ""
+  settling         | "Time to fall asleep again" | "from 0m to 2h"         | "It's added after each interruption."
+  shortest_sleep   | "Shortest real sleep"       | "from 1m to 2h"         | "Interruptions with less between them are merged."
+  usual_start      | "Usual start"               | "a time, such as 09:00" | ""
+  latest_start     | "Latest start"              | "a time, such as 13:00" | "Any later, and the day is off."
+  needed_rest      | "Unbroken rest needed"      | "from 0m to 12h"        | "A night without it is bad, and work starts later by at least the shortfall."
+  time_off_percent | "Share of lost rest"        | "from 0% to 500%"       | "150% is time and a half."
+  least_time_off   | "Least time off"            | "from 0m to 8h"         | "It's owed for any night that lost rest."
+  step             | "Round up to"               | "from 1m to 1h"         | "Late starts are rounded up too."
+}
+
+pub data Problem { field: Field, message: Text }
+
+// It has a text for each Field, in their order.
+pub data Typed { texts: List<Text> }
+
+pub fn Typed.of(policy: Policy) -> Typed {
+  Typed { texts: Field.all.map(field => text_of(field, policy)) }
+}
+
+fn text_of(field: Field, policy: Policy) -> Text {
+  match field {
+    :bedtime => "{policy.hours.bedtime}"
+    :get_up => "{policy.hours.get_up}"
+    :settling => duration(policy.settling)
+    :shortest_sleep => duration(policy.shortest_sleep)
+    :usual_start => "{policy.hours.usual_start}"
+    :latest_start => "{policy.hours.latest_start}"
+    :needed_rest => duration(policy.needed_rest)
+    :time_off_percent => "{policy.time_off_percent}%"
+    :least_time_off => duration(policy.least_time_off)
+    :step => duration(policy.step)
+  }
+}
+
+pub fn Typed.read(self) -> Policy {
+  hours = Hours {
+    bedtime: @time(:bedtime),
+    get_up: @time(:get_up),
+    usual_start: @time(:usual_start),
+    latest_start: @time(:latest_start),
+  }
+
+  needed_rest = NeededRest.of(@minutes(:needed_rest)) else fail misfit(:needed_rest)
+  if find_flaw(hours, needed_rest) is some(flaw) { fail explain(flaw) }
+  Policy {
+    hours,
+    settling: Settling.of(@minutes(:settling)) else fail misfit(:settling),
+    shortest_sleep: ShortestSleep.of(@minutes(:shortest_sleep)) else fail misfit(:shortest_sleep),
+    needed_rest,
+    time_off_percent: Percent.of(@percent(:time_off_percent)) else fail misfit(:time_off_percent),
+    least_time_off: LeastTimeOff.of(@minutes(:least_time_off)) else fail misfit(:least_time_off),
+    step: Step.of(@minutes(:step)) else fail misfit(:step),
+  }
+}
+
+fn Typed.time(self, field: Field) -> ClockTime {
+  ClockTime.read(@texts[Int(field)]) else fail misfit(field)
+}
+
+fn Typed.minutes(self, field: Field) -> Int {
+  read_duration(@texts[Int(field)]) else fail misfit(field)
+}
+
+fn Typed.percent(self, field: Field) -> Int {
+  @texts[Int(field)].replace("%", "").trim().parse_digits(10) else fail misfit(field)
+}
+
+fn misfit(field: Field) -> Problem {
+  Problem { field, message: "This has to be {field.allowed}." }
+}
+
+fn explain(flaw: Flaw) -> Problem {
+  match flaw {
+    :gets_up_after_noon => Problem { field: :get_up, message: "A night has to end by 12:00." }
+    :too_little_sleep => Problem {
+      field: :bedtime,
+      message: "This has to be at least 4h before getting up. Is it on the 24-hour clock?",
+    }
+    :starts_in_bed => Problem {
+      field: :usual_start,
+      message: "Work can't start before getting up.",
+    }
+    :latest_before_usual => Problem {
+      field: :latest_start,
+      message: "This can't be before the usual start.",
+    }
+    :rest_cannot_fit => Problem {
+      field: :needed_rest,
+      message: "That's longer than the whole night.",
+    }
+  }
+}
+
+test "any policy reads back from its texts" (policy: Policy) {
+  expect Typed.of(policy).read() == policy
+}
