@@ -6,6 +6,7 @@ import ./causes/screen as causes_screen
 import ./layout { Layout }
 import ./night/screen as night_screen
 import ./policy/screen as policy_screen
+import ./team/screen as team_screen
 
 view NotFound() at else in Layout {
   <title>"Not found · Broken Nights Log"</title>

@@ -20,6 +20,7 @@ pub view Layout(children: view()) {
         <a href="/policy" aria-current={current("policy")}>
           <Icon name={icons.scroll_text}/>"Policy"
         </a>
+        <a href="/team" aria-current={current("team")}><Icon name={icons.users}/>"Team"</a>
       </nav>
     </header>
     <main class="flow">

@@ -5,6 +5,7 @@ import ./local_time
 import ./rules/diary { Diary }
 import ./rules/night { Interruption, Night }
 import ./rules/policy { Policy }
+import ./rules/rota { Rota }
 import ./rules/sample { sample_diary }
 import ./rules/swap { Swap }
 
@@ -37,3 +38,5 @@ pub fn replace_sample(own: Diary) {
 }
 
 pub fn set_policy(from: Date, policy: Policy) { @saved.change(it => it.set_policy(from, policy)) }
+
+pub fn set_rota(from: Date, rota: Rota) { @saved.change(it => it.set_rota(from, rota)) }

@@ -1,0 +1,92 @@
+// The screen for the rota.
+import avatar { Avatar }
+import locale
+import time { Date }
+import widgets/dialog
+import widgets/toasts
+import ../layout { Layout }
+import ../local_time { shifted }
+import ../rules/history { Dated }
+import ../rules/rota { Rota }
+import ../store
+import ../words { date_range }
+import ./rota_form { RotaForm }
+
+view TeamScreen() at "/team" in Layout {
+  <title>"Team · Broken Nights Log"</title>
+  <header>
+    <hgroup>
+      <h1>"Team"</h1>
+      <p>"Clock changes follow the time zone {store.diary.zone}."</p>
+    </hgroup>
+  </header>
+  <div class="panels">
+    if store.diary.rotas.changes.last() is some(latest) {
+      <RotaCard next={latest.value.from_next_handover(latest.from, local_time.today)}/>
+    }
+  </div>
+}
+
+view RotaCard(next: Dated<Rota>) {
+  var is_editing = false
+  live rota = next.value
+
+  <section class="card stack">
+    <h2>"The next turns"</h2>
+    <ul class="list turns">
+      for place, person in @rota.order key place {
+        first = shifted(next.from, place * @rota.nights_each)
+        <li>
+          <Avatar name={person} aria-hidden="true"/>
+          <div>
+            <b>{person}</b> <small>
+              {date_range(first.through(shifted(first, @rota.nights_each - 1)))}
+            </small>
+          </div>
+        </li>
+      }
+    </ul>
+    <p class="muted footnote">
+      "This is the rota before swaps, which are on the " <a href="/calendar">"calendar"</a> "."
+    </p>
+    <div class="row"><button on.click={@is_editing = true}>"Change the rota"</button></div>
+  </section>
+  if @is_editing { <RotaDialog next={next} on.close={@is_editing = false}/> }
+}
+
+view RotaDialog(next: Dated<Rota>, on.close) {
+  fn save(rota: Dated<Rota>) {
+    store.set_rota(rota.from, rota.value)
+    toasts.show("The new rota begins on {locale.date(rota.from)}.", kind: :success)
+    on.close()
+  }
+
+  <dialog.AlertDialog aria-label="Change the rota" on.close={on.close()}>
+    <h2>"Change the rota"</h2>
+    <p class="muted">
+      "Earlier nights and agreed swaps stay as they are, and so does the history of anyone who leaves."
+    </p>
+    <RotaForm
+      key="change"
+      initial_order={next.value.order}
+      initial_nights={next.value.nights_each}
+      initial_from={next.from}
+      known={store.people}
+      on.done={save(value)}
+    >
+      view caution(from) { <PastNights from={from}/> }
+      <button type="button" on.click={on.close()}>"Cancel"</button>
+      <button class="primary">"Save the rota"</button>
+    </RotaForm>
+  </dialog.AlertDialog>
+}
+
+view PastNights(from: Date) {
+  live count = time.days_between(from, local_time.today)
+
+  if @count > 0 {
+    <p class="alert warning">
+      "This may change who is counted for {@count.with_noun("night that has", "nights that have")} passed."
+    </p>
+  }
+}

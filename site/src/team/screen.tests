@@ -1,0 +1,41 @@
+import test_tabs { css, wait }
+import ../pages { open_with, table_rows, team }
+
+with test_tabs
+
+test "the next turns begin at the next handover, and saving them changes no night" {
+  tab = open_with(team(), "/team")
+  wait(24h)
+  turns: List<Text> = [
+    "Ben",
+    "Wed, Mar 3 to Thu, Mar 4",
+    "Cy",
+    "Fri, Mar 5 to Sat, Mar 6",
+    "Ana",
+    "Sun, Mar 7 to Mon, Mar 8",
+  ]
+
+  expect tab.texts(css(".turns :is(b, small)")) == turns
+  tab.click("Change the rota")
+  tab.click("Save the rota")
+  expect tab.texts(css(".turns :is(b, small)")) == turns
+}
+
+test "someone who leaves the rota keeps the nights that they covered" {
+  tab = open_with(team(), "/team")
+  tab.click("Change the rota")
+  tab.click("Remove Ana")
+  tab.type("Add people", "Dee")
+  expect tab.count(css(".alert")) == 0
+  tab.type("First turn begins", "2027-02-24")
+  expect tab.texts(css(".alert"))
+    == ["This may change who is counted for 5 nights that have passed."]
+  tab.click("Save the rota")
+  tab.click("Burden")
+  expect table_rows(tab) == [
+    "Ana | 0% | 0 | 3 | 0 | 0m | 0m",
+    "Ben | 0% | 0 | 4 | 0 | 0m | 0m",
+    "Cy | 0% | 0 | 4 | 0 | 0m | 0m",
+    "Dee | 0% | 0 | 1 | 0 | 0m | 0m",
+  ]
+}
