@@ -79,3 +79,6 @@ h2 { font-family: var(--font-heading); font-size: 1.3rem; font-weight: 500; }
 
 .named { display: inline-flex; align-items: center; gap: 0.6rem; }
 .named b { font-weight: 600; }
+
+/* This dialog is drawn inside a table's cell, and would inherit the cell's layout. */
+dialog.rename { text-align: start; white-space: normal; overflow-wrap: anywhere; }

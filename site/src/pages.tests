@@ -33,8 +33,10 @@ pub fn log(tab: BrowserTab, at: Str, minutes: Str, cause: Str) {
   tab.click("Log it")
 }
 
-// Reads each row of the screen's table, without its avatar or its badge.
+// Reads each row of the screen's table, without its avatar, its badge or its button.
 pub fn table_rows(tab: BrowserTab) -> List<Text> {
-  cells = tab.texts(css("tbody .named b, tbody td:not(:first-child)"))
-  cells.chunks(tab.count(css("thead th"))).list().map(row => row.join(" | "))
+  List.filled_by(tab.count(css("tbody .named")), i => {
+    row = "tbody tr:nth-child({i + 1} of :has(.named))"
+    tab.texts(css("{row} .named b, {row} td:not(:first-child, :has(button))")).join(" | ")
+  })
 }

@@ -3,8 +3,10 @@ import storage
 import time { Date }
 import ./local_time
 import ./rules/diary { Diary }
+import ./rules/name { Name }
 import ./rules/night { Interruption, Night }
 import ./rules/policy { Policy }
+import ./rules/renaming
 import ./rules/rota { Rota }
 import ./rules/sample { sample_diary }
 import ./rules/swap { Swap }
@@ -40,3 +42,11 @@ pub fn replace_sample(own: Diary) {
 pub fn set_policy(from: Date, policy: Policy) { @saved.change(it => it.set_policy(from, policy)) }
 
 pub fn set_rota(from: Date, rota: Rota) { @saved.change(it => it.set_rota(from, rota)) }
+
+pub fn rename_person(from: Name, to: Name) {
+  @saved.change(it => renaming.rename_person(edit it, from, to))
+}
+
+pub fn rename_cause(from: Name, to: Name) {
+  @saved.change(it => renaming.rename_cause(edit it, from, to))
+}

@@ -3,8 +3,10 @@ import locale
 import extra/data_table { column }
 import ../layout { Layout }
 import ../period { PeriodHeader }
+import ../rename { RenameButton }
 import ../rules/causes { Cause, causes }
 import ../share { Share }
+import ../store
 import ../words { duration, percent }
 import ./strikes { Strikes }
 
@@ -57,6 +59,7 @@ view CauseTable(ranked: List<Cause>, total: Int) {
     column("nights", "Nights"),
     column("times", "Interruptions"),
     column("last_seen", "Last seen", numeric: true),
+    data_table.actions_column("Rename"),
   ]
   live table = data_table.table(ranked, cause => cause.name, @columns, is_paged: false)
 
@@ -69,6 +72,13 @@ view CauseTable(ranked: List<Cause>, total: Int) {
         "share" => <Share part={cause.lost} whole={total}/>
         "lost" => "{duration(cause.lost)}"
         "last_seen" => <a href="/?night={cause.last_seen}">{locale.date(cause.last_seen)}</a>
+        "actions" => <RenameButton
+          key={cause.name}
+          name={cause.name}
+          all={store.causes}
+          can_merge={true}
+          on.rename={store.rename_cause(cause.name, value)}
+        />
         else => "{@table.cell_text(cause, field)}"
       }
     }

@@ -49,3 +49,14 @@ test "nothing is called recurring before it has come back" {
   expect tab.texts(css(".headline > *"))
     == ["No recurring problem has cost any rest", "25m of rest was lost in all."]
 }
+
+test "two causes can be merged, and then count as one" {
+  tab = open_with(troubled(), "/causes")
+  tab.click("Rename Flap")
+  tab.type("New name", " ")
+  expect tab.is_disabled("Save")
+  tab.type("New name", "outage")
+  tab.click("Merge")
+  expect table_rows(tab)
+    == ["Outage | 80% | 4h | 2 | 4 | Feb 20, 2027", "Disk | 20% | 1h | 2 | 2 | Feb 27, 2027"]
+}

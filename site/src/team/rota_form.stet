@@ -19,7 +19,7 @@ pub view RotaForm(
   children: view(),
   on.done: Dated<Rota>,
 ) {
-  var order = initial_order
+  var order = Set.of(initial_order).keys()
   var nights_each: TurnLength? = initial_nights
   var from: Date? = initial_from
   var typed = ""

@@ -6,6 +6,7 @@ import widgets/dialog
 import widgets/toasts
 import ../layout { Layout }
 import ../local_time { shifted }
+import ../rename { RenameButton }
 import ../rules/history { Dated }
 import ../rules/rota { Rota }
 import ../store
@@ -43,6 +44,13 @@ view RotaCard(next: Dated<Rota>) {
               {date_range(first.through(shifted(first, @rota.nights_each - 1)))}
             </small>
           </div>
+          <RenameButton
+            key={person}
+            name={person}
+            all={store.people}
+            can_merge={false}
+            on.rename={store.rename_person(person, value)}
+          />
         </li>
       }
     </ul>

@@ -1,5 +1,6 @@
 import test_tabs { css, wait }
 import ../pages { open_with, table_rows, team }
+import ../rules/fixtures { date }
 
 with test_tabs
 
@@ -37,5 +38,23 @@ test "someone who leaves the rota keeps the nights that they covered" {
     "Ben | 0% | 0 | 4 | 0 | 0m | 0m",
     "Cy | 0% | 0 | 4 | 0 | 0m | 0m",
     "Dee | 0% | 0 | 1 | 0 | 0m | 0m",
+  ]
+}
+
+test "a renamed person keeps their turns and their swaps, and can't take another's name" {
+  var diary = team()
+  diary.hand_over([date("2027-02-17")], "Ben")
+  tab = open_with(diary, "/team")
+  tab.click("Rename Ben")
+  tab.type("New name", "cy")
+  expect tab.is_disabled("Save")
+  tab.press("enter")
+  tab.type("New name", "Benji")
+  tab.click("Save")
+  tab.click("Burden")
+  expect table_rows(tab) == [
+    "Benji | 0% | 0 | 5 | 1 | 0m | 0m",
+    "Ana | 0% | 0 | 3 | 0 | 0m | 0m",
+    "Cy | 0% | 0 | 4 | 0 | 0m | 0m",
   ]
 }

@@ -1,0 +1,50 @@
+// A button that renames a person or a cause.
+import icons { Icon }
+import widgets/dialog
+import ./rules/name { Name, read_name }
+
+// `all` has every name of the same kind. Taking one of those is a merge, if that's allowed.
+pub view RenameButton(name: Name, all: List<Name>, can_merge: Bool, on.rename: Name) {
+  var typed: Text? = none
+  live others = all.filter(other => other != name)
+  live chosen = read_name(@typed else "", @others)
+  live is_taken = @chosen is some(found) and @others.has(found)
+
+  fn save() {
+    new_name = @chosen else return
+    @typed = none
+    on.rename(new_name)
+  }
+
+  <button
+    class="ghost icon small"
+    aria-label="Rename {name}"
+    data-tip="Rename"
+    on.click={@typed = name}
+  >
+    <Icon name={icons.pencil}/>
+  </button>
+  if @typed is some(text) {
+    <dialog.Dialog class="rename" aria-label="Rename" on.close={@typed = none}>
+      <h2>"Rename {name}"</h2>
+      <form autocomplete="off" on.submit={save()}>
+        <label>"New name" <input autofocus value={text} on.input={@typed = value}/></label>
+        if @is_taken {
+          <p class="alert warning">
+            if can_merge {
+              "That one exists, so the two will be merged for good."
+            } else {
+              "Someone else has that name."
+            }
+          </p>
+        }
+        <footer>
+          <button type="button" on.click={@typed = none}>"Cancel"</button>
+          <button class="primary" disabled={@chosen is none or (@is_taken and not can_merge)}>
+            if @is_taken and can_merge { "Merge" } else { "Save" }
+          </button>
+        </footer>
+      </form>
+    </dialog.Dialog>
+  }
+}
