@@ -1,9 +1,11 @@
 // The frame around every screen.
 import icons { Icon }
 import router
+import widgets/dialog
 import widgets/toasts
 import widgets/tooltips
 import ./store
+import ./team/backup { UnreadableNotice }
 import ./team/setup { SampleNotice }
 
 pub view Layout(children: view()) {
@@ -24,9 +26,11 @@ pub view Layout(children: view()) {
       </nav>
     </header>
     <main class="flow">
+      if store.is_unreadable { <UnreadableNotice/> }
       if store.diary.is_sample { <SampleNotice/> }
       children()
     </main>
+    <dialog.ConfirmDialog/>
     <toasts.ToastList/>
     <tooltips.Tooltips/>
   </div>

@@ -3,6 +3,7 @@ import storage
 import time { Date }
 import ./local_time
 import ./rules/diary { Diary }
+import ./rules/merging
 import ./rules/name { Name }
 import ./rules/night { Interruption, Night }
 import ./rules/policy { Policy }
@@ -11,12 +12,15 @@ import ./rules/rota { Rota }
 import ./rules/sample { sample_diary }
 import ./rules/swap { Swap }
 
+const storage_key = "diary"
+
 live sample = sample_diary(local_time.device_zone(), local_time.last_night)
 
 // In this area a save outlasts a crash of the browser.
-live saved = storage.slot("diary", @sample, area: :unsent)
+live saved = storage.slot(storage_key, @sample, area: :unsent)
 
 pub live diary: Diary = @saved.value
+pub live is_unreadable = @saved.is_unreadable
 pub live people = @diary.people()
 pub live causes = @diary.causes()
 
@@ -50,3 +54,11 @@ pub fn rename_person(from: Name, to: Name) {
 pub fn rename_cause(from: Name, to: Name) {
   @saved.change(it => renaming.rename_cause(edit it, from, to))
 }
+
+pub fn merge(theirs: Diary) { @saved.change(it => merging.merge(edit it, theirs)) }
+
+pub fn replace(other: Diary) { @saved.set(other) }
+
+pub fn erase() { @saved.set(@sample) }
+
+pub fn saved_text() -> Text { Storage.get(:unsent, storage_key) else "" }

@@ -77,6 +77,8 @@ pub fn Diary.people(self) -> List<Name> {
   Set.of(names).keys().sorted()
 }
 
+pub fn Diary.count_interruptions(self) -> Int { @log.values().sum(logged => logged.size) }
+
 // The causes that have been logged, with the commonest first.
 pub fn Diary.causes(self) -> List<Name> {
   var counts = Map<Name, Int>()

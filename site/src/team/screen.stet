@@ -11,6 +11,7 @@ import ../rules/history { Dated }
 import ../rules/rota { Rota }
 import ../store
 import ../words { date_range }
+import ./backup { BackupCard }
 import ./rota_form { RotaForm }
 
 view TeamScreen() at "/team" in Layout {
@@ -25,6 +26,7 @@ view TeamScreen() at "/team" in Layout {
     if store.diary.rotas.changes.last() is some(latest) {
       <RotaCard next={latest.value.from_next_handover(latest.from, local_time.today)}/>
     }
+    <BackupCard/>
   </div>
 }
 

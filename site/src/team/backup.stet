@@ -1,0 +1,124 @@
+// The diary as a file, to keep as a backup or to pass round the team.
+import browser
+import icons { Icon }
+import json
+import uploads
+import widgets/dialog
+import widgets/toasts
+import ../local_time
+import ../rules/diary { Diary }
+import ../store
+
+pub view BackupCard() {
+  var opened: Diary? = none
+  var problem: Text? = none
+
+  action open(file: File) {
+    restart if running
+
+    text = await Files.read_text(file)
+    @opened = json.try_decode<Diary>(text else "")
+    @problem = if @opened is none {
+      "That file isn't a diary from this page, so nothing has changed."
+    } else {
+      none
+    }
+  }
+
+  <section class="card stack">
+    <h2>"Backups and sharing"</h2>
+    <p>
+      "The diary is kept only in this browser. Download it as a backup, or to give a teammate the "
+      "same rota and policy. When they send theirs back, open it here to add their nights."
+    </p>
+    <div class="row">
+      <button on.click={download()}><Icon name={icons.download}/>"Download the diary"</button>
+      <uploads.FileButton
+        accept=".json,application/json"
+        multiple={false}
+        on.files={for file in value { open(file) }}
+      >
+        <Icon name={icons.folder_open}/>"Open a diary file"
+      </uploads.FileButton>
+    </div>
+    if @problem is some(message) { <p class="danger" role="alert">{message}</p> }
+    if not store.diary.is_sample {
+      <div class="row">
+        <button class="danger" on.click={await erase()}>"Erase this diary"</button>
+      </div>
+    }
+  </section>
+  if @opened is some(theirs) {
+    <OpenedDialog theirs={theirs} on.close={@opened = none}/>
+  }
+}
+
+fn download() {
+  Files.download(File([json.encode(store.diary)], "broken-nights-{local_time.today}.json"))
+}
+
+fn erase() {
+  detail = "Every night, swap and policy in this browser goes, and only a downloaded file can bring them back."
+  if await dialog.confirm(
+    "Erase this diary?",
+    detail: detail,
+    accept: "Erase it",
+    is_destructive: true,
+  ) {
+    store.erase()
+  }
+}
+
+view OpenedDialog(theirs: Diary, on.close) {
+  // Made-up nights must never be mixed with real ones.
+  live can_merge = not store.diary.is_sample and not theirs.is_sample
+
+  fn merge() {
+    before = store.diary.count_interruptions()
+    store.merge(theirs)
+    added = store.diary.count_interruptions() - before
+    toasts.show("Added {added.with_noun("interruption", "interruptions")}.", kind: :success)
+    on.close()
+  }
+
+  <dialog.AlertDialog aria-label="Open this diary" on.close={on.close()}>
+    <h2>"Open this diary"</h2>
+    <p class="contents">
+      "It has {theirs.count_interruptions().with_noun("interruption", "interruptions")} and "
+      "{theirs.swaps.size.with_noun("swapped night", "swapped nights")}, for {theirs.people().join(", ")}."
+    </p>
+    <p class="muted">
+      if @can_merge {
+        "Merging adds the interruptions and swaps that yours lacks, even any that you removed, and keeps your rota and policy. "
+      }
+      "Replacing discards all that's here."
+    </p>
+    <footer class="row">
+      <button on.click={on.close()}>"Cancel"</button>
+      <button
+        class="danger"
+        on.click={
+          store.replace(theirs)
+          on.close()
+        }
+      >
+        "Replace mine"
+      </button>
+      if @can_merge {
+        <button class="primary" on.click={merge()}>"Merge into mine"</button>
+      }
+    </footer>
+  </dialog.AlertDialog>
+}
+
+pub view UnreadableNotice() {
+  <p class="alert danger" role="alert">
+    "The diary that's saved in this browser can't be read, so this is the sample. Before you change anything: "
+    <button
+      class="link"
+      on.click={Files.download(File([store.saved_text()], "broken-nights-unreadable.json"))}
+    >
+      "Download what was saved"
+    </button>
+  </p>
+}

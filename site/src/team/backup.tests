@@ -1,0 +1,71 @@
+import test_tabs { BrowserTab, css, open_tab, role }
+import ../pages { last_night, open_with }
+import ../rules/fixtures { date, woken }
+
+with test_tabs
+
+fn open_file(tab: BrowserTab, text: Str) {
+  tab.add_file("diary.json", "application/json", text.bytes)
+  tab.type(css("input[type=file]"), "diary.json")
+}
+
+fn last_night_shown(tab: BrowserTab) -> List<Text> {
+  tab.visit("/")
+  tab.texts(css(".cover b, .interruptions b, .start h2"))
+}
+
+test "a downloaded diary opens in another browser, in place of the sample" {
+  first = open_with(last_night([woken("05:00", 45)]), "/team")
+  first.click("Download the diary")
+  second = open_tab("/team", browser: "phone")
+  open_file(second, first.downloads()[0].text())
+  expect second.texts(css(".contents"))
+    == ["It has 1 interruption and 0 swapped nights, for Ana, Ben, Cy."]
+  expect not second.is_visible("Merge into mine")
+  second.click("Replace mine")
+  expect last_night_shown(second) == ["Cy", "Start work at 10:00", "Disk full"]
+}
+
+test "a teammate's file adds their interruptions and swaps, and only once" {
+  shared = woken("05:00", 45)
+  var theirs = last_night([shared, woken("06:00", 10, "disk FULL")])
+  theirs.hand_over([date("2027-02-28")], "ben")
+  tab = open_with(last_night([shared, woken("00:30", 15, "Mine")]), "/team")
+  for notice in ["Added 1 interruption.", "Added 0 interruptions."] {
+    open_file(tab, json.encode(theirs))
+    tab.click("Merge into mine")
+    expect tab.is_visible(notice)
+  }
+
+  expect last_night_shown(tab) == ["Ben", "Start work at 11:30", "Mine", "Disk full", "Disk full"]
+}
+
+test "a file that isn't a diary, or breaks its limits, changes nothing" {
+  diary = last_night([woken("05:00", 45)])
+  tab = open_with(diary, "/team")
+  for text in ["", "\{}", json.encode(diary).replace(":45", ":-45")] {
+    open_file(tab, text)
+    expect tab.texts(role(:alert))
+      == ["That file isn't a diary from this page, so nothing has changed."]
+  }
+
+  expect last_night_shown(tab) == ["Cy", "Start work at 10:00", "Disk full"]
+}
+
+test "erasing asks first, and brings the sample back" {
+  tab = open_with(last_night([]), "/team")
+  tab.click("Erase this diary")
+  tab.click("Cancel")
+  expect not tab.is_visible("Start your own diary")
+  tab.click("Erase this diary")
+  tab.click("Erase it")
+  expect tab.is_visible("Start your own diary")
+}
+
+test "a saved diary that can't be read is reported, and can be downloaded" {
+  tab = open_tab("/")
+  tab.store(:unsent, "diary", "\{damaged")
+  tab.reload()
+  tab.click("Download what was saved")
+  expect tab.downloads()[0].text() == "\{damaged"
+}
