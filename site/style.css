@@ -45,13 +45,14 @@ h2 { font-family: var(--font-heading); font-size: 1.3rem; font-weight: 500; }
 .panels {
   display: grid;
   grid-template-columns: repeat(auto-fit, minmax(min(100%, 19rem), 1fr));
-  align-items: start;
   gap: 1rem;
 }
 
 .card > h2 { margin: 0; }
+.card > * { margin-block: 0; }
+.card footer { padding-top: 0; border-top: 0; }
 
-.panels > section:not(.card) { padding-top: 0; border-top: 0; }
+.entry { gap: 0.75rem; }
 
 .pair { display: grid; grid-template-columns: 1fr 1fr; align-items: start; gap: 0.75rem; }
 .pair input { width: 100%; min-width: 0; }

@@ -2,6 +2,7 @@
 .interruptions:empty { display: none; }
 
 .interruptions li { display: flex; align-items: start; gap: 0.25rem; margin: 0; padding: 0.7rem 0; }
+.interruptions li:first-child { padding-top: 0; }
 .interruptions li + li { border-top: 1px solid var(--border); }
 .interruptions li > div { display: grid; flex: 1; min-width: 0; overflow-wrap: anywhere; }
 .interruptions b { font-weight: 600; }

@@ -3,8 +3,10 @@ import icons { Icon }
 import time { Date }
 import widgets/dialog
 import widgets/toasts
+import ../rules/blame { costs }
 import ../rules/entry { Entry }
 import ../rules/night { Interruption, Night }
+import ../rules/rest { Rest }
 import ../store
 import ../words { duration, times }
 import ./entry_form { EntryForm }
@@ -18,16 +20,19 @@ action remove(date: Date, interruption: Interruption) {
   }
 }
 
-pub view Interruptions(night: Night) {
+pub view Interruptions(night: Night, rest: Rest) {
   var editing: Interruption? = none
+  live ordered = Night { ..night, interruptions: night.in_order() }
+  live notes = cost_notes(@ordered, rest)
 
   if night.interruptions.is_empty() {
     <p class="empty">"Nothing is logged, so this counts as a quiet night."</p>
   }
   <ol class="interruptions" tabindex="-1">
-    for i, interruption in night.in_order() {
+    for i, interruption in @ordered.interruptions {
       <Row
         number={i + 1}
+        cost={@notes.get(i) else ""}
         night={night}
         interruption={interruption}
         on.edit={@editing = interruption}
@@ -39,7 +44,23 @@ pub view Interruptions(night: Night) {
   }
 }
 
-view Row(number: Int, night: Night, interruption: Interruption, on.edit) {
+// The night's interruptions have to be in order. Two are merged if there's no rest between them.
+fn cost_notes(night: Night, rest: Rest) -> List<Text> {
+  (sleep, spans, charged) = (night.sleep(), night.incidents(), costs(night))
+  List.filled_by(spans.size, i => {
+    if not sleep.is_touched_by(spans[i]) {
+      return "Outside the sleeping hours, {times(sleep.hours, night.clocks)}"
+    }
+
+    cost = if charged[i] == 0 { "Cost no more rest" } else { "Cost {duration(charged[i])} of rest" }
+    is_merged = i > 0
+      and sleep.is_touched_by(spans[i - 1])
+      and not rest.stretches.any(stretch => spans[i - 1].from < stretch.from < spans[i].from)
+    if is_merged { "{cost} · merged with {i}" } else { cost }
+  })
+}
+
+view Row(number: Int, cost: Str, night: Night, interruption: Interruption, on.edit) {
   live span = interruption.span(night.clocks)
   live name = "{interruption.cause} at {interruption.at}"
 
@@ -48,13 +69,14 @@ view Row(number: Int, night: Night, interruption: Interruption, on.edit) {
     <div>
       <b>{interruption.cause}</b>
       <small class="when">"{times(@span, night.clocks)} · {duration(interruption.minutes)}"</small>
+      <small class="cost">{cost}</small>
       if not interruption.note.is_empty() { <small class="note">{interruption.note}</small> }
     </div>
-    <button class="ghost icon" aria-label="Edit {@name}" data-tip="Edit" on.click={on.edit()}>
+    <button class="ghost icon small" aria-label="Edit {@name}" data-tip="Edit" on.click={on.edit()}>
       <Icon name={icons.pencil}/>
     </button>
     <button
-      class="ghost icon"
+      class="ghost icon small"
       aria-label="Remove {@name}"
       data-tip="Remove"
       on.click={remove(night.date, interruption)}

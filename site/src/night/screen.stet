@@ -13,6 +13,7 @@ import ./entry_form { EntryForm }
 import ./interruptions { Interruptions }
 import ./timeline { Timeline }
 import ./verdict { Verdict }
+import ./working { Working }
 
 // What's typed outlasts the screen, so an entry that was begun on the wrong night isn't lost.
 var entry = Entry {}
@@ -71,9 +72,13 @@ view Report(night: Night) {
         <button class="primary">"Log it"</button>
       </EntryForm>
     </section>
-    <section class="stack">
+    <section class="card stack">
       <h2>"Interruptions"</h2>
-      <Interruptions night={night}/>
+      <Interruptions night={night} rest={@outcome.rest}/>
+    </section>
+    <section class="card stack">
+      <h2>"How it's worked out"</h2>
+      <Working night={night} outcome={@outcome}/>
     </section>
   </div>
 }

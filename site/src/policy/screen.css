@@ -1,7 +1,5 @@
 form { max-width: none; }
 
-.panels { align-items: stretch; }
-
 .eyebrow {
   margin: 0 0 -1rem;
   color: var(--muted-foreground);

@@ -56,7 +56,10 @@ fn culprit(sleep: Sleep, incidents: [Span], minute: Int) -> Size {
 // goes to the one that woke them, and a gap too short for sleep goes to the one that cut it short.
 // After the last incident, the rest of the night goes to that one.
 fn suspicion(sleep: Sleep, incident: Span, minute: Int) -> (Int, Int, Int) {
-  settled = incident.to + sleep.settling
-  if incident.from >= sleep.hours.to or settled <= sleep.hours.from { return (0, 0, 0) }
-  if settled > minute { (2, -incident.from, incident.to) } else { (1, incident.to, -incident.from) }
+  if not sleep.is_touched_by(incident) { return (0, 0, 0) }
+  if incident.to + sleep.settling > minute {
+    (2, -incident.from, incident.to)
+  } else {
+    (1, incident.to, -incident.from)
+  }
 }

@@ -29,6 +29,10 @@ pub fn Sleep.is_awake(self, incidents: [Span], minute: Int) -> Bool {
   incidents.any(incident => incident.from <= minute < incident.to + @settling)
 }
 
+pub fn Sleep.is_touched_by(self, incident: Span) -> Bool {
+  incident.from < @hours.to and incident.to + @settling > @hours.from
+}
+
 // Interruptions that come too close together for sleep have no stretch between them, which is how
 // they're merged.
 fn find_stretches(sleep: Sleep, incidents: [Span]) -> List<Span> {
