@@ -6,6 +6,7 @@ import ../layout { Layout }
 import ../local_time { shifted }
 import ../rules/entry { Entry }
 import ../rules/night { Interruption, Night }
+import ../rules/span { Span }
 import ../store
 import ../words { short_date }
 import ./cover { Cover }
@@ -61,13 +62,25 @@ view Report(night: Night) {
     Window.focus("new-at")
   }
 
+  fn pick(span: Span) {
+    @entry.set_span(span, night.clocks)
+    Window.focus("new-cause")
+  }
+
   <div class="sky dark">
     <Verdict night={night} outcome={@outcome}/>
-    <Timeline night={night} rest={@outcome.rest}/>
+    <Timeline
+      night={night}
+      rest={@outcome.rest}
+      can_pick={true}
+      draft={@entry.span(night.clocks)}
+      on.pick={pick(value)}
+    />
   </div>
   <div class="panels">
     <section class="card stack">
       <h2>"Log an interruption"</h2>
+      <p class="muted footnote">"Type the times, or drag along the night above."</p>
       <EntryForm prefix="new" night={night} entry={edit @entry} on.done={log(value)}>
         <button class="primary">"Log it"</button>
       </EntryForm>

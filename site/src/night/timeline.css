@@ -2,6 +2,8 @@
 
 .markers, .bands, .axis { position: relative; }
 
+.markers { margin-bottom: 6px; }
+
 .markers span {
   position: absolute;
   height: 22px;
@@ -14,7 +16,7 @@
 
 .bands {
   height: 84px;
-  margin: 6px 0 0;
+  margin: 0;
   padding: 0;
   border-radius: 8px;
   background: #ffffff0d;

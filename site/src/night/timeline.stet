@@ -3,25 +3,31 @@ import ../rules/clock { ClockChange }
 import ../rules/night { Night }
 import ../rules/phases { Band, Phase, bands, minutes_of }
 import ../rules/rest { Rest }
+import ../rules/span { Span }
 import ../words { duration, times }
+import ./picker { Picker }
 import ./scale { Scale }
 
-pub view Timeline(night: Night, rest: Rest) {
+// With `can_pick`, a drag along it sends `on.pick`.
+pub view Timeline(
+  night: Night,
+  rest: Rest,
+  can_pick: Bool = false,
+  draft: Span? = none,
+  on.pick: Span,
+) {
   live scale = Scale(night.sleep().hours, night.incidents())
   live drawn = bands(night, rest)
 
   <figure class="timeline">
     <Markers night={night} scale={@scale}/>
-    <ol class="bands" aria-label="The night, in order">
-      for i, band in @drawn key i {
-        <BandView
-          night={night}
-          band={band}
-          scale={@scale}
-          is_longest={band.phase == :rest and band.span.length() == rest.longest}
-        />
-      }
-    </ol>
+    if can_pick {
+      <Picker scale={@scale} clocks={night.clocks} draft={draft} on.pick={on.pick(value)}>
+        <Bands night={night} drawn={@drawn} longest={rest.longest} scale={@scale}/>
+      </Picker>
+    } else {
+      <Bands night={night} drawn={@drawn} longest={rest.longest} scale={@scale}/>
+    }
     <Axis scale={@scale} clocks={night.clocks}/>
     <figcaption class="legend">
       for phase in Phase.all {
@@ -41,6 +47,19 @@ pub view Axis(scale: Scale, clocks: ClockChange) {
       <span style.left="{scale.left(minute)}%">"{clocks.time_at(minute)}"</span>
     }
   </div>
+}
+
+view Bands(night: Night, drawn: List<Band>, longest: Int, scale: Scale) {
+  <ol class="bands" aria-label="The night, in order">
+    for i, band in drawn key i {
+      <BandView
+        night={night}
+        band={band}
+        scale={scale}
+        is_longest={band.phase == :rest and band.span.length() == longest}
+      />
+    }
+  </ol>
 }
 
 view BandView(night: Night, band: Band, scale: Scale, is_longest: Bool) {

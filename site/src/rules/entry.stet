@@ -3,6 +3,7 @@ import unicode
 import ./clock { ClockChange, ClockTime }
 import ./name { Name, read_name }
 import ./night { Interruption, Length }
+import ./span { Span }
 
 pub data Entry {
   at: Text = "",
@@ -32,6 +33,17 @@ pub fn Entry.of(logged: Interruption) -> Entry {
 
 pub fn Entry.is_ambiguous(self, clocks: ClockChange) -> Bool {
   ClockTime.read(@at) is some(time) and clocks.repeats(time.in_night())
+}
+
+pub fn Entry.span(self, clocks: ClockChange) -> Span? {
+  from = clocks.minute_of((try ClockTime.read(@at)).in_night(), is_second_time: @is_second_time)
+  Span { from, to: from + try read_length(@length) }
+}
+
+pub fn Entry.set_span(edit self, span: Span, clocks: ClockChange) {
+  @at = "{clocks.time_at(span.from)}"
+  @length = "{span.length()}"
+  @is_second_time = @is_ambiguous(clocks) and span.from >= clocks.at
 }
 
 pub fn Entry.read(self, id: Str, clocks: ClockChange, causes: [Name]) -> Interruption {
@@ -83,4 +95,13 @@ test "a length that's unclear or out of range is refused" {
 
 test "reading any entry never panics" (entry: Entry, clocks: ClockChange) {
   _ = entry.read("id", clocks, []) catch _ { return }
+}
+
+test "a span in the hour that's repeated reads back as the same hour" {
+  autumn = ClockChange { at: 14 * 60, shift: -60 }
+  for from in [13 * 60 + 30, 14 * 60 + 30] {
+    var entry = Entry {}
+    entry.set_span(Span { from, to: from + 10 }, autumn)
+    expect entry.at == "01:30" and entry.span(autumn) == Span { from, to: from + 10 }
+  }
 }
