@@ -20,7 +20,7 @@ h2 { font-family: var(--font-heading); font-size: 1.3rem; font-weight: 500; }
 .sky {
   display: grid;
   gap: 1.75rem;
-  padding: clamp(1.1rem, 3vw, 2rem);
+  padding: 2rem clamp(1.1rem, 3vw, 2rem) clamp(1.1rem, 3vw, 2rem);
   border-radius: 18px;
   color: #eef0ff;
   --muted-foreground: #b4b9e4;
@@ -44,7 +44,7 @@ h2 { font-family: var(--font-heading); font-size: 1.3rem; font-weight: 500; }
 
 .panels {
   display: grid;
-  grid-template-columns: repeat(auto-fit, minmax(min(100%, 19rem), 1fr));
+  grid-template-columns: repeat(auto-fit, minmax(min(100%, 18rem), 1fr));
   gap: 1rem;
 }
 
@@ -79,7 +79,11 @@ h2 { font-family: var(--font-heading); font-size: 1.3rem; font-weight: 500; }
 .footnote { font-size: 0.87rem; }
 
 .named { display: inline-flex; align-items: center; gap: 0.6rem; }
-.named b { font-weight: 600; }
+.named b { font-weight: 600; overflow-wrap: anywhere; white-space: normal; }
 
 /* This dialog is drawn inside a table's cell, and would inherit the cell's layout. */
 dialog.rename { text-align: start; white-space: normal; overflow-wrap: anywhere; }
+
+/* All six screens have to fit along the bottom of a phone. */
+@media (width < 480px) { .shell nav a { flex: 1 1 0; min-width: 0; padding-inline: 0; } }
+@media (width < 400px) { .segmented button { padding-inline: 0.4rem; font-size: 0.87rem; } }

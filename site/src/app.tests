@@ -1,8 +1,45 @@
 import test_tabs { css, open_tab }
+import ./pages { open_with, team }
+import ./rules/fixtures { date, woken }
 
 with test_tabs
 
+const screens: List<Text> = ["/", "/calendar", "/burden", "/causes", "/policy", "/team"]
+
 test "a first visit shows the sample team's last night" {
   tab = open_tab("/")
-  expect tab.texts(css("h1")) == ["Last night"]
+  expect tab.texts(css("h1, .cover b, .start h2")) == ["Last night", "Priya", "Start work at 11:00"]
+}
+
+test "every screen fits a small phone, even with long names" {
+  set_time_limit(120s)
+  long = "W".repeat(200)
+  var diary =
+    team([("2027-02-27", woken("03:00", 5, long)), ("2027-02-28", woken("12:10", 720, long))])
+  diary.hand_over([date("2027-02-28")], long)
+  tab = open_with(diary)
+  tab.resize(340, 700)
+  for address in screens {
+    tab.visit(address)
+    last_link = tab.bounding_box(css("nav a:last-child"))
+    expect not tab.overflows_horizontally(css("html")) and last_link.x + last_link.width <= 340.0
+  }
+}
+
+test "odd addresses still get a screen" {
+  set_time_limit(120s)
+  tab = open_tab("/nowhere")
+  expect tab.is_visible("There's nothing at this address")
+  for address in [
+    "/?night=0000-01-01", "/?night=9999-12-31", "/?night=soon", "/calendar?month=0000-01",
+    "/calendar?month=9999-12",
+  ] {
+    tab.visit(address)
+    expect tab.count(css("h1")) == 1
+  }
+}
+
+test "random use never breaks the page" {
+  set_time_limit(120s)
+  open_tab(each("/", "/policy", "/team")).run_random_steps(40)
 }

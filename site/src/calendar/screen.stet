@@ -19,7 +19,7 @@ view CalendarScreen(month: YearMonth? = none) at "/calendar" in Layout {
   <header>
     <hgroup>
       <h1>{locale.date(@first, :month_and_year)}</h1>
-      <p>"Each night is under the day that it begins. Open one to log it or to swap it."</p>
+      <p>"Open a night to log or swap it."</p>
     </hgroup>
     <div class="row">
       <a
@@ -51,7 +51,7 @@ view CalendarScreen(month: YearMonth? = none) at "/calendar" in Layout {
     <span><i class="grade-disturbed"></i>{Grade.disturbed.label}</span>
     <span><i class="grade-bad"></i>{Grade.bad.label}</span>
     <span><Icon name={icons.arrow_left_right}/>" Swapped"</span>
-    <span>"The strip is the night itself, and the figure is its longest rest."</span>
+    <span>"The strip is the night itself" <span class="wide-only">", and the figure is its longest rest"</span> "."</span>
   </p>
 }
 

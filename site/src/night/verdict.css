@@ -23,3 +23,5 @@ h2 strong {
 .figures div { display: grid; align-content: space-between; }
 .figures dt { color: var(--muted-foreground); font-size: 0.85rem; font-weight: 400; }
 .figures dd { margin: 0; font: 400 clamp(1.35rem, 3vw, 1.9rem)/1.3 var(--font-heading); white-space: nowrap; }
+
+@media (width < 480px) { .figures { display: grid; grid-template-columns: repeat(3, 1fr); gap: 0.5rem; width: 100%; } }

@@ -15,5 +15,5 @@ form { max-width: none; }
 .waiting { min-height: 28rem; }
 
 .scope { align-items: center; padding-top: 0; border-top: 0; }
-.scope label { margin-inline-end: auto; }
+.scope label { flex: 1 1 20rem; }
 .scope input[type=date] { width: auto; }

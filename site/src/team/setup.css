@@ -9,5 +9,5 @@
   background: light-dark(#fff3d6, #372f1b);
 }
 
-.sample p { margin: 0; }
+.sample p { flex: 1 1 18rem; max-width: none; margin: 0; }
 .sample button { background: var(--foreground); color: var(--background); }

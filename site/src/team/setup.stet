@@ -14,7 +14,7 @@ pub view SampleNotice() {
   <aside class="sample">
     <p>
       <b>"This is a sample team. "</b>
-      "Try anything you like, since none of it goes into your own diary."
+      "Log when the pager woke them, and see what rest was left. Nothing here goes into your own diary."
     </p>
     <button on.click={@is_starting = true}>"Start your own diary"</button>
   </aside>
