@@ -117,3 +117,16 @@ test "a night that hasn't begun, or that nobody covered, has no form" {
   tab.visit("/?night=2027-02-16")
   expect tab.is_visible("Nobody was on the rota for this night.") and not tab.is_visible("Log it")
 }
+
+test "a double click on Remove takes only one interruption" {
+  tab = open_with(last_night([woken("01:00", 5), woken("05:00", 5)]))
+  tab.double_click("Remove Disk full at 01:00")
+  expect rows(tab) == ["Disk full", "05:00–05:05 · 5m"]
+}
+
+test "the page says so when a save fails" {
+  tab = open_with(team())
+  tab.set_storage_full(true)
+  log(tab, "05:00", "5", "Disk full")
+  expect tab.has_text(css("body"), "Your changes couldn't be saved on this device.")
+}

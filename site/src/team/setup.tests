@@ -49,3 +49,13 @@ test "a diary isn't started without people, a turn length and a sensible date" {
     expect tab.is_visible("Start the diary")
   }
 }
+
+test "an Undo that's left over from the sample adds nothing to the new diary" {
+  tab = open_tab("/")
+  tab.click("Remove Billing export stalls at 02:10")
+  tab.click("Start your own diary")
+  tab.type("Add people", "Ana")
+  tab.click("Start the diary")
+  tab.click("Undo")
+  expect tab.is_visible("Nothing is logged, so this counts as a quiet night.")
+}
