@@ -51,7 +51,10 @@ view CalendarScreen(month: YearMonth? = none) at "/calendar" in Layout {
     <span><i class="grade-disturbed"></i>{Grade.disturbed.label}</span>
     <span><i class="grade-bad"></i>{Grade.bad.label}</span>
     <span><Icon name={icons.arrow_left_right}/>" Swapped"</span>
-    <span>"The strip is the night itself" <span class="wide-only">", and the figure is its longest rest"</span> "."</span>
+    <span>
+      "The strip is the night itself"
+      <span class="wide-only">", and the figure is its longest rest"</span> "."
+    </span>
   </p>
 }
 

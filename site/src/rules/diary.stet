@@ -100,23 +100,6 @@ pub fn Diary.add(edit self, date: Date, interruption: Interruption) {
   @log[date] = @interruptions_on(date) + [interruption]
 }
 
-// Adding an interruption to the diary makes no night any better, on that date or on another.
-pub fn adding_to_diary_never_helps(
-  diary: Diary,
-  date: Date,
-  interruption: Interruption,
-  any_date: Date,
-  clocks: ClockChange,
-) -> ProofOnly<Bool> {
-  claim result
-
-  var changed = copy diary
-  changed.add(date, interruption)
-  (before, after) = (diary.night(any_date, clocks), changed.night(any_date, clocks))
-  proof adding_never_helps(before, after)
-  proof_only(is_no_better(after.assess(), before.assess()))
-}
-
 pub fn Diary.remove(edit self, date: Date, id: Str) {
   if edit @log.get(date) is some(logged) { logged.retain(it => it.id != id) }
 }
@@ -125,6 +108,24 @@ pub fn Diary.remove(edit self, date: Date, id: Str) {
 pub fn Diary.save(edit self, date: Date, interruption: Interruption) {
   @remove(date, interruption.id)
   @add(date, interruption)
+}
+
+// Saving a new interruption makes no night any better, on that date or on another.
+pub fn adding_to_diary_never_helps(
+  diary: Diary,
+  date: Date,
+  interruption: Interruption,
+  any_date: Date,
+  clocks: ClockChange,
+) -> ProofOnly<Bool> {
+  require diary.interruptions_on(date).all(logged => logged.id != interruption.id)
+  claim result
+
+  var changed = copy diary
+  changed.save(date, interruption)
+  (before, after) = (diary.night(any_date, clocks), changed.night(any_date, clocks))
+  proof adding_never_helps(before, after)
+  proof_only(is_no_better(after.assess(), before.assess()))
 }
 
 pub fn Diary.hand_over(edit self, dates: [Date], person: Name) {

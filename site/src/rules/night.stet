@@ -69,6 +69,10 @@ pub fn Night.assess(self) -> Outcome {
     if incident.from < @usual_start() { incident.to <= @usual_start() + result.recovery.delay }
   }
 
+  claim result.rest == measure(@sleep(), @incidents())
+  claim result.toll.lost == result.rest.lost
+  claim result.toll.shortfall == max(0, @needed_rest() - result.rest.longest)
+  claim result.recovery == recover(@policy, result.toll)
   claim (result.grade == :bad) == (result.rest.longest < @needed_rest())
 
   incidents = @incidents()

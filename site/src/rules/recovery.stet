@@ -41,6 +41,10 @@ pub fn recover(policy: Policy, toll: Toll) -> Recovery {
   claim result.time_off * 100 >= toll.lost * policy.time_off_percent
   claim if toll.lost > 0 { result.time_off >= policy.least_time_off } else { result.time_off == 0 }
 
+  // Nor does it ever add a whole step.
+  claim (result.time_off - policy.step) * 100
+    < max(toll.lost * policy.time_off_percent, policy.least_time_off * 100)
+
   delay = round_up(max(toll.lost, max(toll.shortfall, toll.overrun)), policy.step)
   reading = policy.hours.usual_start.next_day() + delay
   is_day_off = reading > policy.hours.latest_start.next_day()
