@@ -1,6 +1,8 @@
 import test_tabs { css, open_tab }
 import ./pages { open_with, team }
+import ./rules/diary { Diary }
 import ./rules/fixtures { date, woken }
+import ./rules/rota { Rota }
 
 with test_tabs
 
@@ -42,4 +44,19 @@ test "odd addresses still get a screen" {
 test "random use never breaks the page" {
   set_time_limit(120s)
   open_tab(each("/", "/policy", "/team")).run_random_steps(40)
+}
+
+test "ten years of busy nights can all be shown" {
+  set_time_limit(120s)
+  start = date("2017-03-01")
+  var diary = Diary("Europe/London", start, Rota { order: ["Ana", "Ben", "Cy"], nights_each: 7 })
+  for night in start.through(date("2027-02-28")) {
+    diary.add(night, woken("05:00", 45, "Cause {night.day}"))
+  }
+
+  tab = open_with(diary, "/causes")
+  tab.click("All")
+  expect tab.has_text(css(".headline p"), "of the 3652h that was lost")
+  tab.click("Burden")
+  expect tab.has_text(css(".headline p"), " in 3652 covered.")
 }
