@@ -16,10 +16,13 @@ action remove(date: Date, interruption: Interruption) {
 
   was_sample = store.diary.is_sample
   store.remove_interruption(date, interruption.id)
-  is_undone = await toasts.show_with_button("Removed {interruption.cause} at {interruption.at}.", "Undo")
+  is_undone =
+    await toasts.show_with_button("Removed {interruption.cause} at {interruption.at}.", "Undo")
 
   // The toast can outlast the sample, whose interruptions mustn't reach a real diary.
-  if is_undone and store.diary.is_sample == was_sample { store.save_interruption(date, interruption) }
+  if is_undone and store.diary.is_sample == was_sample {
+    store.save_interruption(date, interruption)
+  }
 }
 
 pub view Interruptions(night: Night, rest: Rest) {
@@ -66,11 +69,6 @@ view Row(number: Int, cost: Str, night: Night, interruption: Interruption, on.ed
   live span = interruption.span(night.clocks)
   live name = "{interruption.cause} at {interruption.at}"
 
-  // The next row slides under the pointer, so the second half of a double click would take it too.
-  fn remove_once(click: PointerEvent) {
-    if click.click_count < 2 { remove(night.date, interruption) }
-  }
-
   <li>
     <span class="number-mark" aria-hidden="true">"{number}"</span>
     <div>
@@ -86,7 +84,7 @@ view Row(number: Int, cost: Str, night: Night, interruption: Interruption, on.ed
       class="ghost icon small"
       aria-label="Remove {@name}"
       data-tip="Remove"
-      on.click={remove_once(event)}
+      on.click={remove(night.date, interruption)}
     >
       <Icon name={icons.trash}/>
     </button>
