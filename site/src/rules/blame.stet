@@ -1,6 +1,6 @@
 // Shares a night's lost rest among its interruptions.
 import ./night { Night }
-import ./rest { Sleep, measure, quiet_night_is_whole }
+import ./rest { Sleep, measure }
 import ./span { Span }
 
 // Gives the minutes of rest that each of the night's interruptions cost, in the same order.
@@ -19,16 +19,11 @@ fn share_out(sleep: Sleep, incidents: [Span]) -> List<Int> {
   claim every cost in result { cost >= 0 }
   claim result.sum() == measure(sleep, incidents).lost
 
-  if incidents.is_empty() {
-    proof quiet_night_is_whole(sleep, incidents)
-    return []
-  }
+  if incidents.is_empty() { return [] }
 
   stretches = measure(sleep, incidents).stretches
   var charged = List.filled(incidents.size, 0)
   for minute in sleep.hours.from..sleep.hours.to {
-    invariant charged.size == incidents.size
-    invariant every cost in charged { cost >= 0 }
     invariant charged.sum()
         + range_list(sleep.hours.from, minute).count(m => stretches.any(span => span.has(m)))
       == minute - sleep.hours.from

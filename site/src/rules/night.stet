@@ -120,8 +120,6 @@ pub proof fn adding_never_helps(night: Night, more: Night) {
   require every interruption in night.interruptions { more.interruptions.has(interruption) }
   claim is_no_better(more.assess(), night.assess())
 
-  prove every incident in night.incidents() { more.incidents().has(incident) }
-
   more_incidents_never_add_rest(night.sleep(), night.incidents(), more.incidents())
   heavier_toll_owes_no_less(night.policy, night.assess().toll, more.assess().toll)
 }

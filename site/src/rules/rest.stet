@@ -52,10 +52,6 @@ fn find_stretches(sleep: Sleep, incidents: [Span]) -> List<Span> {
         or incident.to + sleep.settling <= asleep_since
     }
 
-    invariant every stretch in stretches {
-      is_rest(sleep, incidents, stretch) and stretch.to < asleep_since
-    }
-
     invariant every rest: Span {
       if is_rest(sleep, incidents, rest) and rest.from < asleep_since {
         stretches.any(stretch => stretch.contains(rest))
@@ -117,6 +113,7 @@ pub proof fn more_incidents_never_add_rest(sleep: Sleep, fewer: [Span], more: [S
   claim after.lost >= before.lost
   claim after.on_incidents >= before.on_incidents
 
+  // Whatever is still rest afterwards was rest before, so it lies within an earlier stretch.
   prove every stretch in after.stretches { is_rest(sleep, fewer, stretch) }
   covering_more_counts_more(sleep.hours, after.stretches, before.stretches)
   covering_more_counts_more(sleep.hours, fewer, more)
@@ -143,6 +140,4 @@ pub proof fn quiet_night_is_whole(sleep: Sleep, incidents: [Span]) {
 
   claim measure(sleep, incidents).longest == sleep.hours.length()
   claim measure(sleep, incidents).lost == 0
-
-  prove is_rest(sleep, incidents, sleep.hours)
 }

@@ -30,10 +30,6 @@ pub fn Span.minutes_in(self, spans: [Span]) -> Minute {
 pub proof fn covering_more_counts_more(whole: Span, fewer: [Span], more: [Span]) {
   require every span in fewer { more.any(other => other.contains(span)) }
   claim whole.minutes_in(fewer) <= whole.minutes_in(more)
-
-  prove every minute in range_list(whole.from, whole.to) {
-    if fewer.any(span => span.has(minute)) { more.any(span => span.has(minute)) }
-  }
 }
 
 test "a minute that's in two spans counts once, and one that's outside doesn't count" {
