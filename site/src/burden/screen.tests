@@ -42,6 +42,9 @@ test "each bar is a night in its person's row, and opens that night" {
   bars = tab.bounding_boxes(css("{bens} i"))
   row = tab.bounding_box(css(bens))
   expect (bars[1].x - row.x - row.width * 2.0 / 12.0).abs() < 1.0
+  expect (
+    tab.bounding_box(css(".months span", text: "Feb 22")).x - row.x - row.width * 5.0 / 12.0
+  ).abs() < 1.0
   expect bars[2].height < bars[0].height < bars[4].height < bars[1].height
 
   tab.click("Fri, Feb 19: bad, 1h 45m lost")

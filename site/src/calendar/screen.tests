@@ -1,5 +1,6 @@
 import test_tabs { css }
 import ../pages { open_with, team }
+import ../rules/diary { Diary }
 import ../rules/fixtures { date, woken }
 
 with test_tabs
@@ -27,4 +28,12 @@ test "nights to come have a person but no grade, and sit under their weekdays" {
   expect tab.is_visible("Mon, Mar 1: Ana") and tab.count(css("[data-grade]")) == 0
   tab.click("Next month")
   expect tab.bounding_box("Thu, Apr 1: Ana").x == tab.bounding_box(css(".weekday", text: "Thu")).x
+}
+
+test "the night when the clocks go back has its extra hour" {
+  tab = open_with(
+    Diary { ..team([("2026-10-24", woken("23:00", 45))]), zone: "Europe/London" },
+    "/calendar?month=2026-10",
+  )
+  expect tab.texts(css("[data-grade] small")) == ["8h"]
 }

@@ -52,3 +52,12 @@ test "a night from before the rota can be given to someone, and then logged" {
   tab.click("Save the swap")
   expect cover_on(tab, "2027-02-10") == "Ana on call" and tab.is_visible("Log it")
 }
+
+test "only the giver's own nights are offered, and only the taker's in return" {
+  tab = open_with(team(), "/?night=2027-02-27")
+  tab.click("Swap")
+  expect tab.count(css("dialog label:nth-of-type(2) option")) == 2
+  tab.type("Which nights", "Sat, Feb 27 to Sun, Feb 28")
+  expect tab.texts(css("dialog label:nth-of-type(3) option"))[..3]
+    == ["Nothing", "Wed, Feb 17 to Thu, Feb 18", "Tue, Feb 23 to Wed, Feb 24"]
+}

@@ -41,7 +41,8 @@ test "bands and markers are drawn under the hours that they belong to" {
   expect not markers[0].overlaps(markers[1])
 }
 
-test "the timeline stretches to take in an incident from the evening" {
-  tab = open_with(last_night([woken("20:10", 30)]))
-  expect tab.texts(css(".axis span")).first() == "21:00"
+test "the timeline stretches to take in incidents from the evening and the morning" {
+  tab = open_with(last_night([woken("21:10", 30), woken("08:00", 45)]))
+  hours = tab.texts(css(".axis span"))
+  expect (hours.first(), hours.last()) == ("22:00", "08:00")
 }

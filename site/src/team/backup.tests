@@ -69,3 +69,9 @@ test "a saved diary that can't be read is reported, and can be downloaded" {
   tab.click("Download what was saved")
   expect tab.downloads()[0].text() == "\{damaged"
 }
+
+test "a copy of the sample can't be merged into a real diary" {
+  tab = open_with(last_night([]), "/team")
+  open_file(tab, json.encode(Diary { ..last_night([]), is_sample: true }))
+  expect tab.is_visible("Replace mine") and not tab.is_visible("Merge into mine")
+}

@@ -1,5 +1,6 @@
+import json
 import test_tabs { BrowserTab, css, open_tab, role }
-import ../pages { log }
+import ../pages { log, team }
 
 with test_tabs
 
@@ -58,4 +59,12 @@ test "an Undo that's left over from the sample adds nothing to the new diary" {
   tab.click("Start the diary")
   tab.click("Undo")
   expect tab.is_visible("Nothing is logged, so this counts as a quiet night.")
+}
+
+test "a diary that another tab has just started isn't overwritten" {
+  tab = open_setup()
+  tab.type("Add people", "Zoe")
+  tab.store(:unsent, "diary", json.encode(team()), is_heard: false)
+  tab.click("Start the diary")
+  expect tab.texts(css(".cover b")) == ["Cy"]
 }
