@@ -72,6 +72,7 @@ pub fn Night.assess(self) -> Outcome {
   claim result.rest == measure(@sleep(), @incidents())
   claim result.toll.lost == result.rest.lost
   claim result.toll.shortfall == max(0, @needed_rest() - result.rest.longest)
+  claim result.toll.overrun == overrun_past(@usual_start(), @incidents())
   claim result.recovery == recover(@policy, result.toll)
   claim (result.grade == :bad) == (result.rest.longest < @needed_rest())
 
