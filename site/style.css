@@ -49,7 +49,7 @@ h2 { font-family: var(--font-heading); font-size: 1.3rem; font-weight: 500; }
 }
 
 .card > h2 { margin: 0; }
-.card > * { margin-block: 0; }
+.card > :not(dialog) { margin-block: 0; }
 .card footer { padding-top: 0; border-top: 0; }
 
 .entry { gap: 0.75rem; }
@@ -87,3 +87,4 @@ dialog.rename { text-align: start; white-space: normal; overflow-wrap: anywhere;
 /* All six screens have to fit along the bottom of a phone. */
 @media (width < 480px) { .shell nav a { flex: 1 1 0; min-width: 0; padding-inline: 0; } }
 @media (width < 400px) { .segmented button { padding-inline: 0.4rem; font-size: 0.87rem; } }
+@media (720px <= width < 880px) { .shell nav svg { display: none; } }

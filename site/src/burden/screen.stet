@@ -62,16 +62,16 @@ view BurdenTable(ranked: List<Burden>) {
 
   live columns = [
     column("burden.person", "Person"),
-    column("bad_share", "Share of bad nights", width: 200),
-    column("burden.bad", "Bad nights"),
-    column("burden.nights", "Nights covered"),
-    column("burden.swapped_in", "Taken in swaps"),
-    column("lost_per_night", "Rest lost a night"),
-    column("burden.time_off", "Time off earned"),
+    column("bad_share", "Share of bad nights", width: 185),
+    column("burden.bad", "Bad", width: 70),
+    column("burden.nights", "Covered", width: 100),
+    column("burden.swapped_in", "By swap", width: 100),
+    column("lost_per_night", "Lost a night", width: 125),
+    column("burden.time_off", "Time off", width: 100),
   ]
   live table = data_table.table(@rows, row => row.burden.person, @columns, is_paged: false)
 
-  <data_table.Table table={@table} label="Burden by person">
+  <data_table.Table table={@table} label="Burden by person" class="in-pane">
     view cell(row, field) {
       burden = row.burden
       match field {

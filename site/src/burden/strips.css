@@ -11,7 +11,7 @@ b { overflow: hidden; font-weight: 500; text-overflow: ellipsis; white-space: no
 .strip { position: relative; height: 44px; border-bottom: 1px solid #ffffff26; }
 .strip a { position: absolute; inset-block: 0; display: flex; align-items: end; }
 .strip a:hover { background: #ffffff1f; }
-.strip i { width: 80%; min-width: 1px; border-radius: 2px 2px 0 0; }
+.strip i { width: 80%; min-width: 1px; max-width: 2rem; border-radius: 2px 2px 0 0; }
 
 .months { position: relative; grid-column: 2; height: 1.4rem; }
 

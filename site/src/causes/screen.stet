@@ -54,16 +54,16 @@ view Headline(ranked: List<Cause>, total: Int) {
 view CauseTable(ranked: List<Cause>, total: Int) {
   live columns = [
     column("name", "Cause", cell_class: "wrap"),
-    column("share", "Share of lost rest", width: 200, numeric: true, has_data: false),
-    column("lost", "Rest lost"),
-    column("nights", "Nights"),
-    column("times", "Interruptions"),
-    column("last_seen", "Last seen", numeric: true),
+    column("share", "Share of lost rest", width: 185, numeric: true, has_data: false),
+    column("lost", "Rest lost", width: 110),
+    column("nights", "Nights", width: 90),
+    column("times", "Times", width: 85),
+    column("last_seen", "Last seen", width: 130, numeric: true),
     data_table.actions_column("Rename"),
   ]
   live table = data_table.table(ranked, cause => cause.name, @columns, is_paged: false)
 
-  <data_table.Table table={@table} label="Rest lost by cause">
+  <data_table.Table table={@table} label="Rest lost by cause" class="in-pane">
     view cell(cause, field) {
       match field {
         "name" => <span class="named">

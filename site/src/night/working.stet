@@ -14,7 +14,7 @@ pub view Working(night: Night, outcome: Outcome) {
     <button on.click={await copy_message(message(night, outcome))}>
       <Icon name={icons.clipboard}/>"Copy a note for the team"
     </button>
-    <a class="button ghost" href="/policy">"See the policy"</a>
+    <a href="/policy">"See the policy"</a>
   </div>
 }
 
