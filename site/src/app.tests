@@ -1,7 +1,8 @@
 import test_tabs { css, open_tab }
-import ./pages { open_with, team }
+import ./pages { open_with, table_rows, team }
 import ./rules/diary { Diary }
 import ./rules/fixtures { date, woken }
+import ./rules/policy { Policy, standard }
 import ./rules/rota { Rota }
 
 with test_tabs
@@ -11,6 +12,35 @@ const screens: List<Text> = ["/", "/calendar", "/burden", "/causes", "/policy", 
 test "a first visit shows the sample team's last night" {
   tab = open_tab("/")
   expect tab.texts(css("h1, .cover b, .start h2")) == ["Last night", "Priya", "Start work at 11:00"]
+}
+
+// The same call-out comes under three policies. It loses 1h, 1h 15m and then 45m, and is only a bad
+// night under the second.
+test "every screen judges a night by the policy that it had" {
+  var diary = team(["2027-02-18", "2027-02-20", "2027-02-22"].map(it => (it, woken("05:00", 45))))
+  strict = Policy { ..standard, settling: 30, needed_rest: 7 * 60, time_off_percent: 200 }
+  diary.set_policy(date("2027-02-20"), strict)
+  diary.set_policy(date("2027-02-21"), Policy { ..standard, settling: 0 })
+
+  tab = open_with(diary, "/?night=2027-02-20")
+  expect tab.texts(css(".figures dd")) == ["6h", "1h 15m", "2h 30m"]
+  tab.click("Calendar")
+  for label in [
+    "Thu, Feb 18: Ana, disturbed",
+    "Sat, Feb 20: Ben, bad",
+    "Mon, Feb 22: Cy, disturbed",
+  ] {
+    expect tab.is_visible(label)
+  }
+
+  tab.click("Burden")
+  expect table_rows(tab) == [
+    "Ben | 25% | 1 | 4 | 0 | 19m | 2h 30m",
+    "Ana | 0% | 0 | 4 | 0 | 15m | 1h",
+    "Cy | 0% | 0 | 4 | 0 | 11m | 45m",
+  ]
+  tab.click("Causes")
+  expect table_rows(tab) == ["Disk full | 100% | 3h | 3 | 3 | Feb 22, 2027"]
 }
 
 test "every screen fits a small phone, even with long names" {

@@ -42,6 +42,14 @@ pub fn Diary.policy_on(self, date: Date) -> Policy { @policies.on(date)?.value e
 pub fn Diary.interruptions_on(self, date: Date) -> List<Interruption> { @log.get(date) else [] }
 
 pub fn Diary.night(self, date: Date, clocks: ClockChange) -> Night {
+  claim result.date == date and result.clocks == clocks
+  claim result.interruptions == (@log.get(date) else [])
+  claim result.policy == (@policies.on(date)?.value else standard)
+
+  // A swap overrides the rota.
+  claim result.rostered == @rostered(date)
+  claim result.covered_by == if @swaps.has(date) { @swaps.get(date) } else { @rostered(date) }
+
   Night {
     date,
     rostered: @rostered(date),
@@ -54,6 +62,11 @@ pub fn Diary.night(self, date: Date, clocks: ClockChange) -> Night {
 
 pub fn Diary.nights(self, dates: [Date], changes: Map<Date, ClockChange>) -> List<Night> {
   claim result.map(night => night.date) == dates
+
+  // Each is the very night that the Night screen shows, so no two screens can disagree.
+  claim every night in result {
+    night == @night(night.date, changes.get(night.date) else ClockChange {})
+  }
 
   // A swap overrides the rota.
   claim every night in result {
@@ -159,4 +172,25 @@ pub fn Diary.set_policy(edit self, from: Date, policy: Policy) {
   claim identical(self, Diary { ..old self, policies: @policies })
 
   @policies.set_from(from, policy)
+}
+
+// A new policy reaches every night from its date on, and leaves each earlier one just as it was.
+pub fn new_policy_spares_earlier_nights(
+  diary: Diary,
+  from: Date,
+  policy: Policy,
+  dates: [Date],
+  changes: Map<Date, ClockChange>,
+) -> ProofOnly<Bool> {
+  claim result
+
+  var changed = copy diary
+  changed.set_policy(from, policy)
+  (before, after) = (diary.nights(dates, changes), changed.nights(dates, changes))
+  proof_only(
+    every i,
+    night in before {
+      after[i] == if night.date < from { night } else { Night { ..night, policy } }
+    },
+  )
 }
