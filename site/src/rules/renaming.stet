@@ -1,22 +1,100 @@
 // Corrects a name everywhere that the diary has it.
+import time { Date }
+import ./clock { ClockChange }
 import ./diary { Diary }
+import ./history { Dated, History }
 import ./name { Name }
+import ./night { Interruption }
+import ./rota { Rota }
+
+spec fn renamed(name: Name, from: Name, to: Name) -> Name {
+  if name == from { to } else { name }
+}
 
 pub fn rename_person(edit diary: Diary, from: Name, to: Name) {
-  for edit change in diary.rotas.changes {
-    change.value.order = change.value.order.map(person => if person == from { to } else { person })
+  // All their nights follow them, under every rota that there has been, and nobody else's moves.
+  claim every date: Date {
+    diary.rostered(date) == (old diary).rostered(date).map(person => renamed(person, from, to))
   }
 
-  for _, edit person in diary.swaps {
+  claim every date: Date {
+    diary.covered_by(date) == (old diary).covered_by(date).map(person => renamed(person, from, to))
+  }
+
+  claim identical(diary, Diary { ..old diary, rotas: diary.rotas, swaps: diary.swaps })
+
+  rename_in_rotas(edit diary.rotas, from, to)
+  rename_in_swaps(edit diary.swaps, from, to)
+}
+
+fn rename_in_rotas(edit rotas: History<Rota>, from: Name, to: Name) {
+  claim every date: Date {
+    rotas.on(date) == (old rotas).on(date).map(it => with_person_renamed(it, from, to))
+  }
+
+  rotas.changes = rotas.changes.map(change => with_person_renamed(change, from, to))
+}
+
+fn with_person_renamed(rota: Dated<Rota>, from: Name, to: Name) -> Dated<Rota> {
+  order = rota.value.order.map(person => if person == from { to } else { person })
+  Dated { ..rota, value: Rota { ..rota.value, order } }
+}
+
+fn rename_in_swaps(edit swaps: Map<Date, Name>, from: Name, to: Name) {
+  claim every date: Date {
+    swaps.get(date) == (old swaps).get(date).map(person => renamed(person, from, to))
+  }
+
+  for _, edit person in swaps {
     if person == from { person = to }
   }
 }
 
 // Giving a cause the name of another counts the two together from then on.
 pub fn rename_cause(edit diary: Diary, from: Name, to: Name) {
-  for _, edit logged in diary.log {
-    for edit interruption in logged {
-      if interruption.cause == from { interruption.cause = to }
-    }
+  claim every date: Date {
+    diary.interruptions_on(date) == with_cause_renamed((old diary).interruptions_on(date), from, to)
   }
+
+  claim identical(diary, Diary { ..old diary, log: diary.log })
+
+  for _, edit logged in diary.log { logged = with_cause_renamed(logged, from, to) }
+}
+
+fn with_cause_renamed(logged: [Interruption], from: Name, to: Name) -> List<Interruption> {
+  claim result.size == logged.size
+  claim every i, it in logged {
+    result[i] == Interruption { ..it, cause: renamed(it.cause, from, to) }
+  }
+
+  logged.map(it => Interruption { ..it, cause: if it.cause == from { to } else { it.cause } })
+}
+
+pub fn renaming_a_person_keeps_the_figures(
+  diary: Diary,
+  from: Name,
+  to: Name,
+  date: Date,
+  clocks: ClockChange,
+) -> Bool {
+  claim result
+
+  var changed = copy diary
+  rename_person(edit changed, from, to)
+  changed.night(date, clocks).assess() == diary.night(date, clocks).assess()
+}
+
+pub fn renaming_a_cause_keeps_the_figures(
+  diary: Diary,
+  from: Name,
+  to: Name,
+  date: Date,
+  clocks: ClockChange,
+) -> Bool {
+  claim result
+
+  var changed = copy diary
+  rename_cause(edit changed, from, to)
+  prove changed.night(date, clocks).incidents() == diary.night(date, clocks).incidents()
+  changed.night(date, clocks).assess() == diary.night(date, clocks).assess()
 }

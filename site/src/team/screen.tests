@@ -1,6 +1,6 @@
 import test_tabs { css, wait }
 import ../pages { open_with, table_rows, team }
-import ../rules/fixtures { date }
+import ../rules/fixtures { date, woken }
 
 with test_tabs
 
@@ -56,5 +56,20 @@ test "a renamed person keeps their turns and their swaps, and can't take another
     "Benji | 0% | 0 | 5 | 1 | 0m | 0m",
     "Ana | 0% | 0 | 3 | 0 | 0m | 0m",
     "Cy | 0% | 0 | 4 | 0 | 0m | 0m",
+  ]
+}
+
+test "a renamed person keeps the nights that they had under an earlier rota" {
+  var diary = team([("2027-02-19", woken("03:00", 5)), ("2027-02-25", woken("05:00", 45))])
+  diary.set_rota(date("2027-02-25"), Rota { order: ["Ben", "Ana"], nights_each: 1 })
+  tab = open_with(diary, "/team")
+  tab.click("Rename Ben")
+  tab.type("New name", "Benji")
+  tab.click("Save")
+  tab.click("Burden")
+  expect table_rows(tab) == [
+    "Benji | 25% | 1 | 4 | 0 | 20m | 1h 30m",
+    "Ana | 0% | 0 | 6 | 0 | 0m | 0m",
+    "Cy | 0% | 0 | 2 | 0 | 0m | 0m",
   ]
 }
