@@ -146,6 +146,10 @@ pub fn Diary.hand_over(edit self, dates: [Date], person: Name) {
     @covered_by(date) == if dates.has(date) { some(person) } else { (old self).covered_by(date) }
   }
 
+  claim every date: Date {
+    dates.has(date) or @swaps.get(date) == (old self).swaps.get(date)
+  }
+
   claim identical(self, Diary { ..old self, swaps: @swaps })
 
   for date in dates {

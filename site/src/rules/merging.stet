@@ -1,38 +1,127 @@
 // Takes in what a teammate has logged in their own copy of the diary.
+import time { Date }
+import ./clock { ClockChange }
 import ./diary { Diary }
-import ./name { read_name }
-import ./night { Interruption }
+import ./name { Name, is_spelling_of, read_name }
+import ./night { Interruption, adding_never_helps, is_no_better }
+
+// An interruption arrives whole. Only its cause may take this diary's spelling.
+spec fn is_copy_of(taken: Interruption, theirs: Interruption) -> Bool {
+  taken == Interruption { ..theirs, cause: taken.cause }
+    and is_spelling_of(taken.cause, theirs.cause)
+}
+
+spec fn is_merge_of(merged: [Interruption], mine: [Interruption], theirs: [Interruption]) -> Bool {
+  // All of mine stay as they were, and none of theirs is missed.
+  merged.size >= mine.size
+    and (every i, it in mine { merged[i] == it })
+    and (every it in theirs { merged.any(other => other.id == it.id) })
+    // The rest are theirs, and none comes twice.
+    and (every i in mine.size..merged.size {
+      any it in theirs { is_copy_of(merged[i], it) }
+    })
+    and (every i in mine.size..merged.size {
+      every j in 0..i { merged[j].id != merged[i].id }
+    })
+}
+
+spec fn is_night_merged(merged: Diary, mine: Diary, theirs: Diary, date: Date) -> Bool {
+  is_merge_of(
+    merged.interruptions_on(date),
+    mine.interruptions_on(date),
+    theirs.interruptions_on(date),
+  )
+}
+
+spec fn is_cover_merged(merged: Diary, mine: Diary, theirs: Diary, date: Date) -> Bool {
+  if theirs.swaps.get(date) is some(person) and not mine.swaps.has(date) {
+    merged.covered_by(date) is some(name) and is_spelling_of(name, person)
+  } else {
+    merged.covered_by(date) == mine.covered_by(date)
+  }
+}
 
 // It adds the interruptions and swaps that this diary lacks. Where both have one, this diary's
 // stays.
 pub fn merge(edit diary: Diary, theirs: Diary) {
+  claim every date: Date { is_night_merged(diary, old diary, theirs, date) }
+  claim every date: Date { is_cover_merged(diary, old diary, theirs, date) }
+  claim identical(diary, Diary { ..old diary, log: diary.log, swaps: diary.swaps })
+
+  merge_log(edit diary, theirs)
+  merge_swaps(edit diary, theirs)
+}
+
+fn merge_log(edit diary: Diary, theirs: Diary) {
+  claim every date: Date { is_night_merged(diary, old diary, theirs, date) }
+  claim identical(diary, Diary { ..old diary, log: diary.log })
+
   var causes = Set.of(diary.causes())
   for date, logged in theirs.log {
-    for interruption in logged {
-      if diary.interruptions_on(date).any(it => it.id == interruption.id) { continue }
-      cause = read_name(interruption.cause, causes.keys()) else interruption.cause
-      causes.add(cause)
-      diary.add(date, Interruption { ..interruption, cause })
+    invariant every night: Date {
+      if theirs.log.has(night) and not _rest.has(night) {
+        is_night_merged(diary, old diary, theirs, night)
+      } else {
+        diary.interruptions_on(night) == (old diary).interruptions_on(night)
+      }
     }
+
+    if logged.is_empty() { continue }
+    diary.log[date] = merge_night(diary.interruptions_on(date), logged, edit causes)
+  }
+}
+
+fn merge_night(
+  mine: [Interruption],
+  theirs: [Interruption],
+  edit causes: Set<Name>,
+) -> List<Interruption> {
+  claim is_merge_of(result, mine, theirs)
+
+  var merged: List<Interruption> = mine
+  for done, interruption in theirs {
+    invariant is_merge_of(merged, mine, theirs[..done])
+
+    if merged.any(it => it.id == interruption.id) { continue }
+    cause = read_name(interruption.cause, causes.keys()) else interruption.cause
+    causes.add(cause)
+    merged.push(Interruption { ..interruption, cause })
   }
 
+  merged
+}
+
+fn merge_swaps(edit diary: Diary, theirs: Diary) {
+  claim every date: Date { is_cover_merged(diary, old diary, theirs, date) }
+  claim identical(diary, Diary { ..old diary, swaps: diary.swaps })
+
   for date, person in theirs.swaps {
+    invariant identical(diary, Diary { ..old diary, swaps: diary.swaps })
+    invariant every night: Date {
+      if theirs.swaps.has(night) and not _rest.has(night) {
+        is_cover_merged(diary, old diary, theirs, night)
+      } else {
+        diary.swaps.get(night) == (old diary).swaps.get(night)
+      }
+    }
+
     if diary.swaps.has(date) { continue }
     diary.hand_over([date], read_name(person, diary.people()) else person)
   }
 }
 
-test "a merge keeps all that was there, and doing it twice adds nothing more" (
-  mine: Diary,
+// A merge adds interruptions too, so it makes no night any better.
+pub fn merging_never_helps(
+  diary: Diary,
   theirs: Diary,
-) {
-  var merged = copy mine
-  merge(edit merged, theirs)
-  for date, logged in mine.log { expect merged.interruptions_on(date).starts_with(logged) }
-  for date, person in mine.swaps { expect merged.covered_by(date) == person }
-  expect (merged.rotas, merged.policies) == (mine.rotas, mine.policies)
+  date: Date,
+  clocks: ClockChange,
+) -> ProofOnly<Bool> {
+  claim result
 
-  var again = copy merged
-  merge(edit again, theirs)
-  expect again == merged
+  var merged = copy diary
+  merge(edit merged, theirs)
+  (before, after) = (diary.night(date, clocks), merged.night(date, clocks))
+  proof adding_never_helps(before, after)
+  proof_only(is_no_better(after.assess(), before.assess()))
 }

@@ -6,10 +6,19 @@ pub type Name = Text where 1 <= it.size <= 200, "must be 1 to 200 bytes"
 // Reads a typed name. One that's already known keeps its spelling, so that "disk full" and
 // "Disk Full" are counted together.
 pub fn read_name(typed: Str, known: [Name]) -> Name? {
-  tidy = unicode.trim(typed).words().list().join(" ")
+  claim if result is some(name) { is_spelling_of(name, typed) }
+
+  tidy = tidied(typed)
   key = unicode.name_key(tidy)
   known.first_where(name => unicode.name_key(name) == key) else Name.of(tidy)
 }
+
+// Whether the two differ only in their capitals and their spaces.
+pub spec fn is_spelling_of(name: Str, typed: Str) -> Bool {
+  name == typed or unicode.name_key(name) == unicode.name_key(tidied(typed))
+}
+
+fn tidied(typed: Str) -> Text { unicode.trim(typed).words().list().join(" ") }
 
 test "a known name keeps its spelling, and a blank one is refused" {
   expect read_name("  disk   FULL ", ["TLS expiry", "Disk full"]) == "Disk full"
