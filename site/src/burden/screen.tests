@@ -60,6 +60,15 @@ test "the period ends with last night, and has as many nights as it says" {
   tab.click("30 days")
   expect tab.texts(css("hgroup > p"))
     == ["Jan 30, 2027 to Feb 28, 2027", "0 bad nights in 30 covered."]
+  for (label, first, count) in [
+    ("3 months", "Nov 30, 2026", 91), ("6 months", "Aug 31, 2026", 182),
+    ("1 year", "Mar 1, 2026", 365),
+  ] {
+    tab.click(label)
+    expect tab.texts(css("hgroup > p"))
+      == ["{first} to Feb 28, 2027", "1 bad night in {count} covered."]
+  }
+
   tab.click("All")
   expect tab.texts(css(".headline p")) == ["1 bad night in 730 covered."]
 }

@@ -79,7 +79,15 @@ pub fn Diary.nights(self, dates: [Date], changes: Map<Date, ClockChange>) -> Lis
   dates.map(date => @night(date, changes.get(date) else ClockChange {}))
 }
 
+pub spec fn Diary.has_record_of(self, date: Date) -> Bool {
+  @covered_by(date) is not none or not @interruptions_on(date).is_empty()
+}
+
 pub fn Diary.first_date(self) -> Date? {
+  claim every date: Date {
+    if date >= earliest_date and @has_record_of(date) { result is some(first) and first <= date }
+  }
+
   dates = @rotas.changes.map(change => change.from) + @swaps.keys() + @log.keys()
   max(earliest_date, try dates.min())
 }
