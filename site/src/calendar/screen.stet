@@ -81,7 +81,7 @@ view Cell(night: Night) {
     if @outcome is some(past) {
       <small>{duration(past.rest.longest)}</small>
       <span class="strip">
-        for i, band in bands(night, past.rest) key i {
+        for i, band in bands(night) key i {
           <i class="phase-{band.phase.name}" style.width="{@scale.width(band.span.length())}%"></i>
         }
       </span>

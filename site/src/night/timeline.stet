@@ -17,7 +17,7 @@ pub view Timeline(
   on.pick: Span,
 ) {
   live scale = Scale(night.sleep().hours, night.incidents())
-  live drawn = bands(night, rest)
+  live drawn = bands(night)
 
   <figure class="timeline">
     <Markers night={night} scale={@scale}/>
