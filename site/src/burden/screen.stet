@@ -4,7 +4,8 @@ import fields
 import extra/data_table { column }
 import ../layout { Layout }
 import ../period { PeriodHeader }
-import ../rules/burden { Burden, burdens, find_standout }
+import ../rules/burden { Burden, burdens }
+import ../rules/standout { find_standout }
 import ../share { Share }
 import ../words { duration, percent }
 import ./strips { Strips }

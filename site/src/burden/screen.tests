@@ -80,3 +80,21 @@ test "a diary that hasn't begun has nobody to compare" {
   )
   expect tab.is_visible("Nobody has covered a night in this period.")
 }
+
+// Cy's 2 in 5 is the largest share, but isn't half as high again as the others' 7 in 25.
+test "the headline names whoever meets the rule, even if they aren't first in the table" {
+  var diary = Diary("UTC", date("2027-01-30"), Rota { order: ["Ana"], nights_each: 7 })
+  diary.hand_over(date("2027-02-19").through(date("2027-02-23")), "Ben")
+  diary.hand_over(date("2027-02-24").through(date("2027-02-28")), "Cy")
+  for night in date("2027-02-01").through(date("2027-02-07"))
+      + [date("2027-02-24"), date("2027-02-25")] {
+    diary.add(night, woken("03:00", 5))
+  }
+
+  tab = open_with(diary, "/burden")
+  expect tab.texts(css("tbody .named b")) == ["Cy", "Ana", "Ben"]
+  expect tab.texts(css(".headline > *")) == [
+    "Ana keeps getting the bad nights",
+    "7 of 20 nights covered were bad. That's 35%, against 20% for everyone else.",
+  ]
+}

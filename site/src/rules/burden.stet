@@ -18,12 +18,14 @@ pub Burden is fields.Fields
 pub fn Burden.bad_per_million(self) -> Int { @bad * 1_000_000 / max(@nights, 1) }
 pub fn Burden.lost_per_night(self) -> Int { (@lost + @nights / 2) / max(@nights, 1) }
 
+pub spec fn is_bad(night: Night) -> Bool { night.assess().grade == :bad }
+
 pub spec fn is_true_to(burden: Burden, nights: [Night]) -> Bool {
   covered = nights.filter(night => night.covered_by == burden.person)
   burden.nights == covered.size
     and burden.swapped_in
       == covered.count(night => night.rostered is some(other) and other != burden.person)
-    and burden.bad == covered.count(night => night.assess().grade == :bad)
+    and burden.bad == covered.count(night => is_bad(night))
     and burden.lost == covered.sum(night => night.assess().rest.lost)
     and burden.time_off == covered.sum(night => night.assess().recovery.time_off)
 }
@@ -56,6 +58,11 @@ pub fn burdens(nights: [Night]) -> List<Burden> {
     every j, b in result { i == j or a.person != b.person }
   }
 
+  // So the totals are those of all the nights that were covered.
+  claim result.sum(burden => burden.nights) == nights.count(night => night.covered_by is not none)
+  claim result.sum(burden => burden.bad)
+    == nights.count(night => night.covered_by is not none and is_bad(night))
+
   claim every i in 1..result.size {
     result[i - 1].bad_per_million() >= result[i].bad_per_million()
   }
@@ -68,21 +75,32 @@ pub fn burdens(nights: [Night]) -> List<Burden> {
   prove is_permutation(found, unsorted)
   prove every person in people { unsorted.any(burden => burden.person == person) }
   prove every person in people { found.any(burden => burden.person == person) }
+  proof counts_add_up(found, nights, burden => burden.nights, night => true)
+  proof counts_add_up(found, nights, burden => burden.bad, night => is_bad(night))
   found
 }
 
-// With fewer nights than this, one unlucky one would decide the comparison.
-pub const fewest_to_compare = 5
+// A night has one person, so adding up each person's count is the same as counting all their
+// nights.
+proof fn counts_add_up(
+  people: [Burden],
+  nights: [Night],
+  figure: fn(Burden) -> Int,
+  is_counted: fn(Night) -> Bool,
+) {
+  require every i, a in people {
+    every j, b in people { i == j or a.person != b.person }
+  }
 
-pub data Standout { burden: Burden, others_bad: Int, others_nights: Int }
+  require every burden in people {
+    figure(burden) == nights.count(night => night.covered_by == burden.person and is_counted(night))
+  }
 
-// Finds whoever keeps getting the bad nights: more than one of them, and at least half as often
-// again as everyone else. `ranked` is in the order that `burdens` gives.
-pub fn find_standout(ranked: [Burden]) -> Standout? {
-  worst = try ranked.first_where(burden => burden.nights >= fewest_to_compare and burden.bad > 1)
-  others_bad = ranked.sum(burden => burden.bad) - worst.bad
-  others_nights = ranked.sum(burden => burden.nights) - worst.nights
-  if others_nights < fewest_to_compare { return none }
-  if worst.bad * others_nights * 2 < others_bad * worst.nights * 3 { return none }
-  Standout { burden: worst, others_bad, others_nights }
+  claim people.sum(figure) == nights.count(
+    night => people.any(burden => night.covered_by == burden.person) and is_counted(night)
+  )
+
+  if people.size > 0 {
+    counts_add_up(people[..people.size - 1], nights, figure, is_counted)
+  }
 }

@@ -23,23 +23,3 @@ test "people are ranked by their share of bad nights, and not by how many they h
   ]
   expect burdens(nights).map(burden => burden.person) == ["Ben", "Ana"]
 }
-
-fn standout(records: [(Int, Int)]) -> Text? {
-  ranked = List.filled_by(records.size, i => Burden {
-    person: "{i}",
-    bad: records[i].0,
-    nights: records[i].1,
-  })
-
-  find_standout(ranked)?.burden.person
-}
-
-test "someone stands out only by a clear margin, over enough nights" {
-  expect standout([(3, 10), (2, 10)]) == "0"
-  expect standout([(3, 11), (2, 10)]) is none
-  expect standout([(4, 4), (0, 20)]) is none
-  expect standout([(1, 5), (0, 20)]) is none
-  expect standout([(5, 10), (0, 4)]) is none
-  expect standout([(1, 1), (5, 10), (0, 10)]) == "1"
-  expect standout([]) is none
-}
