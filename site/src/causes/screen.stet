@@ -4,7 +4,7 @@ import extra/data_table { column }
 import ../layout { Layout }
 import ../period { PeriodHeader }
 import ../rename { RenameButton }
-import ../rules/causes { Cause, causes }
+import ../rules/causes { Cause, causes, costliest_recurring }
 import ../share { Share }
 import ../store
 import ../words { duration, percent }
@@ -38,7 +38,7 @@ view CausesScreen() at "/causes" in Layout {
 
 view Headline(ranked: List<Cause>, total: Int) {
   <hgroup class="headline">
-    if ranked.first_where(cause => cause.is_recurring() and cause.lost > 0) is some(worst) {
+    if costliest_recurring(ranked) is some(worst) {
       <h2>"Fix " <strong>"“{worst.name}”"</strong> " first"</h2>
       <p>
         "No other recurring problem costs more rest. It took {duration(worst.lost)} over {worst.nights} nights, "

@@ -44,7 +44,7 @@ spec fn is_lost(sleep: Sleep, incidents: [Span], minute: Int) -> Bool {
 }
 
 // Counts the lost minutes that the rule charges to the incident at `i`.
-spec fn due_from(sleep: Sleep, incidents: [Span], i: Int) -> Int {
+pub spec fn due_from(sleep: Sleep, incidents: [Span], i: Int) -> Int {
   range_list(sleep.hours.from, sleep.hours.to)
     .count(m => is_lost(sleep, incidents, m) and is_to_blame(sleep, incidents, i, m))
 }

@@ -12,3 +12,22 @@ test "causes are ranked by the rest that they cost, and not by how often they ca
     Cause { name: "Flap", lost: 40, times: 3, nights: 2, last_seen: date("2026-03-04") },
   ]
 }
+
+test "nights in any order give the same count and the same last sighting" {
+  nights = ["2026-03-04", "2026-03-02"].map(
+    it => night_of([woken("01:00", 5, "Flap"), woken("04:00", 5, "Flap")], on: it)
+  )
+
+  expect causes(nights)
+    == [Cause { name: "Flap", lost: 80, times: 4, nights: 2, last_seen: date("2026-03-04") }]
+}
+
+fn cause(name: Name, lost: Int, nights: Int) -> Cause {
+  Cause { name, lost, nights, times: nights, last_seen: date("2026-03-04") }
+}
+
+test "the problem to fix first has come back and cost rest, and a tie goes to the first" {
+  listed = [cause("Outage", 200, 1), cause("Disk", 60, 2), cause("Flap", 60, 3)]
+  expect costliest_recurring(listed)?.name == "Disk"
+  expect costliest_recurring([cause("Outage", 200, 1), cause("Daytime", 0, 5)]) is none
+}
