@@ -15,8 +15,17 @@ pub data Burden {
 pub Burden is fields.Fields
 
 // These are per night covered, so that taking more turns doesn't look like having worse luck.
-pub fn Burden.bad_per_million(self) -> Int { @bad * 1_000_000 / max(@nights, 1) }
-pub fn Burden.lost_per_night(self) -> Int { (@lost + @nights / 2) / max(@nights, 1) }
+pub fn Burden.bad_per_million(self) -> Int {
+  claim if @nights > 0 and @bad >= 0 { 0 <= @bad * 1_000_000 - result * @nights < @nights }
+
+  @bad * 1_000_000 / max(@nights, 1)
+}
+
+pub fn Burden.lost_per_night(self) -> Int {
+  claim if @nights > 0 and @lost >= 0 { -@nights < 2 * (result * @nights - @lost) <= @nights }
+
+  (@lost + @nights / 2) / max(@nights, 1)
+}
 
 pub spec fn is_bad(night: Night) -> Bool { night.assess().grade == :bad }
 
@@ -75,9 +84,26 @@ pub fn burdens(nights: [Night]) -> List<Burden> {
   prove is_permutation(found, unsorted)
   prove every person in people { unsorted.any(burden => burden.person == person) }
   prove every person in people { found.any(burden => burden.person == person) }
-  proof counts_add_up(found, nights, burden => burden.nights, night => true)
-  proof counts_add_up(found, nights, burden => burden.bad, night => is_bad(night))
+  proof totals_add_up(found, nights)
   found
+}
+
+proof fn totals_add_up(people: [Burden], nights: [Night]) {
+  require every burden in people { is_true_to(burden, nights) }
+  require every night in nights {
+    night.covered_by is none or people.any(burden => night.covered_by == burden.person)
+  }
+
+  require every i, a in people {
+    every j, b in people { i == j or a.person != b.person }
+  }
+
+  claim people.sum(burden => burden.nights) == nights.count(night => night.covered_by is not none)
+  claim people.sum(burden => burden.bad)
+    == nights.count(night => night.covered_by is not none and is_bad(night))
+
+  counts_add_up(people, nights, burden => burden.nights, night => true)
+  counts_add_up(people, nights, burden => burden.bad, night => is_bad(night))
 }
 
 // A night has one person, so adding up each person's count is the same as counting all their

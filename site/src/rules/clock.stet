@@ -16,9 +16,17 @@ pub fn at(hour: Int, minute: Int = 0) -> ClockTime {
 pub type Reading = Int where 0 <= it < day + noon
 
 // A night runs from noon to noon, so each time belongs to either its evening or its morning.
-pub fn ClockTime.in_night(self) -> MinuteOfDay { (@since_midnight + noon) % day }
+pub fn ClockTime.in_night(self) -> MinuteOfDay {
+  claim result == @since_midnight + if @since_midnight < 12 * 60 { 12 * 60 } else { -12 * 60 }
 
-pub fn ClockTime.next_day(self) -> Reading { @since_midnight + noon }
+  (@since_midnight + noon) % day
+}
+
+pub fn ClockTime.next_day(self) -> Reading {
+  claim result >= 12 * 60 and ClockTime.from_reading(result) == self
+
+  @since_midnight + noon
+}
 
 pub fn ClockTime.from_reading(reading: Int) -> ClockTime {
   ClockTime { since_midnight: (reading + noon).floor_mod(day) }

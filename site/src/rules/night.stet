@@ -22,7 +22,11 @@ pub data Interruption {
 }
 
 pub fn Interruption.span(self, clocks: ClockChange) -> Span {
-  claim result.length() == @minutes
+  claim result.to - result.from == @minutes and result.length() == @minutes
+
+  // It begins when the clock showed its time, and in the right hour of two that look the same.
+  claim clocks.skips(@at.in_night()) or clocks.reading_at(result.from) == @at.in_night()
+  claim if clocks.repeats(@at.in_night()) { @is_second_time == (result.from >= clocks.at) }
 
   from = clocks.minute_of(@at.in_night(), is_second_time: @is_second_time)
   Span { from, to: from + @minutes }
@@ -45,9 +49,22 @@ pub table Grade | label: Str {
 
 pub data Outcome { rest: Rest, toll: Toll, recovery: Recovery, grade: Grade }
 
-pub fn Night.sleep(self) -> Sleep { @policy.sleep(@clocks) }
+pub fn Night.sleep(self) -> Sleep {
+  spec bedtime = @policy.hours.bedtime.in_night()
+  spec get_up = @policy.hours.get_up.next_day()
+  claim @clocks.skips(bedtime) or @clocks.reading_at(result.hours.from) == bedtime
+  claim @clocks.skips(get_up) or @clocks.reading_at(result.hours.to) == get_up
+  claim result.settling == @policy.settling and result.shortest == @policy.shortest_sleep
 
-pub fn Night.incidents(self) -> List<Span> { @interruptions.map(it => it.span(@clocks)) }
+  @policy.sleep(@clocks)
+}
+
+pub fn Night.incidents(self) -> List<Span> {
+  claim result.size == @interruptions.size
+  claim every i, interruption in @interruptions { result[i] == interruption.span(@clocks) }
+
+  @interruptions.map(it => it.span(@clocks))
+}
 
 pub fn Night.in_order(self) -> List<Interruption> {
   @interruptions.sorted_by(it => it.span(@clocks).from)
@@ -59,9 +76,19 @@ pub fn Night.is_swapped(self) -> Bool { @rostered is not none and @covered_by !=
 pub fn Night.is_recorded(self) -> Bool { @covered_by is not none or not @interruptions.is_empty() }
 
 // The clocks going forward can't turn a quiet night into a bad one.
-pub fn Night.needed_rest(self) -> Minute { min(@policy.needed_rest, @sleep().hours.length()) }
+pub fn Night.needed_rest(self) -> Minute {
+  claim result == @policy.needed_rest
+    or (@clocks.shift > 0 and result == @sleep().hours.length() and result < @policy.needed_rest)
 
-fn Night.usual_start(self) -> Minute { @clocks.minute_of(@policy.hours.usual_start.next_day()) }
+  min(@policy.needed_rest, @sleep().hours.length())
+}
+
+fn Night.usual_start(self) -> Minute {
+  spec reading = @policy.hours.usual_start.next_day()
+  claim @clocks.skips(reading) or @clocks.reading_at(result) == reading
+
+  @clocks.minute_of(@policy.hours.usual_start.next_day())
+}
 
 pub fn Night.assess(self) -> Outcome {
   // Nobody is told to start work while they're still on an incident from before the usual start.
@@ -75,6 +102,8 @@ pub fn Night.assess(self) -> Outcome {
   claim result.toll.overrun == overrun_past(@usual_start(), @incidents())
   claim result.recovery == recover(@policy, result.toll)
   claim (result.grade == :bad) == (result.rest.longest < @needed_rest())
+  claim (result.grade == :disturbed)
+    == (result.rest.longest >= @needed_rest() and result.rest.lost > 0)
 
   incidents = @incidents()
   rest = measure(@sleep(), incidents)
