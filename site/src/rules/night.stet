@@ -96,10 +96,17 @@ pub fn Night.assess(self) -> Outcome {
     if incident.from < @usual_start() { incident.to <= @usual_start() + result.recovery.delay }
   }
 
+  // That holds of the time that they're given too, whatever the clocks do in between.
+  claim every incident in @incidents() {
+    if incident.from < @usual_start() and result.recovery.start is some(start) {
+      incident.to <= @clocks.minute_of(start.next_day())
+    }
+  }
+
   claim result.rest == measure(@sleep(), @incidents())
   claim result.toll.lost == result.rest.lost
   claim result.toll.shortfall == max(0, @needed_rest() - result.rest.longest)
-  claim result.toll.overrun == overrun_past(@usual_start(), @incidents())
+  claim result.toll.overrun == @overrun(@incidents())
   claim result.recovery == recover(@policy, result.toll)
   claim (result.grade == :bad) == (result.rest.longest < @needed_rest())
   claim (result.grade == :disturbed)
@@ -110,10 +117,25 @@ pub fn Night.assess(self) -> Outcome {
   toll = Toll {
     lost: rest.lost,
     shortfall: max(0, @needed_rest() - rest.longest),
-    overrun: overrun_past(@usual_start(), incidents),
+    overrun: @overrun(incidents),
   }
 
   Outcome { rest, toll, recovery: recover(@policy, toll), grade: grade_of(toll) }
+}
+
+// The start is a time on the clock, so an hour that's skipped after the usual start counts too.
+fn Night.overrun(self, incidents: [Span]) -> Minute {
+  spec real = overrun_past(@usual_start(), incidents)
+  spec skipped = max(0, @clocks.shift)
+  claim real <= result <= real + skipped
+  claim result == real
+    or (real > 0
+      and @policy.hours.usual_start.next_day() < @clocks.at + skipped
+      and @clocks.at <= @usual_start() + real)
+
+  minutes = overrun_past(@usual_start(), incidents)
+  if minutes == 0 { return 0 }
+  max(minutes, @clocks.reading_at(@usual_start() + minutes) - @policy.hours.usual_start.next_day())
 }
 
 fn overrun_past(start: Minute, incidents: [Span]) -> Minute {

@@ -1,5 +1,6 @@
 import ./clock { at }
 import ./fixtures { night_of, woken }
+import ./policy { Hours }
 
 test "five minutes at 03:00 make a bad night, since no stretch is long enough" {
   outcome = night_of([woken("03:00", 5)]).assess()
@@ -43,4 +44,17 @@ test "any night can be assessed" (night: Night) {
   rest = night.assess().rest
   expect rest.on_incidents <= rest.lost
   expect rest.lost + rest.stretches.sum(it => it.length()) == night.sleep().hours.length()
+}
+
+// The incident ends at 02:20, since 01:00 became 02:00 while it went on.
+test "work doesn't start during an incident that the clocks jumped forward in" {
+  quiet = night_of([])
+  hours = Hours { bedtime: at(18), get_up: at(0, 30), usual_start: at(0, 30), latest_start: at(6) }
+  night = Night {
+    ..night_of([woken("00:20", 60)]),
+    policy: Policy { ..quiet.policy, hours },
+    clocks: ClockChange { at: at(1).in_night(), shift: 60 },
+  }
+
+  expect night.assess().recovery.start == at(2, 30)
 }
