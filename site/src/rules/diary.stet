@@ -23,6 +23,10 @@ pub data Diary {
 pub Diary is Json
 
 pub fn Diary.new(zone: Str, start: Date, rota: Rota) -> Diary {
+  claim every date: Date {
+    result.covered_by(date) == if date >= start { some(rota.person_on(start, date)) } else { none }
+  }
+
   var rotas = History<Rota> {}
   rotas.set_from(start, rota)
   Diary { zone, rotas }
@@ -110,23 +114,33 @@ pub fn Diary.causes(self) -> List<Name> {
   counts.keys().sorted_by(cause => -counts[cause])
 }
 
+// Whether all that differs is the interruptions on one date.
+spec fn is_same_apart_from(date: Date, after: Diary, before: Diary) -> Bool {
+  identical(after, Diary { ..before, log: after.log }) and every other: Date {
+    other == date or after.interruptions_on(other) == before.interruptions_on(other)
+  }
+}
+
 pub fn Diary.add(edit self, date: Date, interruption: Interruption) {
   claim @interruptions_on(date) == (old self).interruptions_on(date) + [interruption]
-  claim every other: Date {
-    other == date or @interruptions_on(other) == (old self).interruptions_on(other)
-  }
-
-  claim identical(self, Diary { ..old self, log: @log })
+  claim is_same_apart_from(date, self, old self)
 
   @log[date] = @interruptions_on(date) + [interruption]
 }
 
 pub fn Diary.remove(edit self, date: Date, id: Str) {
+  claim @interruptions_on(date) == (old self).interruptions_on(date).filter(it => it.id != id)
+  claim is_same_apart_from(date, self, old self)
+
   if edit @log.get(date) is some(logged) { logged.retain(it => it.id != id) }
 }
 
 // This takes the place of any interruption that has its id, so doing it twice does no harm.
 pub fn Diary.save(edit self, date: Date, interruption: Interruption) {
+  claim @interruptions_on(date)
+    == (old self).interruptions_on(date).filter(it => it.id != interruption.id) + [interruption]
+  claim is_same_apart_from(date, self, old self)
+
   @remove(date, interruption.id)
   @add(date, interruption)
 }
@@ -166,6 +180,11 @@ pub fn Diary.hand_over(edit self, dates: [Date], person: Name) {
 }
 
 pub fn Diary.set_rota(edit self, from: Date, rota: Rota) {
+  claim every date: Date {
+    @rostered(date)
+      == if date >= from { some(rota.person_on(from, date)) } else { (old self).rostered(date) }
+  }
+
   // A new rota changes no earlier night, and undoes no swap.
   claim every date: Date {
     if date < from or @swaps.has(date) { @covered_by(date) == (old self).covered_by(date) }

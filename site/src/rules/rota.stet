@@ -9,6 +9,12 @@ pub data Rota { order: List<Name>, nights_each: TurnLength } where order.size > 
 
 // The first person's turn begins on `start`, and the order repeats from there.
 pub fn Rota.person_on(self, start: Date, date: Date) -> Name {
+  claim every turn: Size {
+    if turn * @nights_each <= time.days_between(start, date) < (turn + 1) * @nights_each {
+      result == @order[turn % @order.size]
+    }
+  }
+
   turn = time.days_between(start, date).floor_div(@nights_each)
   @order[turn.floor_mod(@order.size)]
 }
