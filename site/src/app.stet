@@ -1,12 +1,17 @@
 // Broken Nights Log. The rules are in rules/, the saved diary in store.stet, and each screen has a
 // folder of its own.
+import widgets/dialog
 import ./burden/screen as burden_screen
 import ./calendar/screen as calendar_screen
 import ./causes/screen as causes_screen
 import ./layout { Layout }
 import ./night/screen as night_screen
 import ./policy/screen as policy_screen
+import ./store
 import ./team/screen as team_screen
+
+// Only a downloaded file can bring an erased diary back.
+claim before store.erase() { dialog.confirm returned true }
 
 view NotFound() at else in Layout {
   <title>"Not found · Broken Nights Log"</title>

@@ -1,0 +1,61 @@
+import json
+import test_tabs { BrowserTab, css }
+import ./pages { last_night, log, open_with }
+import ./rules/fixtures { date, woken }
+
+with test_tabs
+
+type Change = log | remove | swap | policy | rota | rename_person | rename_cause | merge
+
+fn address_for(change: Change) -> Text {
+  match change {
+    :log | :remove | :swap => "/"
+    :policy => "/policy"
+    :rota | :rename_person | :merge => "/team"
+    :rename_cause => "/causes"
+  }
+}
+
+fn make(change: Change, tab: BrowserTab) {
+  match change {
+    :log => log(tab, "01:00", "5", "Flap")
+    :remove => tab.click("Remove Disk full at 05:00")
+    :swap => {
+      tab.click("Swap")
+      tab.click("Save the swap")
+    }
+    :policy => tab.click("Save for every night")
+    :rota => {
+      tab.click("Change the rota")
+      tab.click("Save the rota")
+    }
+    :rename_person => rename(tab, "Ben")
+    :rename_cause => rename(tab, "Disk full")
+    :merge => {
+      theirs = json.encode(last_night([woken("01:00", 5, "Flap")]))
+      tab.add_file("diary.json", "application/json", theirs.bytes)
+      tab.type(css("input[type=file]"), "diary.json")
+      tab.click("Merge into mine")
+    }
+  }
+}
+
+fn rename(tab: BrowserTab, name: Str) {
+  tab.click("Rename {name}")
+  tab.type("New name", "Renamed")
+  tab.click("Save")
+}
+
+test "no change loses an entry that another tab has saved, but this one hasn't yet heard of" {
+  set_time_limit(120s)
+  change = each(Change.all)
+  var mine = last_night([woken("05:00", 45)])
+  tab = open_with(mine, address_for(change))
+  (night, unheard) = (date("2027-02-20"), woken("03:00", 5, "From the other tab"))
+  mine.add(night, unheard)
+  tab.store(:unsent, "diary", json.encode(mine), is_heard: false)
+
+  make(change, tab)
+  after = json.decode<Diary>(tab.stored(:unsent, "diary") else "")
+  expect after != mine and after.interruptions_on(night) == [unheard]
+}
