@@ -1,3 +1,4 @@
+import json
 import test_tabs { BrowserTab, css, role, wait }
 import ../pages { last_night, log, open_with, team }
 import ../rules/diary { Diary }
@@ -76,6 +77,16 @@ test "an edit replaces the interruption, and a canceled one changes nothing" {
   }
 
   expect tab.value("Woken by") == "Half typed"
+}
+
+test "an edit that changes nothing keeps the note, and the hour that was repeated" {
+  logged = Interruption { ..woken("01:30", 15), note: "Cleared it.", is_second_time: true }
+  diary = Diary { ..team([("2026-10-24", logged)]), zone: "Europe/London" }
+  tab = open_with(diary, "/?night=2026-10-24")
+  tab.click("Edit Disk full at 01:30")
+  tab.click("Save")
+  expect not tab.is_visible("Edit the interruption")
+  expect json.decode<Diary>(tab.stored(:unsent, "diary") else "") == diary
 }
 
 test "a removal can be undone, even from another night" {

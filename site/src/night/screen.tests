@@ -66,3 +66,17 @@ test "rest is counted in real hours on the nights when the clocks change" {
   tab.visit("/?night=2026-03-28")
   expect verdict(tab)[2] == "7h"
 }
+
+// Sydney's clocks go back in April, Lord Howe's move by half an hour, and Santiago's at midnight.
+test "a zone's own change is found, whatever its season, size and hour" {
+  (zone, night, longest) = each(
+    ("Australia/Sydney", "2026-04-04", "7h"),
+    ("Australia/Lord_Howe", "2026-10-03", "5h 30m"),
+    ("America/Santiago", "2026-09-05", "5h"),
+  )
+
+  var diary = Diary(zone, date("2026-01-01"), Rota { order: ["Ana"], nights_each: 7 })
+  diary.add(date(night), woken("05:00", 10))
+  tab = open_with(diary, "/?night={night}")
+  expect verdict(tab)[2] == longest
+}

@@ -34,6 +34,13 @@ test "the night is an hour shorter when 01:00 becomes 02:00" {
   expect spring.time_at(spring.minute_of(at(0, 50).in_night()) + 20) == at(2, 10)
 }
 
+test "a time that the clocks skipped is taken as the moment of the jump" {
+  spring = ClockChange { at: at(1).in_night(), shift: 60 }
+  for time in [at(1), at(1, 30), at(1, 59), at(2)] {
+    expect spring.minute_of(time.in_night()) == 13 * 60
+  }
+}
+
 test "01:30 comes twice, an hour apart, when 02:00 becomes 01:00" {
   autumn = ClockChange { at: at(2).in_night(), shift: -60 }
   reading = at(1, 30).in_night()
