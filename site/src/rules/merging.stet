@@ -46,6 +46,7 @@ spec fn is_cover_merged(merged: Diary, mine: Diary, theirs: Diary, date: Date) -
 pub fn merge(edit diary: Diary, theirs: Diary) {
   claim every date: Date { is_night_merged(diary, old diary, theirs, date) }
   claim every date: Date { is_cover_merged(diary, old diary, theirs, date) }
+  claim every date, person in (old diary).swaps { diary.swaps.get(date) == person }
   claim identical(diary, Diary { ..old diary, log: diary.log, swaps: diary.swaps })
 
   merge_log(edit diary, theirs)
@@ -93,6 +94,7 @@ fn merge_night(
 
 fn merge_swaps(edit diary: Diary, theirs: Diary) {
   claim every date: Date { is_cover_merged(diary, old diary, theirs, date) }
+  claim every date, person in (old diary).swaps { diary.swaps.get(date) == person }
   claim identical(diary, Diary { ..old diary, swaps: diary.swaps })
 
   for date, person in theirs.swaps {
