@@ -1,6 +1,6 @@
 // Shares a night's lost rest among its interruptions.
 import ./night { Night }
-import ./rest { Sleep, is_rest, measure }
+import ./rest { Sleep, measure }
 import ./span { Span }
 
 spec fn keeps_awake(sleep: Sleep, incident: Span, minute: Int) -> Bool {
@@ -89,15 +89,7 @@ fn share_out(sleep: Sleep, incidents: [Span]) -> List<Int> {
         .count(m => is_lost(sleep, incidents, m) and is_to_blame(sleep, incidents, i, m))
     }
 
-    invariant every i, incident in incidents { sleep.is_touched_by(incident) or charged[i] == 0 }
-
     if not stretches.any(stretch => stretch.has(minute)) {
-      prove incidents.any(incident => sleep.is_touched_by(incident)) by {
-        if not incidents.any(incident => sleep.is_touched_by(incident)) {
-          prove is_rest(sleep, incidents, sleep.hours)
-        }
-      }
-
       charged[culprit(sleep, incidents, minute)] += 1
     }
   }
@@ -112,7 +104,7 @@ fn culprit(sleep: Sleep, incidents: [Span], minute: Int) -> Size {
 
   var found: Size = 0
   for i, incident in incidents {
-    invariant found < incidents.size and found <= i
+    // So far none is more suspect than the one that's been found, and no earlier one is as much so.
     invariant every j in 0..i {
       suspicion(sleep, incidents[j], minute) <= suspicion(sleep, incidents[found], minute)
     }

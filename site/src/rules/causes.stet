@@ -79,7 +79,6 @@ pub fn causes(nights: [Night]) -> List<Cause> {
       cause.name == name and is_true_to(cause, nights[..done + 1])
     } by {
       stays_true(cause, before.get(name), name, nights[..done], night)
-      prove nights[..done + 1] == nights[..done] + [night]
     }
   }
 

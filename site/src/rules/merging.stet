@@ -80,9 +80,7 @@ fn merge_night(
   claim is_merge_of(result, mine, theirs)
 
   var merged: List<Interruption> = mine
-  for done, interruption in theirs {
-    invariant is_merge_of(merged, mine, theirs[..done])
-
+  for interruption in theirs {
     if merged.any(it => it.id == interruption.id) { continue }
     cause = read_name(interruption.cause, causes.keys()) else interruption.cause
     causes.add(cause)

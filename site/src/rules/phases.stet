@@ -40,7 +40,6 @@ fn divide(sleep: Sleep, incidents: [Span]) -> List<Band> {
   for minute in sleep.hours.from..sleep.hours.to {
     spec done = range_list(sleep.hours.from, minute)
 
-    invariant found.is_empty() or found[found.size - 1].span.to == minute
     invariant minutes_of(:incident, found) == done.count(m => incidents.any(span => span.has(m)))
     invariant minutes_of(:rest, found) == done.count(m => rest.stretches.any(span => span.has(m)))
     invariant minutes_of(:rest, found)
