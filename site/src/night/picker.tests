@@ -1,5 +1,6 @@
 import test_tabs { BrowserTab, css }
 import ../pages { open_with, team }
+import ../rules/fixtures { woken }
 
 with test_tabs
 
@@ -34,4 +35,17 @@ test "a drag that the browser takes over leaves the form as it was" {
   expect tab.texts(css(".draft")) == ["04:30–05:30"]
   tab.cancel_touch()
   expect tab.texts(css(".draft")) == ["01:00–01:10"] and tab.value("Woken at") == "1:00"
+}
+
+// The incident stretches the timeline from 22:30 to 14:00.
+test "a drag after the next noon is refused, and isn't put on the day before" {
+  tab = open_with(team([("2027-02-27", woken("06:00", 480))]), "/?night=2027-02-27")
+  width = tab.bounding_box(css(".picker")).width
+  tab.point_at(css(".picker"), width * 14.5 / 15.5, 20.0)
+  tab.pointer_down()
+  tab.point_at(css(".picker"), width * 15.0 / 15.5, 20.0)
+  expect tab.texts(css(".draft")) == ["13:00–13:30"]
+  tab.pointer_up()
+  expect tab.value("Woken at") == ""
+  expect tab.is_visible("That's after noon, so it belongs to the next night.")
 }
