@@ -3,7 +3,7 @@ import unicode
 import ./clock { ClockChange, ClockTime }
 import ./name { Name, read_name }
 import ./night { Interruption, Length }
-import ./span { Span }
+import ./span { Minute, Span }
 
 pub data Entry {
   at: Text = "",
@@ -104,4 +104,15 @@ test "a span in the hour that's repeated reads back as the same hour" {
     entry.set_span(Span { from, to: from + 10 }, autumn)
     expect entry.at == "01:30" and entry.span(autumn) == Span { from, to: from + 10 }
   }
+}
+
+test "a span that the form takes reads back as the very same minutes" (
+  from: Minute,
+  length: Length,
+  clocks: ClockChange,
+) {
+  span = Span { from, to: Minute.of(from + length) else return }
+  var entry = Entry {}
+  entry.set_span(span, clocks)
+  expect entry.span(clocks) == span or entry == Entry {}
 }
