@@ -2,6 +2,7 @@
 import icons { Icon }
 import locale
 import time { Date }
+import widgets/toasts
 import ../layout { Layout }
 import ../local_time { shifted }
 import ../rules/entry { Entry }
@@ -63,8 +64,11 @@ view Report(night: Night) {
   }
 
   fn pick(span: Span) {
-    @entry.set_span(span, night.clocks)
-    Window.focus("new-cause")
+    if @entry.set_span(span, night.clocks) {
+      Window.focus("new-cause")
+    } else {
+      toasts.show("That's after noon, so it belongs to the next night.", kind: :warning)
+    }
   }
 
   <div class="sky dark">

@@ -1,6 +1,6 @@
 // An interruption as it's being typed.
 import unicode
-import ./clock { ClockChange, ClockTime }
+import ./clock { ClockChange, ClockTime, day }
 import ./name { Name, read_name }
 import ./night { Interruption, Length }
 import ./span { Minute, Span }
@@ -40,10 +40,14 @@ pub fn Entry.span(self, clocks: ClockChange) -> Span? {
   Span { from, to: from + try read_length(@length) }
 }
 
-pub fn Entry.set_span(edit self, span: Span, clocks: ClockChange) {
+// Returns false if the span doesn't begin within the night, which runs from noon to noon. Its time
+// would be read as the same one on another day.
+pub fn Entry.set_span(edit self, span: Span, clocks: ClockChange) -> Bool {
+  if not (0 <= clocks.reading_at(span.from) < day) { return false }
   @at = "{clocks.time_at(span.from)}"
   @length = "{span.length()}"
   @is_second_time = @is_ambiguous(clocks) and span.from >= clocks.at
+  true
 }
 
 pub fn Entry.read(self, id: Str, clocks: ClockChange, causes: [Name]) -> Interruption {
@@ -101,7 +105,7 @@ test "a span in the hour that's repeated reads back as the same hour" {
   autumn = ClockChange { at: 14 * 60, shift: -60 }
   for from in [13 * 60 + 30, 14 * 60 + 30] {
     var entry = Entry {}
-    entry.set_span(Span { from, to: from + 10 }, autumn)
+    expect entry.set_span(Span { from, to: from + 10 }, autumn)
     expect entry.at == "01:30" and entry.span(autumn) == Span { from, to: from + 10 }
   }
 }
@@ -113,6 +117,13 @@ test "a span that the form takes reads back as the very same minutes" (
 ) {
   span = Span { from, to: Minute.of(from + length) else return }
   var entry = Entry {}
-  entry.set_span(span, clocks)
-  expect entry.span(clocks) == span or entry == Entry {}
+  if entry.set_span(span, clocks) {
+    expect entry.span(clocks) == span
+  } else {
+    // It's refused only if no typed time could have given that minute.
+    expect entry == Entry {}
+    for reading in 0..day {
+      expect clocks.skips(reading) or clocks.minute_of(reading, is_second_time: true) != from
+    }
+  }
 }
