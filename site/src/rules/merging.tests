@@ -27,6 +27,16 @@ test "where both diaries have an interruption or a swap, this one's stays" {
   expect mine.interruptions_on(night) == [logged] and mine.covered_by(night) == "Ben"
 }
 
+test "a merged swap outlasts a new rota, even if the old one gave that person the night" {
+  (night, rota) = (date("2026-10-02"), Rota { order: ["Cy", "Ana"], nights_each: 7 })
+  var mine = empty_diary(), theirs = empty_diary()
+  theirs.set_rota(night, rota)
+  theirs.hand_over([night], "Ana")
+  merge(edit mine, theirs)
+  mine.set_rota(night, rota)
+  expect mine.covered_by(night) == "Ana"
+}
+
 test "a night whose interruptions were all removed doesn't move the diary's first date" {
   (night, logged) = (date("2026-01-01"), woken("01:00", 30))
   var mine = empty_diary(), theirs = empty_diary()
