@@ -33,11 +33,12 @@ spec fn is_night_merged(merged: Diary, mine: Diary, theirs: Diary, date: Date) -
   )
 }
 
+// A swap has to arrive as a swap, whoever the rota has, or the next rota would undo it.
 spec fn is_cover_merged(merged: Diary, mine: Diary, theirs: Diary, date: Date) -> Bool {
   if theirs.swaps.get(date) is some(person) and not mine.swaps.has(date) {
-    merged.covered_by(date) is some(name) and is_spelling_of(name, person)
+    merged.swaps.get(date) is some(name) and is_spelling_of(name, person)
   } else {
-    merged.covered_by(date) == mine.covered_by(date)
+    merged.swaps.get(date) == mine.swaps.get(date)
   }
 }
 
