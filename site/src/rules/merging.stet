@@ -107,7 +107,7 @@ fn merge_swaps(edit diary: Diary, theirs: Diary) {
     }
 
     if diary.swaps.has(date) { continue }
-    diary.hand_over([date], read_name(person, diary.people()) else person)
+    diary.swaps[date] = read_name(person, diary.people()) else person
   }
 }
 
