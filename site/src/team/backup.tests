@@ -1,6 +1,8 @@
 import test_tabs { BrowserTab, css, open_tab, role }
-import ../pages { last_night, open_with }
+import ../pages { last_night, open_with, team }
 import ../rules/fixtures { date, woken }
+import ../rules/renaming { rename_person }
+import ../rules/rota { Rota }
 
 with test_tabs
 
@@ -38,6 +40,33 @@ test "a teammate's file adds their interruptions and swaps, and only once" {
   }
 
   expect last_night_shown(tab) == ["Ben", "Start work at 11:30", "Mine", "Disk full", "Disk full"]
+}
+
+fn warnings(tab: BrowserTab) -> List<Text> {
+  tab.texts(css("dialog .warning p, dialog .warning li"))
+}
+
+test "a merge first says which nights would count for someone else than the file has" {
+  var theirs = team([("2027-02-25", woken("03:00", 5)), ("2027-02-10", woken("03:00", 5))])
+  theirs.set_rota(date("2027-02-10"), Rota { order: ["Dee"], nights_each: 2 })
+  tab = open_with(team(), "/team")
+  open_file(tab, json.encode(theirs))
+  expect warnings(tab) == [
+    "The two diaries differ on who covered 2 nights, and merging goes by yours. If the file is right, first change your rota or record a swap.",
+    "Feb 10, 2027: Dee in the file, nobody in yours",
+    "Feb 25, 2027: Dee in the file, Ben in yours",
+  ]
+}
+
+test "a merge first says when a swap would bring back a name that was changed" {
+  var mine = team(), theirs = team()
+  theirs.hand_over([date("2027-02-17"), date("2027-02-18")], "Ben")
+  rename_person(edit mine, "Ben", "Benji")
+  tab = open_with(mine, "/team")
+  open_file(tab, json.encode(theirs))
+  expect warnings(tab) == [
+    "Merging adds swaps for someone new: Ben. If your diary has them under another name, first rename them to match, or they'll count as two people.",
+  ]
 }
 
 test "a file that isn't a diary, or breaks its limits, changes nothing" {
