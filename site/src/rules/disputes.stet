@@ -3,7 +3,7 @@
 import time { Date }
 import ./diary { Diary }
 import ./merging { merge }
-import ./name { Name, is_spelling_of }
+import ./name { Name, is_among }
 
 pub data Dispute { key date: Date, theirs: Name, mine: Name? }
 
@@ -14,37 +14,64 @@ pub fn disputes(diary: Diary, theirs: Diary) -> List<Dispute> {
     theirs.covered_by(it.date) == it.theirs and diary.covered_by(it.date) == it.mine
   }
 
-  []
+  claim every date: Date {
+    result.any(it => it.date == date) == (dispute_on(date, diary, theirs) is not none)
+  }
+
+  dates = Set.of(theirs.log.keys() + theirs.swaps.keys()).keys().sorted()
+  dates.filter_map(date => dispute_on(date, diary, theirs))
+}
+
+fn dispute_on(date: Date, diary: Diary, theirs: Diary) -> Dispute? {
+  (person, mine) = (try theirs.covered_by(date), diary.covered_by(date))
+  if mine is some(name) and is_among(person, [name]) { return none }
+
+  // Their swap is taken in, unless this diary has one of its own.
+  is_overruled = if theirs.swaps.has(date) {
+    diary.swaps.has(date)
+  } else {
+    adds_interruption(date, diary, theirs)
+  }
+
+  if is_overruled { Dispute { date, theirs: person, mine } } else { none }
+}
+
+fn adds_interruption(date: Date, diary: Diary, theirs: Diary) -> Bool {
+  logged = diary.interruptions_on(date)
+  theirs.interruptions_on(date).any(it => logged.all(other => other.id != it.id))
 }
 
 // A night that the file adds to either counts for the person in the file, or is disputed.
-pub fn no_night_changes_hands_unannounced(
-  diary: Diary,
-  theirs: Diary,
-  date: Date,
-) -> ProofOnly<Bool> {
+pub fn no_night_changes_hands_unannounced(diary: Diary, theirs: Diary, date: Date) -> Bool {
   claim result
 
   var merged = copy diary
   merge(edit merged, theirs)
-  is_added_to =
-    theirs.swaps.has(date) or merged.interruptions_on(date).size > diary.interruptions_on(date).size
-  listed = disputes(diary, theirs)
-  proof_only(
-    listed.any(it => it.date == date)
-      == (is_added_to
-        and theirs.covered_by(date) is some(person)
-        and not (merged.covered_by(date) is some(name) and is_spelling_of(name, person)))
-  )
+  has_grown = merged.interruptions_on(date).size > diary.interruptions_on(date).size
+  prove has_grown == adds_interruption(date, diary, theirs)
+  changes_hands = (has_grown or theirs.swaps.has(date))
+    and theirs.covered_by(date) is some(person)
+    and not (merged.covered_by(date) is some(name) and is_among(person, [name]))
+  changes_hands == (dispute_on(date, diary, theirs) is not none)
 }
 
 // Lists the people that a merge would add. Any of them may be a teammate who has been renamed.
 pub fn newcomers(diary: Diary, theirs: Diary) -> List<Name> {
-  claim every person: Name {
-    result.has(person)
-      == ((any date, taker in theirs.swaps { taker == person and not diary.swaps.has(date) })
-        and not diary.people().any(known => is_spelling_of(known, person)))
+  claim every date, person in theirs.swaps {
+    diary.swaps.has(date) or result.has(person) or is_among(person, diary.people())
   }
 
-  []
+  claim every person in result { not is_among(person, diary.people()) }
+  claim every person in result {
+    any date, taker in theirs.swaps { taker == person and not diary.swaps.has(date) }
+  }
+
+  people = diary.people()
+  var found = List<Name>()
+  for date, person in theirs.swaps {
+    if diary.swaps.has(date) or found.has(person) { continue }
+    if not is_among(person, people) { found.push(person) }
+  }
+
+  found
 }

@@ -13,6 +13,13 @@ pub fn read_name(typed: Str, known: [Name]) -> Name? {
   known.first_where(name => unicode.name_key(name) == key) else Name.of(tidy)
 }
 
+pub fn is_among(typed: Str, known: [Name]) -> Bool {
+  claim result == known.any(name => is_spelling_of(name, typed))
+
+  key = unicode.name_key(tidied(typed))
+  known.any(name => name == typed or unicode.name_key(name) == key)
+}
+
 // Whether the two differ only in their capitals and their spaces.
 pub spec fn is_spelling_of(name: Str, typed: Str) -> Bool {
   name == typed or unicode.name_key(name) == unicode.name_key(tidied(typed))

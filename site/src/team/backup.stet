@@ -2,12 +2,16 @@
 import browser
 import icons { Icon }
 import json
+import locale
 import uploads
 import widgets/dialog
 import widgets/toasts
 import ../local_time
 import ../rules/diary { Diary }
+import ../rules/disputes { disputes, newcomers }
 import ../store
+
+const most_disputes_listed = 5
 
 pub view BackupCard() {
   var opened: Diary? = none
@@ -93,6 +97,7 @@ view OpenedDialog(theirs: Diary, on.close) {
       }
       "Replacing discards all that's here."
     </p>
+    if @can_merge { <MergeWarnings theirs={theirs}/> }
     <footer class="row">
       <button on.click={on.close()}>"Cancel"</button>
       <button
@@ -109,6 +114,40 @@ view OpenedDialog(theirs: Diary, on.close) {
       }
     </footer>
   </dialog.AlertDialog>
+}
+
+view MergeWarnings(theirs: Diary) {
+  live disputed = disputes(store.diary, theirs)
+  live added = newcomers(store.diary, theirs)
+
+  if not @disputed.is_empty() {
+    <div class="alert warning">
+      <div class="stack">
+        <p>
+          "The two diaries differ on who covered {@disputed.size.with_noun("night", "nights")}, and merging goes by yours. "
+          "If the file is right, first change your rota or record a swap."
+        </p>
+        <ul>
+          for it in @disputed[..min(most_disputes_listed, @disputed.size)] {
+            <li>
+              "{locale.date(it.date)}: {it.theirs} in the file, {it.mine else "nobody"} in yours"
+            </li>
+          }
+          if @disputed.size > most_disputes_listed {
+            <li>"and {@disputed.size - most_disputes_listed} more"</li>
+          }
+        </ul>
+      </div>
+    </div>
+  }
+  if not @added.is_empty() {
+    <div class="alert warning">
+      <p>
+        "Merging adds swaps for someone new: {@added.join(", ")}. "
+        "If your diary has them under another name, first rename them to match, or they'll count as two people."
+      </p>
+    </div>
+  }
 }
 
 pub view UnreadableNotice() {

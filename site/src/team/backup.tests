@@ -35,6 +35,7 @@ test "a teammate's file adds their interruptions and swaps, and only once" {
   tab = open_with(last_night([shared, woken("00:30", 15, "Mine")]), "/team")
   for notice in ["Added 1 interruption.", "Added 0 interruptions."] {
     open_file(tab, json.encode(theirs))
+    expect warnings(tab).is_empty()
     tab.click("Merge into mine")
     expect tab.is_visible(notice)
   }
@@ -56,6 +57,18 @@ test "a merge first says which nights would count for someone else than the file
     "Feb 10, 2027: Dee in the file, nobody in yours",
     "Feb 25, 2027: Dee in the file, Ben in yours",
   ]
+}
+
+test "swaps that disagree are disputed too, and a long list is cut short" {
+  var mine = team(), theirs = team()
+  nights = date("2027-02-17").through(date("2027-02-23"))
+  mine.hand_over(nights, "Dee")
+  theirs.hand_over(nights.reversed(), "Eve")
+  tab = open_with(mine, "/team")
+  open_file(tab, json.encode(theirs))
+  expect warnings(tab)[1..]
+    == [17, 18, 19, 20, 21].map(day => "Feb {day}, 2027: Eve in the file, Dee in yours")
+      + ["and 2 more"]
 }
 
 test "a merge first says when a swap would bring back a name that was changed" {
