@@ -68,3 +68,12 @@ test "a diary that another tab has just started isn't overwritten" {
   tab.click("Start the diary")
   expect tab.texts(css(".cover b")) == ["Cy"]
 }
+
+test "an edit that was begun on the sample can't be saved in a diary that another tab starts" {
+  tab = open_tab("/")
+  tab.click("Edit Billing export stalls at 02:10")
+  expect tab.is_visible("Edit the interruption")
+  tab.store(:unsent, "diary", json.encode(team()))
+  expect not tab.is_visible("Edit the interruption")
+  expect tab.is_visible("Nothing is logged, so this counts as a quiet night.")
+}
