@@ -1,7 +1,9 @@
 import json
 import test_tabs { BrowserTab, css }
 import ./pages { last_night, log, open_with }
+import ./rules/diary { earliest_date }
 import ./rules/fixtures { date, woken }
+import ./rules/policy { standard }
 
 with test_tabs
 
@@ -58,4 +60,57 @@ test "no change loses an entry that another tab has saved, but this one hasn't y
   make(change, tab)
   after = json.decode<Diary>(tab.stored(:unsent, "diary") else "")
   expect after != mine and after.interruptions_on(night) == [unheard]
+}
+
+// Gets as far as the button that would save the change, which it returns.
+fn begin(change: Change, tab: BrowserTab) -> Text {
+  match change {
+    :log => {
+      tab.click("Edit Disk full at 05:00")
+      "Save"
+    }
+    :remove => {
+      tab.click("Remove Disk full at 05:00")
+      "Undo"
+    }
+    :swap => {
+      tab.click("Swap")
+      "Save the swap"
+    }
+    :policy => {
+      tab.type("Share of lost rest", "500")
+      "Save from this night on"
+    }
+    :rota => {
+      tab.click("Change the rota")
+      "Save the rota"
+    }
+    :rename_person | :rename_cause => {
+      tab.click(if change == :rename_person { "Rename Ben" } else { "Rename Disk full" })
+      tab.type("New name", "Renamed")
+      "Save"
+    }
+    :merge => {
+      tab.add_file("diary.json", "application/json", json.encode(last_night([])).bytes)
+      tab.type(css("input[type=file]"), "diary.json")
+      "Replace mine"
+    }
+  }
+}
+
+test "nothing that was begun on the sample can be finished on a diary that takes its place" {
+  set_time_limit(120s)
+  change = each(Change.all)
+  var real = last_night([woken("04:00", 10)])
+  real.set_policy(earliest_date, standard)
+  made_up = Diary { ..real, log: last_night([woken("05:00", 45)]).log, is_sample: true }
+  tab = open_with(made_up, address_for(change))
+  button = begin(change, tab)
+  expect tab.is_visible(button)
+
+  tab.store(:unsent, "diary", json.encode(real))
+  if tab.is_visible(button) { tab.click(button) }
+  after = json.decode<Diary>(tab.stored(:unsent, "diary") else "")
+  expect Diary { ..after, policies: real.policies } == real
+  expect after.policy_on(date("2027-03-01")) == standard
 }
