@@ -25,7 +25,9 @@ pub view Layout(children: view()) {
         <a href="/team" aria-current={current("team")}><Icon name={icons.users}/>"Team"</a>
       </nav>
     </header>
-    <main class="flow">
+    // The screen starts over when a real diary takes the sample's place, even from another tab, so
+    // that a dialog that was opened on one can't save to the other.
+    <main class="flow" key={store.diary.is_sample}>
       if store.is_unreadable { <UnreadableNotice/> }
       if store.diary.is_sample { <SampleNotice/> }
       children()

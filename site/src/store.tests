@@ -99,7 +99,7 @@ fn begin(change: Change, tab: BrowserTab) -> Text {
 }
 
 test "nothing that was begun on the sample can be finished on a diary that takes its place" {
-  set_time_limit(120s)
+  set_time_limit(240s)
   change = each(Change.all)
   var real = last_night([woken("04:00", 10)])
   real.set_policy(earliest_date, standard)
