@@ -32,6 +32,11 @@ test "each interruption says what it cost, and whether it was merged with the on
   ]
 }
 
+test "two are shown as merged even with one from before bedtime listed between them" {
+  tab = open_with(last_night([woken("22:00", 180), woken("22:10", 5), woken("00:30", 60)]))
+  expect tab.texts(css(".cost"))[2] == "Cost 30m of rest · merged with 1"
+}
+
 test "the note for the team has the verdict and each interruption" {
   tab = open_with(last_night([woken("05:00", 45), woken("23:00", 5, "Flap")]))
   tab.click("Copy a note for the team")
