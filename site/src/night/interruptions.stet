@@ -7,6 +7,7 @@ import ../rules/blame { costs }
 import ../rules/entry { Entry }
 import ../rules/night { Interruption, Night }
 import ../rules/rest { Rest }
+import ../rules/too_close { merged_with }
 import ../store
 import ../words { duration, times }
 import ./entry_form { EntryForm }
@@ -49,7 +50,7 @@ pub view Interruptions(night: Night, rest: Rest) {
   }
 }
 
-// The night's interruptions have to be in order. Two are merged if there's no rest between them.
+// The night's interruptions have to be in order.
 fn cost_notes(night: Night, rest: Rest) -> List<Text> {
   (sleep, spans, charged) = (night.sleep(), night.incidents(), costs(night))
   List.filled_by(spans.size, i => {
@@ -58,10 +59,8 @@ fn cost_notes(night: Night, rest: Rest) -> List<Text> {
     }
 
     cost = if charged[i] == 0 { "Cost no more rest" } else { "Cost {duration(charged[i])} of rest" }
-    is_merged = i > 0
-      and sleep.is_touched_by(spans[i - 1])
-      and not rest.stretches.any(stretch => spans[i - 1].from < stretch.from < spans[i].from)
-    if is_merged { "{cost} · merged with {i}" } else { cost }
+    other = merged_with(sleep, rest, spans[..i], spans[i])
+    if other is some(place) { "{cost} · merged with {place + 1}" } else { cost }
   })
 }
 
