@@ -16,8 +16,8 @@ pub fn merged_with(sleep: Sleep, rest: Rest, earlier: [Span], incident: Span) ->
   }
 
   if not sleep.is_touched_by(incident) { return none }
-  other = try earlier.last()
-  is_merged = sleep.is_touched_by(other)
-    and not rest.stretches.any(stretch => other.from < stretch.from < incident.from)
-  if is_merged { earlier.size - 1 } else { none }
+  earlier.find_last_where(
+    other => sleep.is_touched_by(other)
+      and not rest.stretches.any(stretch => other.from < stretch.from < incident.from)
+  )
 }
