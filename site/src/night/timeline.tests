@@ -1,4 +1,4 @@
-import test_tabs { BrowserTab, css }
+import test_tabs { BrowserTab, css, role, wait }
 import ../pages { last_night, open_with }
 import ../rules/fixtures { woken }
 
@@ -25,6 +25,14 @@ test "the timeline shows what each part of the night went on" {
   ]
   expect tab.texts(css(".bands .longest b")) == ["3h 5m"]
   expect tab.texts(css("figcaption b")) == ["6h 5m", "1h", "30m", "25m"]
+}
+
+test "the keyboard can reach each part of the night, and is shown its times" {
+  tab = open_broken_night()
+  tab.focus("Next night")
+  for _ in 0..4 { tab.press("tab") }
+  wait(1s)
+  expect tab.texts(role(:tooltip)) == ["Too short to sleep, 03:05–03:30"]
 }
 
 test "bands and markers are drawn under the hours that they belong to" {
