@@ -58,6 +58,17 @@ test "every screen fits a small phone, even with long names" {
   }
 }
 
+// A marker's cause is in the list below it, and the calendar has a link to each bar's night.
+test "every tooltip that says something new is on an element that the keyboard stops at" {
+  set_time_limit(120s)
+  tab = open_tab("/")
+  for address in screens {
+    tab.visit(address)
+    tips = "[data-tip]:not(.markers span, .strips a)"
+    expect tab.count(css("{tips}:not(button, a[href], [tabindex]), {tips}[tabindex='-1']")) == 0
+  }
+}
+
 test "odd addresses still get a screen" {
   set_time_limit(120s)
   tab = open_tab("/nowhere")
