@@ -32,6 +32,7 @@
   container-type: inline-size;
 }
 
+.bands li:focus-visible { z-index: 1; outline: 2px solid var(--moon); }
 .bands li span { display: grid; text-align: center; white-space: nowrap; }
 .bands li b { font: 400 1.2rem/1.3 var(--font-heading); }
 .bands .longest { background: linear-gradient(#c3c9ff, #9aa5fa); color: #14163a; }

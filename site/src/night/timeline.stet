@@ -70,6 +70,7 @@ view BandView(night: Night, band: Band, scale: Scale, is_longest: Bool) {
     class.longest={is_longest}
     style.left="{scale.left(band.span.from)}%"
     style.width="{scale.width(band.span.length())}%"
+    tabindex="0"
     aria-label={@description}
     data-tip={@description}
   >
