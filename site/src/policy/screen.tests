@@ -1,6 +1,6 @@
 import test_tabs { BrowserTab, css, role }
 import ../pages { open_with, team }
-import ../rules/fixtures { woken }
+import ../rules/fixtures { date, woken }
 
 with test_tabs
 
@@ -51,6 +51,17 @@ test "the first policy is for every night, and a later one leaves earlier nights
   tab.click("Save from this night on")
   expect figures_on(tab, "2027-02-20")[3] == "2h"
   expect figures_on(tab, "2027-02-21")[3] == "30m"
+}
+
+test "a policy that would discard later ones says so first" {
+  var diary = team()
+  for from in ["2027-02-20", "2027-05-01"] { diary.set_policy(date(from), standard) }
+  tab = open_with(diary, "/policy")
+  expect tab.texts(css(".alert")) == ["This discards the terms from May 1, 2027."]
+  tab.type("First night under this policy", "2027-05-01")
+  expect tab.count(css(".alert")) == 0
+  tab.click("Apply it to every night, even those that have passed")
+  expect tab.texts(css(".alert")) == ["This discards the terms from Feb 20, 2027 and May 1, 2027."]
 }
 
 test "a policy that makes no sense isn't saved, and the field says why" {

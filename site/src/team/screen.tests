@@ -41,6 +41,16 @@ test "someone who leaves the rota keeps the nights that they covered" {
   ]
 }
 
+test "a rota that would discard a later one says so first" {
+  var diary = team()
+  diary.set_rota(date("2027-05-01"), Rota { order: ["Dee", "Eve"], nights_each: 7 })
+  tab = open_with(diary, "/team")
+  tab.click("Change the rota")
+  expect tab.count(css(".alert")) == 0
+  tab.type("First turn begins", "2027-03-03")
+  expect tab.texts(css(".alert")) == ["This discards the rota from May 1, 2027."]
+}
+
 test "a renamed person keeps their turns and their swaps, and can't take another's name" {
   var diary = team()
   diary.hand_over([date("2027-02-17")], "Ben")
