@@ -9,10 +9,22 @@ pub fn History.on<T: Copy>(self, date: Date) -> Dated<T>? {
   @changes.last_where(change => change.from <= date)
 }
 
+// Lists when each of the values began that one from this date would discard.
+pub fn History.discarded_by<T: Copy>(self, from: Date) -> List<Date> {
+  claim every date in result { date > from and @changes.any(change => change.from == date) }
+
+  []
+}
+
 // The value holds from this date on, in place of any that were to begin later.
 pub fn History.set_from<T: Copy + Owned + Equal>(edit self, from: Date, value: T) {
   claim every date: Date {
     @on(date) == if date >= from { some(Dated { from, value }) } else { (old self).on(date) }
+  }
+
+  // Apart from one that it corrects, each value is either kept or was listed as discarded.
+  claim every change in old @changes {
+    change.from == from or @changes.has(change) != (old self).discarded_by(from).has(change.from)
   }
 
   @changes.retain(change => change.from < from)
