@@ -2,6 +2,7 @@
 import locale
 import time { Date }
 import widgets/toasts
+import ../discards { Discards }
 import ../layout { Layout }
 import ../local_time
 import ../night/timeline { Timeline }
@@ -47,6 +48,7 @@ view PolicyForm(saved: Policy, is_first: Bool) {
   var from: Date? = local_time.today
   var problem: Problem? = none
   live readable: Policy? = @typed.read() catch _ { none }
+  live first_night: Date? = if @is_for_all { earliest_date } else { @from }
 
   // A mistake is only marked here, since a message that came on leaving a field would move the
   // button from under the click.
@@ -57,7 +59,7 @@ view PolicyForm(saved: Policy, is_first: Bool) {
       return
     }
 
-    store.set_policy(if @is_for_all { earliest_date } else { @from else return }, policy)
+    store.set_policy(@first_night else return, policy)
     toasts.show("The policy is saved.", kind: :success)
   }
 
@@ -106,6 +108,9 @@ view PolicyForm(saved: Policy, is_first: Bool) {
       </button>
     </footer>
   </form>
+  if @first_night is some(first) {
+    <Discards what="the terms" dates={store.diary.policies.discarded_by(first)}/>
+  }
   if @readable is some(policy) {
     <Preview policy={policy}/>
   } else {

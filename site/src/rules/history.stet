@@ -9,11 +9,11 @@ pub fn History.on<T: Copy>(self, date: Date) -> Dated<T>? {
   @changes.last_where(change => change.from <= date)
 }
 
-// Lists when each of the values began that one from this date would discard.
+// Lists the first dates of the values that a new one from this date would discard.
 pub fn History.discarded_by<T: Copy>(self, from: Date) -> List<Date> {
   claim every date in result { date > from and @changes.any(change => change.from == date) }
 
-  []
+  @changes.map(change => change.from).filter(date => date > from)
 }
 
 // The value holds from this date on, in place of any that were to begin later.

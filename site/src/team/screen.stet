@@ -4,6 +4,7 @@ import locale
 import time { Date }
 import widgets/dialog
 import widgets/toasts
+import ../discards { Discards }
 import ../layout { Layout }
 import ../local_time { shifted }
 import ../rename { RenameButton }
@@ -84,7 +85,10 @@ view RotaDialog(next: Dated<Rota>, on.close) {
       known={store.people}
       on.done={save(value)}
     >
-      view caution(from) { <PastNights from={from}/> }
+      view caution(from) {
+        <PastNights from={from}/>
+        <Discards what="the rota" dates={store.diary.rotas.discarded_by(from)}/>
+      }
       <button type="button" on.click={on.close()}>"Cancel"</button>
       <button class="primary">"Save the rota"</button>
     </RotaForm>
