@@ -36,7 +36,7 @@ view RotaCard(next: Dated<Rota>) {
   live rota = next.value
 
   <section class="card stack">
-    <h2>"The next turns"</h2>
+    <h2>"Turns from {locale.date(next.from)}"</h2>
     <ul class="list turns">
       for place, person in @rota.order key place {
         first = shifted(next.from, place * @rota.nights_each)

@@ -45,6 +45,7 @@ test "a rota that would discard a later one says so first" {
   var diary = team()
   diary.set_rota(date("2027-05-01"), Rota { order: ["Dee", "Eve"], nights_each: 7 })
   tab = open_with(diary, "/team")
+  expect tab.is_visible("Turns from May 1, 2027")
   tab.click("Change the rota")
   expect tab.count(css(".alert")) == 0
   tab.type("First turn begins", "2027-03-03")
