@@ -1,5 +1,5 @@
 import test_tabs { BrowserTab, css, open_blank_tab, wait }
-import ../pages { last_night, open_with, team }
+import ../pages { last_night, log, open_with, team }
 import ../rules/diary { Diary }
 import ../rules/fixtures { date, woken }
 import ../rules/rota { Rota }
@@ -50,6 +50,25 @@ test "a page that's left open moves on to tonight in the evening, which becomes 
   expect tab.texts(css("hgroup > *")) == ["Tonight", "Mon, Mar 1 to Tue, Mar 2"]
   wait(4h)
   expect tab.texts(css("hgroup > *")) == ["Last night", "Mon, Mar 1 to Tue, Mar 2"]
+}
+
+// A test can't close a laptop's lid, so this leaves the page behind in the way that a lid would.
+// Its timer runs at half past each minute, and the night began ten seconds ago.
+fn open_behind_the_clock() -> BrowserTab {
+  tab = open_with(team())
+  wait(30s)
+  tab.reload()
+  wait(10h + 59m + 40s)
+  expect tab.texts(css("h1")) == ["Last night"]
+  tab
+}
+
+test "an entry goes on the right night, even before the page's timer has run" {
+  tab = open_behind_the_clock()
+  tab.click("Woken at")
+  log(tab, "20:00", "5", "Disk full")
+  tab.visit("/?night=2027-03-01")
+  expect tab.texts(css(".when")) == ["20:00–20:05 · 5m"]
 }
 
 test "last night goes by the device's own date" {
