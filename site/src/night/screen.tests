@@ -71,6 +71,20 @@ test "an entry goes on the right night, even before the page's timer has run" {
   expect tab.texts(css(".when")) == ["20:00–20:05 · 5m"]
 }
 
+test "the page catches up with the clock however someone comes back to it" {
+  tab = open_behind_the_clock()
+  match each("tab", "key", "pointer") {
+    "tab" => {
+      tab.hide()
+      tab.show()
+    }
+    "key" => tab.press("shift")
+    else => tab.click(css("h1"))
+  }
+
+  expect tab.texts(css("h1")) == ["Tonight"]
+}
+
 test "last night goes by the device's own date" {
   tab = open_blank_tab()
   tab.set_time_zone("Pacific/Honolulu")
