@@ -22,6 +22,14 @@ task keep_time {
   }
 }
 
+// That timer stands still while a laptop is shut, so it can be a whole night behind when it's opened.
+task catch_up {
+  loop {
+    await Window.wait_for(["visibilitychange", "focus", "pointerdown", "keydown"])
+    @now = Clock.now()
+  }
+}
+
 fn wall_date(moment: Moment) -> Date { locale.local_date(moment) else time.date(moment) }
 
 pub fn device_zone() -> Text { locale.zone_name() else "UTC" }
