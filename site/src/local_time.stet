@@ -22,7 +22,7 @@ task keep_time {
   }
 }
 
-// That timer stands still while a laptop is shut, so it can be a whole night behind when it's opened.
+// That timer stands still while a laptop is shut, and can wake up a whole night behind.
 task catch_up {
   loop {
     await Window.wait_for(["visibilitychange", "focus", "pointerdown", "keydown"])
