@@ -75,9 +75,22 @@ pub type Shift = Int where -120 <= it <= 120
 // When the clocks reach the reading `at`, they jump by `shift`. On most nights that's 0.
 pub data ClockChange { at: MinuteOfDay = 0, shift: Shift = 0 }
 
-pub fn ClockChange.skips(self, reading: Int) -> Bool { @at <= reading < @at + @shift }
+// The clocks could show a reading at one minute before they jump, and at one after.
+spec fn ClockChange.times_shown(self, reading: Int) -> Int {
+  Int(reading < @at) + Int(reading - @shift >= @at)
+}
 
-pub fn ClockChange.repeats(self, reading: Int) -> Bool { @at + @shift <= reading < @at }
+pub fn ClockChange.skips(self, reading: Int) -> Bool {
+  claim result == (@times_shown(reading) == 0)
+
+  @at <= reading < @at + @shift
+}
+
+pub fn ClockChange.repeats(self, reading: Int) -> Bool {
+  claim result == (@times_shown(reading) == 2)
+
+  @at + @shift <= reading < @at
+}
 
 // Finds the real minute at which the clocks showed a reading. One that they skipped is taken as the
 // moment of the jump.

@@ -19,7 +19,7 @@ pub fn Swap.apply(self, edit diary: Diary) {
       or diary.covered_by(date) == (old diary).covered_by(date)
   }
 
-  claim identical(diary.log, old diary.log)
+  claim identical(diary, Diary { ..old diary, swaps: diary.swaps })
 
   if @giver is some(giver) { diary.hand_over(@returned, giver) }
   diary.hand_over(@given, @taker)
