@@ -23,6 +23,29 @@ test "work doesn't start until the morning's incident is over" {
   expect night_of([woken("09:00", 200)]).assess().recovery.start == at(9)
 }
 
+fn start_and_time_off(interruptions: List<Interruption>) -> (ClockTime?, Int) {
+  recovery = night_of(interruptions).assess().recovery
+  (recovery.start, recovery.time_off)
+}
+
+test "work doesn't start in an incident that's logged as two, even if they only touch" {
+  expect start_and_time_off([woken("06:30", 335)]) == (at(12, 15), 30)
+  expect start_and_time_off([woken("06:30", 165), woken("09:05", 180)]) == (at(12, 15), 30)
+  expect start_and_time_off([woken("06:30", 180), woken("09:30", 155)]) == (at(12, 15), 30)
+  expect start_and_time_off([woken("09:00", 30)]) == (at(9), 0)
+}
+
+test "a late start that falls in a later incident moves on, and the time off stays" {
+  first = woken("02:00", 100)
+  expect start_and_time_off([first]) == (at(11), 120)
+  expect start_and_time_off([first, woken("11:00", 60)]) == (at(11), 120)
+  expect start_and_time_off([first, woken("10:30", 30)]) == (at(11), 120)
+  expect start_and_time_off([first, woken("10:30", 80)]) == (at(12), 120)
+  expect start_and_time_off([first, woken("10:30", 80), woken("11:55", 20)]) == (at(12, 15), 120)
+  expect start_and_time_off([first, woken("10:30", 150)]) == (at(13), 120)
+  expect start_and_time_off([first, woken("10:30", 160)]) == (none, 120)
+}
+
 test "a quiet night isn't bad just because the clocks went forward" {
   quiet = night_of([])
   night = Night {
