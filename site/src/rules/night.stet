@@ -8,7 +8,7 @@ import ./rest {
   Rest, Sleep, is_covered_by, measure, more_incidents_never_add_rest, overlap_counts_once,
   quiet_night_is_whole,
 }
-import ./span { Minute, Span }
+import ./span { Minute, Span, is_inside }
 
 pub type Length = Int where 1 <= it <= 720, "must be from 1 to 720 minutes"
 
@@ -101,6 +101,11 @@ pub fn Night.assess(self) -> Outcome {
     if incident.from < @usual_start() and result.recovery.start is some(start) {
       incident.to <= @clocks.minute_of(start.next_day())
     }
+  }
+
+  // Nor is that time ever inside an incident, whenever it began and however it was logged.
+  claim if result.recovery.start is some(start) {
+    not is_inside(@clocks.minute_of(start.next_day()), @incidents())
   }
 
   claim result.rest == measure(@sleep(), @incidents())

@@ -13,6 +13,13 @@ pub fn Span.has(self, minute: Int) -> Bool { @from <= minute < @to }
 
 pub fn Span.contains(self, other: Span) -> Bool { @from <= other.from and other.to <= @to }
 
+// Spans that overlap or touch count as one, and its two ends aren't inside it.
+pub spec fn is_inside(minute: Int, spans: [Span]) -> Bool {
+  any first in spans {
+    any last in spans { last.from <= first.to and first.from < minute < last.to }
+  }
+}
+
 // Counts the minutes of this span that fall in any of `spans`. It goes minute by minute, so one
 // that's in several of them still counts once.
 pub fn Span.minutes_in(self, spans: [Span]) -> Minute {
