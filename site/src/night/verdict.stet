@@ -22,10 +22,14 @@ pub view Verdict(night: Night, outcome: Outcome) {
   </div>
 }
 
-// It names whichever of the three tolls decided the start.
+// It names whatever decided the start.
 fn reason(night: Night, outcome: Outcome) -> Text {
   toll = outcome.toll
   if outcome.recovery.delay == 0 { return "No rest was lost, so it's the usual start." }
+  if outcome.recovery.waited > 0 {
+    return "The start was put off, since it fell inside an incident."
+  }
+
   if toll.overrun > max(toll.lost, toll.shortfall) {
     return "An incident ran {duration(toll.overrun)} past the usual start."
   }

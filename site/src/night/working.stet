@@ -2,6 +2,7 @@
 import icons { Icon }
 import widgets/toasts
 import ../rules/night { Night, Outcome }
+import ../rules/recovery { Toll }
 import ../words { duration, short_date }
 
 pub view Working(night: Night, outcome: Outcome) {
@@ -43,23 +44,35 @@ fn rest_step(night: Night, outcome: Outcome) -> Text {
 }
 
 fn start_step(night: Night, outcome: Outcome) -> Text {
-  (hours, toll) = (night.policy.hours, outcome.toll)
-  if outcome.recovery.delay == 0 { return "Nothing puts off the usual {hours.usual_start}." }
-  lost = "the rest lost ({duration(toll.lost)})"
-  shortfall = "the shortfall ({duration(toll.shortfall)})"
-  rivals = if toll.overrun > 0 {
-    "the longest of {lost}, {shortfall} and the incident's overrun ({duration(toll.overrun)})"
+  (hours, recovery) = (night.policy.hours, outcome.recovery)
+  if recovery.delay == 0 { return "Nothing puts off the usual {hours.usual_start}." }
+  owed = recovery.delay - recovery.waited
+  opening = if owed == 0 {
+    "Nothing is owed beyond the usual {hours.usual_start}."
   } else {
-    "the longer of {lost} and {shortfall}"
+    "{hours.usual_start} plus {duration(owed)}, which is {rivals(outcome.toll)}, rounded up."
   }
 
-  ending = if outcome.recovery.start is none {
+  moved = if recovery.waited == 0 {
+    ""
+  } else {
+    " That falls inside an incident, so it moves {duration(recovery.waited)} later, in steps of {duration(night.policy.step)}."
+  }
+
+  ending = if recovery.start is none {
     " That's after {hours.latest_start}, so the day is off."
   } else {
     ""
   }
 
-  "{hours.usual_start} plus {duration(outcome.recovery.delay)}, which is {rivals}, rounded up.{ending}"
+  "{opening}{moved}{ending}"
+}
+
+fn rivals(toll: Toll) -> Text {
+  lost = "the rest lost ({duration(toll.lost)})"
+  shortfall = "the shortfall ({duration(toll.shortfall)})"
+  if toll.overrun == 0 { return "the longer of {lost} and {shortfall}" }
+  "the longest of {lost}, {shortfall} and the incident's overrun ({duration(toll.overrun)})"
 }
 
 fn time_off_step(night: Night, outcome: Outcome) -> Text {

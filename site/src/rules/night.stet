@@ -3,7 +3,7 @@ import time { Date }
 import ./clock { ClockChange, ClockTime }
 import ./name { Name }
 import ./policy { Policy }
-import ./recovery { Recovery, Toll, heavier_toll_owes_no_less, owes_no_less, recover }
+import ./recovery { Recovery, Toll, heavier_toll_owes_no_less, owes_no_less, recover, wait_out }
 import ./rest {
   Rest, Sleep, is_covered_by, measure, more_incidents_never_add_rest, overlap_counts_once,
   quiet_night_is_whole,
@@ -112,7 +112,7 @@ pub fn Night.assess(self) -> Outcome {
   claim result.toll.lost == result.rest.lost
   claim result.toll.shortfall == max(0, @needed_rest() - result.rest.longest)
   claim result.toll.overrun == @overrun(@incidents())
-  claim result.recovery == recover(@policy, result.toll)
+  claim result.recovery == wait_out(@policy, recover(@policy, result.toll), @clocks, @incidents())
   claim (result.grade == :bad) == (result.rest.longest < @needed_rest())
   claim (result.grade == :disturbed)
     == (result.rest.longest >= @needed_rest() and result.rest.lost > 0)
@@ -125,7 +125,8 @@ pub fn Night.assess(self) -> Outcome {
     overrun: @overrun(incidents),
   }
 
-  Outcome { rest, toll, recovery: recover(@policy, toll), grade: grade_of(toll) }
+  recovery = wait_out(@policy, recover(@policy, toll), @clocks, incidents)
+  Outcome { rest, toll, recovery, grade: grade_of(toll) }
 }
 
 // The start is a time on the clock, so an hour that's skipped after the usual start counts too.

@@ -81,3 +81,16 @@ test "work doesn't start during an incident that the clocks jumped forward in" {
 
   expect night.assess().recovery.start == at(2, 30)
 }
+
+// The clocks show 03:00 after 14 real hours, and the incident runs from 02:50 to 03:20 by them.
+test "a start is placed in real time to see if it's inside an incident" {
+  hours = Hours { bedtime: at(18), get_up: at(0, 30), usual_start: at(2, 45), latest_start: at(6) }
+  logged = night_of([woken("20:00", 15), woken("02:50", 30)])
+  night = Night {
+    ..logged,
+    policy: Policy { ..logged.policy, hours, needed_rest: 0 },
+    clocks: ClockChange { at: at(1).in_night(), shift: 60 },
+  }
+
+  expect night.assess().recovery.start == at(3, 30)
+}

@@ -1,8 +1,8 @@
 // What a policy owes for a night. Nothing here depends on how many times someone was woken, since
 // one more incident can merge two wake-ups into one, and would then reduce what's owed.
-import ./clock { ClockTime }
+import ./clock { ClockChange, ClockTime }
 import ./policy { Policy, Step }
-import ./span { Minute }
+import ./span { Minute, Span, goes_on_through, is_inside }
 
 // The three things that can each put off the start of work.
 pub data Toll {
@@ -15,6 +15,7 @@ pub type Owed = Int where 0 <= it <= 20_000
 
 pub data Recovery {
   delay: Owed,
+  waited: Owed = 0,   // The part of the delay that's only there to get clear of an incident.
   start: ClockTime?,  // It's none if work would start so late that the day is off.
   time_off: Owed,
 }
@@ -26,16 +27,19 @@ pub fn round_up(minutes: Int, step: Step) -> Int {
   minutes.ceil_div(step) * step
 }
 
+pub spec fn starts_after_delay(policy: Policy, recovery: Recovery) -> Bool {
+  start = policy.hours.usual_start.next_day() + recovery.delay
+  match recovery.start {
+    some(time) => time.next_day() == start and start <= policy.hours.latest_start.next_day()
+    none => start > policy.hours.latest_start.next_day()
+  }
+}
+
 pub fn recover(policy: Policy, toll: Toll) -> Recovery {
   // Work is put off by the largest of the three, and by less than a step more.
   spec largest = max(toll.lost, max(toll.shortfall, toll.overrun))
   claim largest <= result.delay < largest + policy.step
-
-  spec start = policy.hours.usual_start.next_day() + result.delay
-  claim match result.start {
-    some(time) => time.next_day() == start and start <= policy.hours.latest_start.next_day()
-    none => start > policy.hours.latest_start.next_day()
-  }
+  claim starts_after_delay(policy, result)
 
   // Rounding never costs the person who was woken.
   claim result.time_off * 100 >= toll.lost * policy.time_off_percent
@@ -46,13 +50,45 @@ pub fn recover(policy: Policy, toll: Toll) -> Recovery {
     < max(toll.lost * policy.time_off_percent, policy.least_time_off * 100)
 
   delay = round_up(max(toll.lost, max(toll.shortfall, toll.overrun)), policy.step)
+  Recovery { delay, start: start_after(policy, delay), time_off: time_off_for(policy, toll.lost) }
+}
+
+fn start_after(policy: Policy, delay: Owed) -> ClockTime? {
   reading = policy.hours.usual_start.next_day() + delay
   is_day_off = reading > policy.hours.latest_start.next_day()
-  Recovery {
-    delay,
-    start: if is_day_off { none } else { ClockTime.from_reading(reading) },
-    time_off: time_off_for(policy, toll.lost),
+  if is_day_off { none } else { ClockTime.from_reading(reading) }
+}
+
+spec fn starts_inside(policy: Policy, delay: Owed, clocks: ClockChange, incidents: [Span]) -> Bool {
+  start_after(policy, delay) is some(start)
+    and is_inside(clocks.minute_of(start.next_day()), incidents)
+}
+
+// Moves the start a step later for as long as it falls inside an incident.
+pub fn wait_out(
+  policy: Policy,
+  owed: Recovery,
+  clocks: ClockChange,
+  incidents: [Span],
+) -> Recovery {
+  require owed.delay % policy.step == 0
+  claim result.delay == owed.delay + result.waited and result.time_off == owed.time_off
+  claim starts_after_delay(policy, result)
+
+  // It stops at the first step that's clear, or that's past the latest start.
+  claim result.delay % policy.step == 0
+  claim not starts_inside(policy, result.delay, clocks, incidents)
+  claim every delay in owed.delay..result.delay {
+    delay % policy.step != 0 or starts_inside(policy, delay, clocks, incidents)
   }
+
+  var delay = owed.delay
+  while start_after(policy, delay) is some(start)
+      and goes_on_through(incidents, clocks.minute_of(start.next_day())) {
+    delay += policy.step
+  }
+
+  Recovery { ..owed, delay, waited: delay - owed.delay, start: start_after(policy, delay) }
 }
 
 fn time_off_for(policy: Policy, lost: Minute) -> Owed {

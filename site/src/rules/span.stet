@@ -20,6 +20,12 @@ pub spec fn is_inside(minute: Int, spans: [Span]) -> Bool {
   }
 }
 
+pub fn goes_on_through(spans: [Span], minute: Int) -> Bool {
+  claim result == is_inside(minute, spans)
+
+  spans.any(span => span.has(minute - 1)) and spans.any(span => span.has(minute))
+}
+
 // Counts the minutes of this span that fall in any of `spans`. It goes minute by minute, so one
 // that's in several of them still counts once.
 pub fn Span.minutes_in(self, spans: [Span]) -> Minute {
