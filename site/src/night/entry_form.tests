@@ -1,8 +1,10 @@
 import json
 import test_tabs { BrowserTab, css, role, wait }
 import ../pages { last_night, log, open_with, team }
+import ../rules/clock { at }
 import ../rules/diary { Diary }
 import ../rules/fixtures { date, woken }
+import ../rules/policy { Hours, Policy, standard }
 import ../rules/rota { Rota }
 
 with test_tabs
@@ -120,6 +122,51 @@ test "a time that the clocks repeated is asked about, and one that they skipped 
   tab.visit("/?night=2026-03-28")
   log(tab, "01:30", "15", "Disk full")
   expect tab.texts(role(:alert)) == ["The clocks skipped that time when they went forward."]
+}
+
+const too_late =
+  "That runs into the next night's sleep. End it earlier, and log the rest on the next night."
+
+test "an entry can't be logged or edited so that it costs the next night any rest" {
+  tab = open_with(team(), "/?night=2027-02-27")
+  log(tab, "11:50", "720", "Outage")
+  expect tab.texts(role(:alert)) == [too_late] and tab.is_focused("Minutes it took")
+  log(tab, "11:50", "655", "Outage")
+  expect rows(tab) == ["Outage", "11:50–22:45 · 10h 55m"]
+
+  tab.click("Edit Outage at 11:50")
+  tab.type(css("#edit-length"), "656")
+  tab.click("Save")
+  expect tab.texts(role(:alert)) == [too_late]
+  tab.reload()
+  expect rows(tab) == ["Outage", "11:50–22:45 · 10h 55m"]
+}
+
+// In the last of these, the clocks go forward at 01:00, which is before bedtime.
+test "the next night's own bedtime, time to fall asleep and clocks set that limit" {
+  (zone, night, bedtime, settling, longest) = each(
+    ("UTC", "2027-02-27", at(22), 15, 595),
+    ("UTC", "2027-02-27", at(23), 60, 610),
+    ("Europe/London", "2026-03-27", at(2, 30), 120, 700),
+  )
+
+  var diary = Diary(zone, date("2026-01-01"), Rota { order: ["Ana"], nights_each: 7 })
+  next = Policy { ..standard, hours: Hours { ..standard.hours, bedtime }, settling, needed_rest: 0 }
+  diary.set_policy(date(night).plus_days(1) else return, next)
+  tab = open_with(diary, "/?night={night}")
+  log(tab, "11:50", "{longest + 1}", "Outage")
+  expect tab.texts(role(:alert)) == [too_late] and rows(tab).is_empty()
+  log(tab, "11:50", "{longest}", "Outage")
+  expect rows(tab).size == 2
+}
+
+test "a saved entry that runs into the next night still opens, and can be shortened" {
+  tab = open_with(team([("2027-02-27", woken("11:50", 720))]), "/?night=2027-02-27")
+  expect rows(tab) == ["Disk full", "11:50–23:50 · 12h"]
+  tab.click("Edit Disk full at 11:50")
+  tab.type(css("#edit-length"), "655")
+  tab.click("Save")
+  expect rows(tab) == ["Disk full", "11:50–22:45 · 10h 55m"]
 }
 
 test "a night that hasn't begun, or that nobody covered, has no form" {
