@@ -8,6 +8,7 @@ import ./rules/name { Name }
 import ./rules/night { Interruption, Night }
 import ./rules/policy { Policy }
 import ./rules/renaming
+import ./rules/rest { Sleep }
 import ./rules/rota { Rota }
 import ./rules/sample { sample_diary }
 import ./rules/swap { Swap }
@@ -25,6 +26,8 @@ pub live people = @diary.people()
 pub live causes = @diary.causes()
 
 pub fn night_on(date: Date) -> Night { @diary.night(date, local_time.clocks_on(date, @diary.zone)) }
+
+pub fn sleep_after(date: Date) -> Sleep { night_on(local_time.shifted(date, 1)).sleep() }
 
 pub fn nights_on(dates: [Date]) -> List<Night> {
   @diary.nights(dates, Map.of(dates, date => (date, local_time.clocks_on(date, @diary.zone))))

@@ -78,7 +78,7 @@ pub view EntryForm(
 }
 
 fn read(entry: Entry, night: Night) -> Interruption {
-  interruption = entry.read(page.uuid(), night.clocks, store.causes)
+  interruption = entry.read(page.uuid(), night.clocks, store.sleep_after(night.date), store.causes)
   if local_time.is_still_to_come(night.date, interruption.at) { fail Mistake.future_time }
   interruption
 }

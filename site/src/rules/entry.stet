@@ -3,6 +3,7 @@ import unicode
 import ./clock { ClockChange, ClockTime, day }
 import ./name { Name, read_name }
 import ./night { Interruption, Length }
+import ./rest { Sleep }
 import ./span { Minute, Span }
 
 pub data Entry {
@@ -50,7 +51,15 @@ pub fn Entry.set_span(edit self, span: Span, clocks: ClockChange) -> Bool {
   true
 }
 
-pub fn Entry.read(self, id: Str, clocks: ClockChange, causes: [Name]) -> Interruption {
+// `next` is what counts as rest on the night after this one.
+pub fn Entry.read(self, id: Str, clocks: ClockChange, next: Sleep, causes: [Name]) -> Interruption {
+  // An entry counts only on its own night, so it mustn't keep anyone awake in the next.
+  claim if succeeds {
+    every minute in next.hours.from..next.hours.to {
+      not next.is_awake([result.span(clocks)], clocks.minute_of(day) + minute)
+    }
+  }
+
   at = ClockTime.read(@at) else fail Mistake.no_time
   if clocks.skips(at.in_night()) { fail Mistake.skipped_time }
   Interruption {
@@ -97,8 +106,8 @@ test "a length that's unclear or out of range is refused" {
   }
 }
 
-test "reading any entry never panics" (entry: Entry, clocks: ClockChange) {
-  _ = entry.read("id", clocks, []) catch _ { return }
+test "reading any entry never panics" (entry: Entry, clocks: ClockChange, next: Sleep) {
+  _ = entry.read("id", clocks, next, []) catch _ { return }
 }
 
 test "a span in the hour that's repeated reads back as the same hour" {
