@@ -160,6 +160,16 @@ test "the next night's own bedtime, time to fall asleep and clocks set that limi
   expect rows(tab).size == 2
 }
 
+// The clocks go back at 02:00, so this night is 25 hours long, but 11:50 is still 11:50.
+test "a clock change earlier in the night doesn't move that limit" {
+  london = Diary("Europe/London", date("2026-01-01"), Rota { order: ["Ana"], nights_each: 7 })
+  tab = open_with(london, "/?night=2026-10-24")
+  log(tab, "11:50", "656", "Outage")
+  expect tab.texts(role(:alert)) == [too_late]
+  log(tab, "11:50", "655", "Outage")
+  expect rows(tab) == ["Outage", "11:50–22:45 · 10h 55m"]
+}
+
 test "a saved entry that runs into the next night still opens, and can be shortened" {
   tab = open_with(team([("2027-02-27", woken("11:50", 720))]), "/?night=2027-02-27")
   expect rows(tab) == ["Disk full", "11:50–23:50 · 12h"]

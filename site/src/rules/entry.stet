@@ -19,6 +19,7 @@ pub table Mistake | field: Str | message: Str {
   skipped_time    | "at"       | "The clocks skipped that time when they went forward."
   future_time     | "at"       | "That time is still to come. Is this the right night?"
   no_length       | "length"   | "Give a length from 1 minute to 12 hours, such as 25 or 1h 10m."
+  into_next_night | "length"   | "That runs into the next night's sleep. End it earlier, and log the rest on the next night."
   no_cause        | "cause"    | "Say what woke you, in a few words."
 }
 
@@ -62,7 +63,7 @@ pub fn Entry.read(self, id: Str, clocks: ClockChange, next: Sleep, causes: [Name
 
   at = ClockTime.read(@at) else fail Mistake.no_time
   if clocks.skips(at.in_night()) { fail Mistake.skipped_time }
-  Interruption {
+  interruption = Interruption {
     id,
     at,
     minutes: read_length(@length) else fail Mistake.no_length,
@@ -70,6 +71,10 @@ pub fn Entry.read(self, id: Str, clocks: ClockChange, next: Sleep, causes: [Name
     note: unicode.trim(@note),
     is_second_time: @is_second_time and @is_ambiguous(clocks),
   }
+
+  next_bedtime = clocks.minute_of(day) + next.hours.from
+  if interruption.span(clocks).to + next.settling > next_bedtime { fail Mistake.into_next_night }
+  interruption
 }
 
 fn read_length(typed: Str) -> Length? { Length.of(try read_duration(typed)) }
