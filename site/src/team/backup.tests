@@ -1,6 +1,8 @@
 import test_tabs { BrowserTab, css, open_tab, role }
 import ../pages { last_night, open_with, team }
 import ../rules/fixtures { date, woken }
+import ../rules/history { History }
+import ../rules/night { Interruption }
 import ../rules/renaming { rename_person }
 import ../rules/rota { Rota }
 
@@ -92,6 +94,36 @@ test "a file that isn't a diary, or breaks its limits, changes nothing" {
   }
 
   expect last_night_shown(tab) == ["Cy", "Start work at 10:00", "Disk full"]
+}
+
+fn damaged_diaries() -> List<Diary> {
+  logged = woken("05:00", 45)
+  [
+    last_night([logged, woken("03:00", 5), Interruption { ..woken("01:00", 5), id: logged.id }]),
+    Diary { ..last_night([logged]), rotas: History {} },
+  ]
+}
+
+test "a file with two entries of one id on a night, or with no rota, is refused" {
+  tab = open_with(team(), "/team")
+  open_file(tab, json.encode(damaged_diaries()[each(0, 1)]))
+  expect tab.texts(role(:alert))
+    == ["That file isn't a diary from this page, so nothing has changed."]
+  expect not tab.is_visible("Replace mine")
+}
+
+test "a diary that was saved from such a file still opens" {
+  tab = open_with(damaged_diaries()[each(0, 1)], "/team")
+  expect tab.is_visible("Erase this diary") and tab.count(role(:alert)) == 0
+}
+
+test "a file may have the same id on two nights" {
+  tab = open_with(team(), "/team")
+  open_file(
+    tab,
+    json.encode(team(["2027-02-20", "2027-02-21"].map(it => (it, woken("05:00", 45))))),
+  )
+  expect tab.is_visible("Replace mine")
 }
 
 test "erasing asks first, and brings the sample back" {
