@@ -8,6 +8,7 @@ import widgets/dialog
 import widgets/toasts
 import ../local_time
 import ../rules/diary { Diary }
+import ../rules/diary_file { read_diary_file }
 import ../rules/disputes { disputes, newcomers }
 import ../store
 
@@ -21,7 +22,7 @@ pub view BackupCard() {
     restart if running
 
     text = await Files.read_text(file)
-    @opened = json.try_decode<Diary>(text else "")
+    @opened = read_diary_file(text else "")
     @problem = if @opened is none {
       "That file isn't a diary from this page, so nothing has changed."
     } else {

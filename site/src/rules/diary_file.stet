@@ -1,0 +1,20 @@
+// Reads a diary from a file. These checks aren't on the type, since a diary that's already saved in
+// a browser has to open even if it fails them.
+import json
+import ./diary { Diary }
+
+// There's a rota for Team to change, and an id picks out just one of a night's interruptions.
+spec fn is_sound(diary: Diary) -> Bool {
+  diary.rotas.changes.size > 0 and every _, logged in diary.log {
+    every it in logged { logged.count(other => other.id == it.id) == 1 }
+  }
+}
+
+pub fn read_diary_file(text: Str) -> Diary? {
+  claim if result is some(diary) { is_sound(diary) }
+  claim if json.try_decode<Diary>(text) is some(diary) and is_sound(diary) {
+    identical(result, some(diary))
+  }
+
+  json.try_decode<Diary>(text)
+}
