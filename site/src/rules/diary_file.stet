@@ -2,6 +2,7 @@
 // a browser has to open even if it fails them.
 import json
 import ./diary { Diary }
+import ./night { Interruption }
 
 // There's a rota for Team to change, and an id picks out just one of a night's interruptions.
 spec fn is_sound(diary: Diary) -> Bool {
@@ -16,5 +17,14 @@ pub fn read_diary_file(text: Str) -> Diary? {
     identical(result, some(diary))
   }
 
-  json.try_decode<Diary>(text)
+  diary = try json.try_decode<Diary>(text)
+  if diary.rotas.changes.is_empty() or diary.log.any((_, logged) => repeats_an_id(logged)) {
+    return none
+  }
+
+  diary
+}
+
+fn repeats_an_id(logged: [Interruption]) -> Bool {
+  logged.any(it => logged.count(other => other.id == it.id) > 1)
 }
