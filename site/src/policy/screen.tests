@@ -81,3 +81,15 @@ test "a policy that makes no sense isn't saved, and the field says why" {
   tab.reload()
   expect tab.value("Unbroken rest needed") == "5h"
 }
+
+test "the policy is only said to be saved when it is" {
+  tab = open_policy()
+  tab.set_storage_full(true)
+  tab.click("Save for every night")
+  expect tab.has_text(css("body"), "Your changes couldn't be saved on this device.")
+  expect not tab.is_visible("The policy is saved.")
+
+  tab.set_storage_full(false)
+  tab.click("Save from this night on")
+  expect tab.is_visible("The policy is saved.")
+}
