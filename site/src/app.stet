@@ -1,6 +1,7 @@
 // Broken Nights Log. The rules are in rules/, the saved diary in store.stet, and each screen has a
 // folder of its own.
 import widgets/dialog
+import widgets/toasts
 import ./burden/screen as burden_screen
 import ./calendar/screen as calendar_screen
 import ./causes/screen as causes_screen
@@ -12,6 +13,11 @@ import ./team/screen as team_screen
 
 // Only a downloaded file can bring an erased diary back.
 claim before store.erase() { dialog.confirm returned true }
+
+// Nothing is announced as done unless it was saved, or was copied.
+claim before toasts.show(_, kind, _) {
+  kind != :success or store.is_saved() returned true or Clipboard.write returned true
+}
 
 view NotFound() at else in Layout {
   <title>"Not found · Broken Nights Log"</title>

@@ -33,6 +33,10 @@ pub fn nights_on(dates: [Date]) -> List<Night> {
   @diary.nights(dates, Map.of(dates, date => (date, local_time.clocks_on(date, @diary.zone))))
 }
 
+// A change that couldn't be saved still shows until the page is closed, under a notice that says
+// so.
+pub fn is_saved() -> Bool { not @saved.has_failed }
+
 pub fn save_interruption(date: Date, interruption: Interruption) {
   @saved.change(it => it.save(date, interruption))
 }

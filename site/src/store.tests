@@ -62,6 +62,37 @@ test "no change loses an entry that another tab has saved, but this one hasn't y
   expect after != mine and after.interruptions_on(night) == [unheard]
 }
 
+fn toasts_after(change: Change, is_full: Bool) -> List<Text> {
+  tab = open_with(last_night([woken("05:00", 45)]), address_for(change))
+  tab.set_storage_full(is_full)
+  make(change, tab)
+  expect tab.has_text(css("body"), "Your changes couldn't be saved on this device.") == is_full
+  tab.texts(css(".toast")).map(text => text.replace(" ×", ""))
+}
+
+test "no change is announced as made unless it was saved" {
+  set_time_limit(240s)
+  change = each(Change.all)
+  announced: List<Text> = match change {
+    :log | :rename_person | :rename_cause => []
+    :remove => ["Removed Disk full at 05:00. Undo"]
+    :swap => ["Ana has Sun, Feb 28."]
+    :policy => ["The policy is saved."]
+    :rota => ["The new rota begins on Mar 1, 2027."]
+    :merge => ["Added 1 interruption."]
+  }
+
+  // A removal that wasn't saved would go with the next save, so it can still be undone.
+  unsaved: List<Text> = if change == :remove {
+    ["Removing Disk full at 05:00 couldn't be saved. Undo"]
+  } else {
+    []
+  }
+
+  is_full = each(false, true)
+  expect toasts_after(change, is_full) == if is_full { unsaved } else { announced }
+}
+
 // Gets as far as the button that would save the change, which it returns.
 fn begin(change: Change, tab: BrowserTab) -> Text {
   match change {
