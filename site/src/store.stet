@@ -1,6 +1,7 @@
 // The diary that's saved in this browser. Other files change it only through the functions here.
 import storage
 import time { Date }
+import widgets/toasts
 import ./local_time
 import ./rules/diary { Diary }
 import ./rules/merging
@@ -33,9 +34,13 @@ pub fn nights_on(dates: [Date]) -> List<Night> {
   @diary.nights(dates, Map.of(dates, date => (date, local_time.clocks_on(date, @diary.zone))))
 }
 
-// A change that couldn't be saved still shows until the page is closed, under a notice that says
-// so.
+// A change that couldn't be saved still shows, under a notice that says so.
 pub fn is_saved() -> Bool { not @saved.has_failed }
+
+// Call it just after the change that it's about.
+pub fn announce(change: Str) {
+  if is_saved() { toasts.show(change, kind: :success) }
+}
 
 pub fn save_interruption(date: Date, interruption: Interruption) {
   @saved.change(it => it.save(date, interruption))

@@ -82,7 +82,6 @@ test "no change is announced as made unless it was saved" {
     :merge => ["Added 1 interruption."]
   }
 
-  // A removal that wasn't saved would go with the next save, so it can still be undone.
   unsaved: List<Text> = if change == :remove {
     ["Removing Disk full at 05:00 couldn't be saved. Undo"]
   } else {

@@ -3,7 +3,6 @@ import avatar { Avatar }
 import icons { Icon }
 import time { Date }
 import widgets/dialog
-import widgets/toasts
 import ../rules/name { read_name }
 import ../rules/night { Night }
 import ../rules/swap { Swap, possible_returns, stint_from }
@@ -62,8 +61,9 @@ view SwapDialog(night: Night, on.close) {
   fn save() {
     person = @taker else return
     returned = @returns.first_where(run => run.first() == @returned_from) else []
-    toasts.show("{person} has {date_range(@given)}.", kind: :success)
-    store.swap(Swap { giver: night.covered_by, taker: person, given: @given, returned })
+    agreed = Swap { giver: night.covered_by, taker: person, given: @given, returned }
+    store.swap(agreed)
+    store.announce("{person} has {date_range(agreed.given)}.")
     on.close()
   }
 

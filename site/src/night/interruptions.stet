@@ -17,8 +17,11 @@ action remove(date: Date, interruption: Interruption) {
 
   was_sample = store.diary.is_sample
   store.remove_interruption(date, interruption.id)
-  is_undone =
-    await toasts.show_with_button("Removed {interruption.cause} at {interruption.at}.", "Undo")
+  name = "{interruption.cause} at {interruption.at}"
+
+  // A removal that wasn't saved would go with the next save, so it needs its Undo too.
+  message = if store.is_saved() { "Removed {name}." } else { "Removing {name} couldn't be saved." }
+  is_undone = await toasts.show_with_button(message, "Undo")
 
   // The toast can outlast the sample, whose interruptions mustn't reach a real diary.
   if is_undone and store.diary.is_sample == was_sample {

@@ -1,7 +1,6 @@
 // The screen where a team sets its own terms, and sees at once what they'd mean.
 import locale
 import time { Date }
-import widgets/toasts
 import ../discards { Discards }
 import ../layout { Layout }
 import ../local_time
@@ -60,7 +59,7 @@ view PolicyForm(saved: Policy, is_first: Bool) {
     }
 
     store.set_policy(@first_night else return, policy)
-    toasts.show("The policy is saved.", kind: :success)
+    store.announce("The policy is saved.")
   }
 
   <form

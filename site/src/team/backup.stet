@@ -5,7 +5,6 @@ import json
 import locale
 import uploads
 import widgets/dialog
-import widgets/toasts
 import ../local_time
 import ../rules/diary { Diary }
 import ../rules/diary_file { read_diary_file }
@@ -82,7 +81,7 @@ view OpenedDialog(theirs: Diary, on.close) {
     before = store.diary.count_interruptions()
     store.merge(theirs)
     added = store.diary.count_interruptions() - before
-    toasts.show("Added {added.with_noun("interruption", "interruptions")}.", kind: :success)
+    store.announce("Added {added.with_noun("interruption", "interruptions")}.")
     on.close()
   }
 

@@ -3,7 +3,6 @@ import avatar { Avatar }
 import locale
 import time { Date }
 import widgets/dialog
-import widgets/toasts
 import ../discards { Discards }
 import ../layout { Layout }
 import ../local_time { shifted }
@@ -68,7 +67,7 @@ view RotaCard(next: Dated<Rota>) {
 view RotaDialog(next: Dated<Rota>, on.close) {
   fn save(rota: Dated<Rota>) {
     store.set_rota(rota.from, rota.value)
-    toasts.show("The new rota begins on {locale.date(rota.from)}.", kind: :success)
+    store.announce("The new rota begins on {locale.date(rota.from)}.")
     on.close()
   }
 
