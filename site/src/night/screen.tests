@@ -52,6 +52,20 @@ test "a page that's left open moves on to tonight in the evening, which becomes 
   expect tab.texts(css("hgroup > *")) == ["Last night", "Mon, Mar 1 to Tue, Mar 2"]
 }
 
+test "an edit that's open at 20:00 keeps its typing and its night, and then tonight opens" {
+  tab = open_with(last_night([woken("02:00", 10)]))
+  wait(10h + 58m)
+  tab.click("Edit Disk full at 02:00")
+  tab.type(css("#edit-length"), "100")
+  wait(5m)
+  expect tab.texts(css("h1, dialog h2")) == ["Last night", "Edit the interruption"]
+  expect tab.value(css("#edit-length")) == "100"
+  tab.click("Save")
+  expect tab.texts(css("hgroup > *, .when")) == ["Tonight", "Mon, Mar 1 to Tue, Mar 2"]
+  tab.click("Previous night")
+  expect tab.texts(css(".when")) == ["02:00–03:40 · 1h 40m"]
+}
+
 // A test can't close a laptop's lid, so this leaves the page behind in the way that a lid would.
 // Its timer runs at half past each minute, and the night began ten seconds ago.
 fn open_behind_the_clock() -> BrowserTab {
