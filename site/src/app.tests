@@ -1,4 +1,4 @@
-import test_tabs { css, open_tab }
+import test_tabs { css, open_tab, wait }
 import ./pages { open_with, table_rows, team }
 import ./rules/diary { Diary }
 import ./rules/fixtures { date, woken }
@@ -67,6 +67,35 @@ test "every tooltip that says something new is on an element that the keyboard s
     tips = "[data-tip]:not(.markers span, .strips a)"
     expect tab.count(css("{tips}:not(button, a[href], [tabindex]), {tips}[tabindex='-1']")) == 0
   }
+}
+
+// In a day tonight opens, the rota hands over, and the cause drops out of the last six months.
+test "no dialog is closed by the clock, and its screen catches up once it's closed" {
+  set_time_limit(240s)
+  (address, button) = each(
+    ("/", "Edit Disk full at 05:00"),
+    ("/", "Swap"),
+    ("/", "Start your own diary"),
+    ("/causes", "Rename Flap"),
+    ("/team", "Rename Ben"),
+    ("/team", "Change the rota"),
+  )
+
+  logged = [("2026-08-31", woken("01:00", 5, "Flap")), ("2027-02-28", woken("05:00", 45))]
+  tab = open_with(Diary { ..team(logged), is_sample: true }, address)
+  tab.click(button)
+  (dialog, night) = (tab.texts(css("dialog h2")), tab.texts(css(".cover b")))
+  wait(24h)
+  expect dialog.size == 1 and tab.texts(css("dialog h2")) == dialog
+  expect tab.texts(css(".cover b")) == night
+
+  tab.press("escape")
+  expect tab.count(css("dialog[open]")) == 0
+  expect tab.has_text(css("main"), match address {
+    "/" => "Mon, Mar 1 to Tue, Mar 2"
+    "/causes" => "Sep 1, 2026 to Mar 1, 2027"
+    else => "Turns from Mar 3, 2027"
+  })
 }
 
 test "odd addresses still get a screen" {
