@@ -7,6 +7,7 @@ import ./rules/clock { ClockChange, ClockTime, MinuteOfDay, Shift, day, noon }
 const evening_hour = 20
 
 var now = Clock.now()
+var holds = 0
 
 pub live today = wall_date(@now)
 pub live last_night = shifted(@today, -1)
@@ -18,7 +19,7 @@ pub live current_night = wall_date(@now - 1h * evening_hour)
 task keep_time {
   loop {
     await sleep(1m)
-    @now = Clock.now()
+    read_clock()
   }
 }
 
@@ -26,8 +27,26 @@ task keep_time {
 task catch_up {
   loop {
     await Window.wait_for(["visibilitychange", "focus", "pointerdown", "keydown"])
-    @now = Clock.now()
+    read_clock()
   }
+}
+
+// Keeps the screen on its dates for as long as it's drawn. A dialog needs this if it belongs to a
+// night or a row, since it would close when that moved on.
+pub view HoldDates() {
+  task hold {
+    @holds += 1
+    on_exit(() => {
+      @holds -= 1
+      read_clock()
+    })
+
+    loop { await sleep(24h) }
+  }
+}
+
+fn read_clock() {
+  if @holds == 0 { @now = Clock.now() }
 }
 
 fn wall_date(moment: Moment) -> Date { locale.local_date(moment) else time.date(moment) }

@@ -1,6 +1,7 @@
 // A button that renames a person or a cause.
 import icons { Icon }
 import widgets/dialog
+import ./local_time { HoldDates }
 import ./rules/name { Name, read_name }
 
 // `all` has every name of the same kind. Taking one of those is a merge, if that's allowed.
@@ -25,6 +26,7 @@ pub view RenameButton(name: Name, all: List<Name>, can_merge: Bool, on.rename: N
     <Icon name={icons.pencil}/>
   </button>
   if @typed is some(text) {
+    <HoldDates/>
     <dialog.Dialog class="rename" aria-label="Rename" on.close={@typed = none}>
       <h2>"Rename {name}"</h2>
       <form autocomplete="off" on.submit={save()}>

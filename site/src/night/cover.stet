@@ -3,6 +3,7 @@ import avatar { Avatar }
 import icons { Icon }
 import time { Date }
 import widgets/dialog
+import ../local_time { HoldDates }
 import ../rules/name { read_name }
 import ../rules/night { Night }
 import ../rules/swap { Swap, possible_returns, stint_from }
@@ -67,6 +68,7 @@ view SwapDialog(night: Night, on.close) {
     on.close()
   }
 
+  <HoldDates/>
   <dialog.Dialog aria-label="Record a swap" on.close={on.close()}>
     <h2>"Record a swap"</h2>
     <form on.submit={save()}>

@@ -3,6 +3,7 @@ import icons { Icon }
 import time { Date }
 import widgets/dialog
 import widgets/toasts
+import ../local_time { HoldDates }
 import ../rules/blame { costs }
 import ../rules/entry { Entry }
 import ../rules/night { Interruption, Night }
@@ -101,6 +102,7 @@ view EditDialog(night: Night, logged: Interruption, on.close) {
     on.close()
   }
 
+  <HoldDates/>
   <dialog.Dialog aria-label="Edit the interruption" on.close={on.close()}>
     <h2>"Edit the interruption"</h2>
     <EntryForm prefix="edit" night={night} entry={edit @entry} on.done={save(value)}>

@@ -1,7 +1,7 @@
 // Leaving the sample for a diary of one's own.
 import router
 import widgets/dialog
-import ../local_time
+import ../local_time { HoldDates }
 import ../rules/diary { Diary }
 import ../rules/history { Dated }
 import ../rules/rota { Rota }
@@ -27,6 +27,7 @@ view SetupDialog(on.close) {
     router.push("/")
   }
 
+  <HoldDates/>
   <dialog.AlertDialog aria-label="Start your own diary" on.close={on.close()}>
     <h2>"Start your own diary"</h2>
     <p class="muted">
