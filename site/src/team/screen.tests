@@ -84,3 +84,34 @@ test "a renamed person keeps the nights that they had under an earlier rota" {
     "Cy | 0% | 0 | 2 | 0 | 0m | 0m",
   ]
 }
+
+test "someone who is only in a swap can be merged with another, after a warning" {
+  var diary = team()
+  diary.set_rota(date("2027-02-17"), Rota { order: ["Ana", "Benji", "Cy"], nights_each: 2 })
+  diary.hand_over([date("2027-02-17")], "Ben")
+  tab = open_with(diary, "/burden")
+  expect table_rows(tab) == [
+    "Ben | 0% | 0 | 1 | 1 | 0m | 0m",
+    "Ana | 0% | 0 | 3 | 0 | 0m | 0m",
+    "Benji | 0% | 0 | 4 | 0 | 0m | 0m",
+    "Cy | 0% | 0 | 4 | 0 | 0m | 0m",
+  ]
+
+  tab.click("Team")
+  tab.click("Rename Ben")
+  tab.type("New name", "benji")
+  expect tab.texts(css(".alert")) == ["That one exists, so the two will be merged for good."]
+  tab.click("Merge")
+  tab.click("Rename Ana")
+  tab.type("New name", "Cy")
+  expect tab.texts(css(".alert"))
+    == ["Someone else has that name. A rota has them both, so they can't be merged."]
+  expect tab.is_disabled("Save")
+  tab.click("Cancel")
+  tab.click("Burden")
+  expect table_rows(tab) == [
+    "Benji | 0% | 0 | 5 | 1 | 0m | 0m",
+    "Ana | 0% | 0 | 3 | 0 | 0m | 0m",
+    "Cy | 0% | 0 | 4 | 0 | 0m | 0m",
+  ]
+}
