@@ -98,6 +98,10 @@ pub fn Diary.first_date(self) -> Date? {
 
 // Everyone who has been on a rota or taken a swap, in alphabetical order.
 pub fn Diary.people(self) -> List<Name> {
+  claim every date: Date {
+    if @covered_by(date) is some(person) { result.has(person) }
+  }
+
   names = @rotas.changes.flat_map(change => change.value.order) + @swaps.values()
   Set.of(names).keys().sorted()
 }

@@ -1,5 +1,6 @@
 import test_tabs { css, wait }
 import ../pages { open_with, table_rows, team }
+import ../rules/diary { Diary }
 import ../rules/fixtures { date, woken }
 
 with test_tabs
@@ -114,4 +115,33 @@ test "someone who is only in a swap can be merged with another, after a warning"
     "Ana | 0% | 0 | 3 | 0 | 0m | 0m",
     "Cy | 0% | 0 | 4 | 0 | 0m | 0m",
   ]
+}
+
+// Ben and Cy have left, Dee has joined, and Eve has only taken a swap.
+fn changed_team() -> Diary {
+  var diary = team()
+  diary.set_rota(date("2027-02-25"), Rota { order: ["Ana", "Dee"], nights_each: 1 })
+  diary.hand_over([date("2027-02-17")], "Eve")
+  diary
+}
+
+test "anyone can be renamed, and merged with anyone that they never shared a rota with" {
+  set_time_limit(120s)
+  tab = open_with(changed_team(), "/team")
+  for (person, mergeable) in [
+    ("Ana", "Eve"), ("Ben", "Dee Eve"), ("Cy", "Dee Eve"), ("Dee", "Ben Cy Eve"),
+    ("Eve", "Ana Ben Cy Dee"),
+  ] {
+    tab.click("Rename {person}")
+    for other in ["Ana", "Ben", "Cy", "Dee", "Eve"].filter(it => it != person) {
+      tab.type("New name", other)
+      expect if mergeable.contains(other) {
+        not tab.is_disabled("Merge")
+      } else {
+        tab.is_disabled("Save")
+      }
+    }
+
+    tab.click("Cancel")
+  }
 }
