@@ -4,12 +4,13 @@ import widgets/dialog
 import ./local_time { HoldDates }
 import ./rules/name { Name, read_name }
 
-// `all` has every name of the same kind. Taking one of those is a merge, if that's allowed.
-pub view RenameButton(name: Name, all: List<Name>, can_merge: Bool, on.rename: Name) {
+// `all` has every name of the same kind. Taking one of those is a merge, unless it's a rota mate's.
+pub view RenameButton(name: Name, all: List<Name>, rota_mates: List<Name> = [], on.rename: Name) {
   var typed: Text? = none
   live others = all.filter(other => other != name)
   live chosen = read_name(@typed else "", @others)
   live is_taken = @chosen is some(found) and @others.has(found)
+  live is_refused = @chosen is some(found) and rota_mates.has(found)
 
   fn save() {
     new_name = @chosen else return
@@ -33,17 +34,17 @@ pub view RenameButton(name: Name, all: List<Name>, can_merge: Bool, on.rename: N
         <label>"New name" <input autofocus value={text} on.input={@typed = value}/></label>
         if @is_taken {
           <p class="alert warning">
-            if can_merge {
-              "That one exists, so the two will be merged for good."
+            if @is_refused {
+              "Someone else has that name. A rota has them both, so they can't be merged."
             } else {
-              "Someone else has that name."
+              "That one exists, so the two will be merged for good."
             }
           </p>
         }
         <footer>
           <button type="button" on.click={@typed = none}>"Cancel"</button>
-          <button class="primary" disabled={@chosen is none or (@is_taken and not can_merge)}>
-            if @is_taken and can_merge { "Merge" } else { "Save" }
+          <button class="primary" disabled={@chosen is none or @is_refused}>
+            if @is_taken and not @is_refused { "Merge" } else { "Save" }
           </button>
         </footer>
       </form>

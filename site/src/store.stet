@@ -59,7 +59,7 @@ pub fn set_policy(from: Date, policy: Policy) { @saved.change(it => it.set_polic
 
 pub fn set_rota(from: Date, rota: Rota) { @saved.change(it => it.set_rota(from, rota)) }
 
-pub fn rename_person(from: Name, to: Name) {
+pub fn rename_person(from: Name, to: Name) -> Bool {
   @saved.change(it => renaming.rename_person(edit it, from, to))
 }
 

@@ -76,7 +76,6 @@ view CauseTable(ranked: List<Cause>, total: Int) {
           key={cause.name}
           name={cause.name}
           all={store.causes}
-          can_merge={true}
           on.rename={store.rename_cause(cause.name, value)}
         />
         else => "{@table.cell_text(cause, field)}"

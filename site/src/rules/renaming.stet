@@ -11,20 +11,39 @@ spec fn renamed(name: Name, from: Name, to: Name) -> Name {
   if name == from { to } else { name }
 }
 
-pub fn rename_person(edit diary: Diary, from: Name, to: Name) {
+// Lists the others who have been on a rota with this person, and so can't be the same one.
+pub fn rota_mates(diary: Diary, person: Name) -> List<Name> {
+  claim every other: Name {
+    result.has(other)
+      == (other != person and any rota in diary.rotas.changes {
+        rota.value.order.has(person) and rota.value.order.has(other)
+      })
+  }
+
+  orders = diary.rotas.changes.map(rota => rota.value.order).filter(order => order.has(person))
+  orders.flat_map(order => order.filter(other => other != person))
+}
+
+// Giving someone another's name merges the two. Returns false if a rota has them both.
+pub fn rename_person(edit diary: Diary, from: Name, to: Name) -> Bool {
+  claim result == not rota_mates(old diary, from).has(to)
+  claim result or identical(diary, old diary)
+
   // All their nights follow them, under every rota that there has been, and nobody else's moves.
-  claim every date: Date {
+  claim not result or every date: Date {
     diary.rostered(date) == (old diary).rostered(date).map(person => renamed(person, from, to))
   }
 
-  claim every date: Date {
+  claim not result or every date: Date {
     diary.covered_by(date) == (old diary).covered_by(date).map(person => renamed(person, from, to))
   }
 
   claim identical(diary, Diary { ..old diary, rotas: diary.rotas, swaps: diary.swaps })
 
+  if rota_mates(diary, from).has(to) { return false }
   rename_in_rotas(edit diary.rotas, from, to)
   rename_in_swaps(edit diary.swaps, from, to)
+  true
 }
 
 fn rename_in_rotas(edit rotas: History<Rota>, from: Name, to: Name) {
@@ -80,7 +99,7 @@ pub fn renaming_a_person_keeps_the_figures(
   claim result
 
   var changed = copy diary
-  rename_person(edit changed, from, to)
+  _ = rename_person(edit changed, from, to)
   changed.night(date, clocks).assess() == diary.night(date, clocks).assess()
 }
 

@@ -76,7 +76,7 @@ test "swaps that disagree are disputed too, and a long list is cut short" {
 test "a merge first says when a swap would bring back a name that was changed" {
   var mine = team(), theirs = team()
   theirs.hand_over([date("2027-02-17"), date("2027-02-18")], "Ben")
-  rename_person(edit mine, "Ben", "Benji")
+  expect rename_person(edit mine, "Ben", "Benji")
   tab = open_with(mine, "/team")
   open_file(tab, json.encode(theirs))
   expect warnings(tab) == [

@@ -3,11 +3,14 @@ import avatar { Avatar }
 import locale
 import time { Date }
 import widgets/dialog
+import widgets/toasts
 import ../discards { Discards }
 import ../layout { Layout }
 import ../local_time { shifted }
 import ../rename { RenameButton }
 import ../rules/history { Dated }
+import ../rules/name { Name }
+import ../rules/renaming { rota_mates }
 import ../rules/rota { Rota }
 import ../store
 import ../words { date_range }
@@ -26,6 +29,7 @@ view TeamScreen() at "/team" in Layout {
     if store.diary.rotas.changes.last() is some(latest) {
       <RotaCard next={latest.value.from_next_handover(latest.from, local_time.today)}/>
     }
+    <OthersCard/>
     <BackupCard/>
   </div>
 }
@@ -46,13 +50,7 @@ view RotaCard(next: Dated<Rota>) {
               {date_range(first.through(shifted(first, @rota.nights_each - 1)))}
             </small>
           </div>
-          <RenameButton
-            key={person}
-            name={person}
-            all={store.people}
-            can_merge={false}
-            on.rename={store.rename_person(person, value)}
-          />
+          <RenamePerson key={person} person={person}/>
         </li>
       }
     </ul>
@@ -62,6 +60,45 @@ view RotaCard(next: Dated<Rota>) {
     <div class="row"><button on.click={@is_editing = true}>"Change the rota"</button></div>
   </section>
   if @is_editing { <RotaDialog next={next} on.close={@is_editing = false}/> }
+}
+
+view OthersCard() {
+  live on_rota = store.diary.rotas.changes.last()?.value.order else []
+  live others = store.people.filter(person => not @on_rota.has(person))
+
+  if not @others.is_empty() {
+    <section class="card stack">
+      <h2>"Others in the diary"</h2>
+      <ul class="list others">
+        for person in @others {
+          <li>
+            <Avatar name={person} aria-hidden="true"/>
+            <div><b>{person}</b></div>
+            <RenamePerson person={person}/>
+          </li>
+        }
+      </ul>
+      <p class="muted footnote">
+        "They're in swaps or earlier rotas. If one person has two names, rename one to the other."
+      </p>
+    </section>
+  }
+}
+
+view RenamePerson(person: Name) {
+  // The dialog refuses it first, unless another tab has only just changed the rota.
+  fn rename(to: Name) {
+    if not store.rename_person(person, to) {
+      toasts.show("A rota now has both {person} and {to}, so they can't be merged.", kind: :error)
+    }
+  }
+
+  <RenameButton
+    name={person}
+    all={store.people}
+    rota_mates={rota_mates(store.diary, person)}
+    on.rename={rename(value)}
+  />
 }
 
 view RotaDialog(next: Dated<Rota>, on.close) {

@@ -1,3 +1,4 @@
+import json
 import test_tabs { css, wait }
 import ../pages { open_with, table_rows, team }
 import ../rules/diary { Diary }
@@ -53,7 +54,7 @@ test "a rota that would discard a later one says so first" {
   expect tab.texts(css(".alert")) == ["This discards the rota from May 1, 2027."]
 }
 
-test "a renamed person keeps their turns and their swaps, and can't take another's name" {
+test "a renamed person keeps their turns and their swaps, and can't take a rota mate's name" {
   var diary = team()
   diary.hand_over([date("2027-02-17")], "Ben")
   tab = open_with(diary, "/team")
@@ -144,4 +145,32 @@ test "anyone can be renamed, and merged with anyone that they never shared a rot
 
     tab.click("Cancel")
   }
+}
+
+test "someone from an earlier rota can be merged with the one who took their place" {
+  tab = open_with(changed_team(), "/team")
+  expect tab.texts(css(".others b")) == ["Ben", "Cy", "Eve"]
+  tab.click("Rename Ben")
+  tab.type("New name", "Dee")
+  tab.click("Merge")
+  expect tab.texts(css(".others b")) == ["Cy", "Eve"]
+  tab.click("Burden")
+  expect table_rows(tab) == [
+    "Eve | 0% | 0 | 1 | 1 | 0m | 0m",
+    "Ana | 0% | 0 | 5 | 0 | 0m | 0m",
+    "Dee | 0% | 0 | 4 | 0 | 0m | 0m",
+    "Cy | 0% | 0 | 2 | 0 | 0m | 0m",
+  ]
+}
+
+test "two people aren't merged if another tab has just put them on one rota" {
+  var diary = changed_team()
+  tab = open_with(diary, "/team")
+  tab.click("Rename Eve")
+  tab.type("New name", "Dee")
+  diary.set_rota(date("2027-03-05"), Rota { order: ["Dee", "Eve"], nights_each: 1 })
+  tab.store(:unsent, "diary", json.encode(diary), is_heard: false)
+  tab.click("Merge")
+  expect tab.is_visible("A rota now has both Eve and Dee, so they can't be merged.")
+  expect json.decode<Diary>(tab.stored(:unsent, "diary") else "") == diary
 }
