@@ -1,0 +1,1 @@
+// The dialog that moves the diary's first night later.
