@@ -79,6 +79,7 @@ test "no dialog is closed by the clock, and its screen catches up once it's clos
     ("/causes", "Rename Flap"),
     ("/team", "Rename Ben"),
     ("/team", "Change the rota"),
+    ("/team", "Move the first night"),
   )
 
   logged = [("2026-08-31", woken("01:00", 5, "Flap")), ("2027-02-28", woken("05:00", 45))]

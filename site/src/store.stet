@@ -4,6 +4,7 @@ import time { Date }
 import widgets/toasts
 import ./local_time
 import ./rules/diary { Diary }
+import ./rules/first_night
 import ./rules/merging
 import ./rules/name { Name }
 import ./rules/night { Interruption, Night }
@@ -58,6 +59,10 @@ pub fn replace_sample(own: Diary) {
 pub fn set_policy(from: Date, policy: Policy) { @saved.change(it => it.set_policy(from, policy)) }
 
 pub fn set_rota(from: Date, rota: Rota) { @saved.change(it => it.set_rota(from, rota)) }
+
+pub fn move_first_night(first: Date) {
+  @saved.change(it => first_night.move_first_night(edit it, first))
+}
 
 pub fn rename_person(from: Name, to: Name) -> Bool {
   @saved.change(it => renaming.rename_person(edit it, from, to))

@@ -7,13 +7,22 @@ import ./rules/policy { standard }
 
 with test_tabs
 
-type Change = log | remove | swap | policy | rota | rename_person | rename_cause | merge
+type Change =
+  | log
+  | remove
+  | swap
+  | policy
+  | rota
+  | first_night
+  | rename_person
+  | rename_cause
+  | merge
 
 fn address_for(change: Change) -> Text {
   match change {
     :log | :remove | :swap => "/"
     :policy => "/policy"
-    :rota | :rename_person | :merge => "/team"
+    :rota | :first_night | :rename_person | :merge => "/team"
     :rename_cause => "/causes"
   }
 }
@@ -31,6 +40,7 @@ fn make(change: Change, tab: BrowserTab) {
       tab.click("Change the rota")
       tab.click("Save the rota")
     }
+    :first_night => tab.click(begin(change, tab))
     :rename_person => rename(tab, "Ben")
     :rename_cause => rename(tab, "Disk full")
     :merge => {
@@ -79,6 +89,7 @@ test "no change is announced as made unless it was saved" {
     :swap => ["Ana has Sun, Feb 28."]
     :policy => ["The policy is saved."]
     :rota => ["The new rota begins on Mar 1, 2027."]
+    :first_night => ["The rota now covers no night before Feb 18, 2027."]
     :merge => ["Added 1 interruption."]
   }
 
@@ -114,6 +125,11 @@ fn begin(change: Change, tab: BrowserTab) -> Text {
     :rota => {
       tab.click("Change the rota")
       "Save the rota"
+    }
+    :first_night => {
+      tab.click("Move the first night")
+      tab.type("New first night", "2027-02-18")
+      "Move it"
     }
     :rename_person | :rename_cause => {
       tab.click(if change == :rename_person { "Rename Ben" } else { "Rename Disk full" })

@@ -15,6 +15,7 @@ import ../rules/rota { Rota }
 import ../store
 import ../words { date_range }
 import ./backup { BackupCard }
+import ./first_night { FirstNightButton }
 import ./rota_form { RotaForm }
 
 view TeamScreen() at "/team" in Layout {
@@ -57,7 +58,10 @@ view RotaCard(next: Dated<Rota>) {
     <p class="muted footnote">
       "This is the rota before swaps, which are on the " <a href="/calendar">"calendar"</a> "."
     </p>
-    <div class="row"><button on.click={@is_editing = true}>"Change the rota"</button></div>
+    <div class="row">
+      <button on.click={@is_editing = true}>"Change the rota"</button>
+      <FirstNightButton/>
+    </div>
   </section>
   if @is_editing { <RotaDialog next={next} on.close={@is_editing = false}/> }
 }
