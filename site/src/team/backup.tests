@@ -84,6 +84,43 @@ test "a merge first says when a swap would bring back a name that was changed" {
   ]
 }
 
+const keep_mine = ".differences label:first-of-type input"
+const take_theirs = ".differences label:last-of-type input"
+
+fn versions(tab: BrowserTab) -> List<Text> { tab.texts(css(".differences :is(legend, label)")) }
+
+fn shown_on_the_27th(tab: BrowserTab) -> List<Text> {
+  tab.visit("/?night=2027-02-27")
+  shown = tab.texts(css(".start h2, .figures div:last-child dd, .interruptions :is(b, .when)"))
+  tab.visit("/team")
+  shown
+}
+
+test "a teammate's correction is shown before a merge, and taken only if it's chosen" {
+  logged = woken("02:00", 10)
+  file = json.encode(team([("2027-02-27", Interruption { ..logged, minutes: 100 })]))
+  tab = open_with(team([("2027-02-27", logged)]), "/team")
+  open_file(tab, file)
+  expect versions(tab) == [
+    "The night of Feb 27, 2027",
+    "Keep mine: 02:00 for 10m, Disk full",
+    "Take theirs: 02:00 for 1h 40m, Disk full",
+  ]
+  expect tab.is_checked(css(keep_mine))
+  tab.click("Merge into mine")
+  expect shown_on_the_27th(tab) == ["Start work at 09:30", "30m", "Disk full", "02:00–02:10 · 10m"]
+
+  open_file(tab, file)
+  tab.click(css(take_theirs))
+  tab.click("Merge into mine")
+  expect tab.is_visible("Added 0 interruptions, and took their version of 1.")
+  expect shown_on_the_27th(tab)
+    == ["Start work at 11:00", "2h", "Disk full", "02:00–03:40 · 1h 40m"]
+
+  open_file(tab, file)
+  expect tab.is_visible("Merge into mine") and versions(tab).is_empty()
+}
+
 test "a file that isn't a diary, or breaks its limits, changes nothing" {
   diary = last_night([woken("05:00", 45)])
   tab = open_with(diary, "/team")
