@@ -1,8 +1,7 @@
-// Finds the entries that two diaries have in different versions. Only the team knows which is
-// right, so these are shown before a merge.
+// Finds the entries that two diaries have in different versions, to be shown before a merge.
 import time { Date }
 import ./diary { Diary }
-import ./name { is_spelling_of }
+import ./name { is_among, is_spelling_of }
 import ./night { Interruption }
 
 pub data Difference { date: Date, mine: Interruption, theirs: Interruption }
@@ -13,15 +12,69 @@ spec fn is_same_version(mine: Interruption, theirs: Interruption) -> Bool {
     and (is_spelling_of(mine.cause, theirs.cause) or is_spelling_of(theirs.cause, mine.cause))
 }
 
-spec fn is_difference(it: Difference, diary: Diary, theirs: Diary) -> Bool {
+spec fn is_shared(it: Difference, diary: Diary, theirs: Diary) -> Bool {
   diary.interruptions_on(it.date).has(it.mine)
     and theirs.interruptions_on(it.date).has(it.theirs)
     and it.mine.id == it.theirs.id
-    and not is_same_version(it.mine, it.theirs)
 }
 
-pub fn differences(diary: Diary, theirs: Diary) -> List<Difference> {
-  claim every it: Difference { result.has(it) == is_difference(it, diary, theirs) }
+spec fn is_difference(it: Difference, diary: Diary, theirs: Diary) -> Bool {
+  is_shared(it, diary, theirs) and not is_same_version(it.mine, it.theirs)
+}
 
-  []
+fn Difference.is_in_time(self) -> Bool {
+  claim result
+    == (@mine != Interruption { ..@theirs, id: @mine.id, cause: @mine.cause, note: @mine.note })
+
+  @mine.at != @theirs.at
+    or @mine.minutes != @theirs.minutes
+    or @mine.is_second_time != @theirs.is_second_time
+}
+
+fn Difference.is_in_words(self) -> Bool {
+  claim @mine.id != @theirs.id or is_same_version(@mine, @theirs) == not (result or @is_in_time())
+
+  is_same_cause = is_among(@mine.cause, [@theirs.cause]) or is_among(@theirs.cause, [@mine.cause])
+  not is_same_cause or @mine.note != @theirs.note
+}
+
+// Those in time or length come first, and otherwise they're in order of their nights.
+pub fn differences(diary: Diary, theirs: Diary) -> List<Difference> {
+  claim every it in result { is_difference(it, diary, theirs) }
+  claim every it: Difference { result.has(it) or not is_difference(it, diary, theirs) }
+  claim every i in 1..result.size { result[i - 1].is_in_time() or not result[i].is_in_time() }
+
+  shared = shared_entries(diary, theirs)
+  shared.filter(it => it.is_in_time())
+    + shared.filter(it => not it.is_in_time() and it.is_in_words())
+}
+
+fn shared_entries(diary: Diary, theirs: Diary) -> List<Difference> {
+  claim every it in result { is_shared(it, diary, theirs) }
+  claim every it: Difference { result.has(it) or not is_shared(it, diary, theirs) }
+
+  dates = diary.log.keys().sorted()
+  var shared = List<Difference>()
+  for done, date in dates {
+    invariant every it in shared { is_shared(it, diary, theirs) }
+    invariant every it: Difference {
+      shared.has(it) or not (dates[..done].has(it.date) and is_shared(it, diary, theirs))
+    }
+
+    shared.extend(shared_on(date, diary, theirs))
+  }
+
+  shared
+}
+
+fn shared_on(date: Date, diary: Diary, theirs: Diary) -> List<Difference> {
+  claim every it in result { is_shared(it, diary, theirs) }
+  claim every it: Difference {
+    result.has(it) or not (it.date == date and is_shared(it, diary, theirs))
+  }
+
+  others = theirs.interruptions_on(date)
+  diary.interruptions_on(date).flat_map(mine => {
+    others.filter(it => it.id == mine.id).map(it => Difference { date, mine, theirs: it })
+  })
 }
