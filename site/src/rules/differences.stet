@@ -1,6 +1,7 @@
 // Finds the entries that two diaries have in different versions, to be shown before a merge.
 import time { Date }
 import ./diary { Diary }
+import ./merging { Chosen, merge }
 import ./name { is_among, is_spelling_of }
 import ./night { Interruption }
 
@@ -77,4 +78,23 @@ fn shared_on(date: Date, diary: Diary, theirs: Diary) -> List<Difference> {
   diary.interruptions_on(date).flat_map(mine => {
     others.filter(it => it.id == mine.id).map(it => Difference { date, mine, theirs: it })
   })
+}
+
+// Returns false if `shown` is out of date, as it is when another tab has just changed an entry.
+pub fn merge_as_shown(
+  edit diary: Diary,
+  theirs: Diary,
+  shown: [Difference],
+  chosen: Chosen,
+) -> Bool {
+  claim result or identical(diary, old diary)
+
+  // No differing version is dropped unannounced.
+  claim every it: Difference {
+    if result and is_difference(it, old diary, theirs) { shown.has(it) }
+  }
+
+  if differences(diary, theirs) != shown { return false }
+  merge(edit diary, theirs, chosen: chosen)
+  true
 }

@@ -25,3 +25,22 @@ test "differences in time or length come first, and two spellings of a cause are
   expect differences(mine, theirs).map(it => it.date.day) == [5, 6, 7, 2, 3]
   expect differences(theirs, mine).map(it => it.date.day) == [5, 6, 7, 2, 3]
 }
+
+test "what still differs after a merge is just what wasn't chosen" (
+  a: Interruption,
+  b: Interruption,
+  c: Interruption,
+  takes_first: Bool,
+  takes_second: Bool,
+) {
+  night = "2026-10-02"
+  var mine =
+    diary_of([(night, Interruption { ..a, id: "1" }), (night, Interruption { ..b, id: "2" })])
+  theirs =
+    diary_of([(night, Interruption { ..b, id: "1" }), (night, Interruption { ..c, id: "2" })])
+  shown = differences(mine, theirs)
+  taken = shown.filter(it => if it.mine.id == "1" { takes_first } else { takes_second })
+  expect merge_as_shown(edit mine, theirs, shown, Set.of(taken.map(it => (it.date, it.mine.id))))
+  expect differences(mine, theirs) == shown.filter(it => not taken.has(it))
+  expect mine.count_interruptions() == 2
+}

@@ -5,6 +5,9 @@ import ./diary { Diary }
 import ./name { Name, is_spelling_of, read_name }
 import ./night { Interruption, adding_never_helps, is_no_better }
 
+// The entries for which their version was chosen, each by its night and its id.
+pub type Chosen = Set<(Date, Text)>
+
 // An interruption arrives whole. Only its cause may take this diary's spelling.
 spec fn is_copy_of(taken: Interruption, theirs: Interruption) -> Bool {
   taken == Interruption { ..theirs, cause: taken.cause }
@@ -25,12 +28,16 @@ spec fn is_merge_of(merged: [Interruption], mine: [Interruption], theirs: [Inter
     })
 }
 
-spec fn is_night_merged(merged: Diary, mine: Diary, theirs: Diary, date: Date) -> Bool {
-  is_merge_of(
-    merged.interruptions_on(date),
-    mine.interruptions_on(date),
-    theirs.interruptions_on(date),
-  )
+spec fn is_night_merged(
+  merged: Diary,
+  mine: Diary,
+  theirs: Diary,
+  chosen: Chosen,
+  date: Date,
+) -> Bool {
+  offered = theirs.interruptions_on(date)
+  kept = kept_of(mine.interruptions_on(date), offered, chosen, date)
+  is_merge_of(merged.interruptions_on(date), kept, offered)
 }
 
 // A swap has to arrive as a swap, whoever the rota has, or the next rota would undo it.
@@ -43,34 +50,64 @@ spec fn is_cover_merged(merged: Diary, mine: Diary, theirs: Diary, date: Date) -
 }
 
 // It adds the interruptions and swaps that this diary lacks. Where both have one, this diary's
-// stays.
-pub fn merge(edit diary: Diary, theirs: Diary) {
-  claim every date: Date { is_night_merged(diary, old diary, theirs, date) }
+// stays, unless theirs was chosen.
+pub fn merge(edit diary: Diary, theirs: Diary, chosen: Chosen = Set()) {
+  // An entry of mine changes only where I chose theirs, and then theirs is what's left.
+  claim every date: Date {
+    every it in (old diary).interruptions_on(date) {
+      chosen.has((date, it.id)) or diary.interruptions_on(date).has(it)
+    }
+  }
+
+  claim every date: Date {
+    every it in diary.interruptions_on(date) {
+      if chosen.has((date, it.id))
+          and theirs.interruptions_on(date).any(other => other.id == it.id) {
+        any other in theirs.interruptions_on(date) { is_copy_of(it, other) }
+      }
+    }
+  }
+
+  claim every date: Date { is_night_merged(diary, old diary, theirs, chosen, date) }
   claim every date: Date { is_cover_merged(diary, old diary, theirs, date) }
   claim every date, person in (old diary).swaps { diary.swaps.get(date) == person }
   claim identical(diary, Diary { ..old diary, log: diary.log, swaps: diary.swaps })
 
-  merge_log(edit diary, theirs)
+  merge_log(edit diary, theirs, chosen)
   merge_swaps(edit diary, theirs)
 }
 
-fn merge_log(edit diary: Diary, theirs: Diary) {
-  claim every date: Date { is_night_merged(diary, old diary, theirs, date) }
+fn merge_log(edit diary: Diary, theirs: Diary, chosen: Chosen) {
+  claim every date: Date { is_night_merged(diary, old diary, theirs, chosen, date) }
   claim identical(diary, Diary { ..old diary, log: diary.log })
 
   var causes = Set.of(diary.causes())
   for date, logged in theirs.log {
     invariant every night: Date {
       if theirs.log.has(night) and not _rest.has(night) {
-        is_night_merged(diary, old diary, theirs, night)
+        is_night_merged(diary, old diary, theirs, chosen, night)
       } else {
         diary.interruptions_on(night) == (old diary).interruptions_on(night)
       }
     }
 
     if logged.is_empty() { continue }
-    diary.log[date] = merge_night(diary.interruptions_on(date), logged, edit causes)
+
+    // With mine out of the way, theirs comes in as any entry that this diary lacks.
+    kept = kept_of(diary.interruptions_on(date), logged, chosen, date)
+    diary.log[date] = merge_night(kept, logged, edit causes)
   }
+}
+
+fn kept_of(
+  mine: [Interruption],
+  theirs: [Interruption],
+  chosen: Chosen,
+  date: Date,
+) -> List<Interruption> {
+  claim if mine.all(it => not chosen.has((date, it.id))) or theirs.is_empty() { result == mine }
+
+  mine.filter(it => not (chosen.has((date, it.id)) and theirs.any(other => other.id == it.id)))
 }
 
 fn merge_night(
@@ -111,17 +148,19 @@ fn merge_swaps(edit diary: Diary, theirs: Diary) {
   }
 }
 
-// A merge adds interruptions too, so it makes no night any better.
+// A merge adds interruptions too, so it makes no night any better unless theirs is chosen there.
 pub fn merging_never_helps(
   diary: Diary,
   theirs: Diary,
+  chosen: Chosen,
   date: Date,
   clocks: ClockChange,
 ) -> ProofOnly<Bool> {
+  require diary.interruptions_on(date).all(it => not chosen.has((date, it.id)))
   claim result
 
   var merged = copy diary
-  merge(edit merged, theirs)
+  merge(edit merged, theirs, chosen: chosen)
   (before, after) = (diary.night(date, clocks), merged.night(date, clocks))
   proof adding_never_helps(before, after)
   proof_only(is_no_better(after.assess(), before.assess()))

@@ -27,6 +27,23 @@ test "where both diaries have an interruption or a swap, this one's stays" {
   expect mine.interruptions_on(night) == [logged] and mine.covered_by(night) == "Ben"
 }
 
+test "their version is taken just where it's chosen, with this diary's spelling" {
+  (night, next) = (date("2026-10-02"), date("2026-10-03"))
+  (first, second) = (woken("01:00", 30, "Outage"), woken("03:00", 30))
+  var mine = empty_diary(), theirs = empty_diary()
+  mine.log[night] = [first, second]
+  mine.log[next] = [Interruption { ..first, cause: "Flap" }]
+  corrected = Interruption { ..first, minutes: 5, note: "Shorter." }
+  theirs.log[night] = [
+    Interruption { ..corrected, cause: "OUTAGE" },
+    Interruption { ..second, minutes: 5 },
+  ]
+  theirs.log[next] = [corrected]
+  merge(edit mine, theirs, chosen: Set.of([(night, first.id)]))
+  expect mine.interruptions_on(night) == [second, corrected]
+  expect mine.interruptions_on(next) == [Interruption { ..first, cause: "Flap" }]
+}
+
 test "a merged swap outlasts a new rota, even if the old one gave that person the night" {
   (night, rota) = (date("2026-10-02"), Rota { order: ["Cy", "Ana"], nights_each: 7 })
   var mine = empty_diary(), theirs = empty_diary()
