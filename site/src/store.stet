@@ -4,8 +4,9 @@ import time { Date }
 import widgets/toasts
 import ./local_time
 import ./rules/diary { Diary }
+import ./rules/differences { Difference, merge_as_shown }
 import ./rules/first_night
-import ./rules/merging
+import ./rules/merging { Chosen }
 import ./rules/name { Name }
 import ./rules/night { Interruption, Night }
 import ./rules/policy { Policy }
@@ -72,7 +73,9 @@ pub fn rename_cause(from: Name, to: Name) {
   @saved.change(it => renaming.rename_cause(edit it, from, to))
 }
 
-pub fn merge(theirs: Diary) { @saved.change(it => merging.merge(edit it, theirs)) }
+pub fn merge(theirs: Diary, shown: List<Difference>, chosen: Chosen) -> Bool {
+  @saved.change(it => merge_as_shown(edit it, theirs, shown, chosen))
+}
 
 pub fn replace(other: Diary) { @saved.set(other) }
 

@@ -5,11 +5,15 @@ import json
 import locale
 import uploads
 import widgets/dialog
+import widgets/toasts
 import ../local_time
 import ../rules/diary { Diary }
 import ../rules/diary_file { read_diary_file }
+import ../rules/differences { differences }
 import ../rules/disputes { disputes, newcomers }
+import ../rules/merging { Chosen }
 import ../store
+import ./versions { Differences, find_mistake }
 
 const most_disputes_listed = 5
 
@@ -76,12 +80,23 @@ fn erase() {
 view OpenedDialog(theirs: Diary, on.close) {
   // Made-up nights must never be mixed with real ones.
   live can_merge = not store.diary.is_sample and not theirs.is_sample
+  live differing = differences(store.diary, theirs)
+  var chosen: Chosen = Set()
 
   fn merge() {
+    taken = @differing.filter(it => @chosen.has((it.date, it.mine.id)) and find_mistake(it) is none)
     before = store.diary.count_interruptions()
-    store.merge(theirs)
+    if not store.merge(theirs, @differing, Set.of(taken.map(it => (it.date, it.mine.id)))) {
+      toasts.show(
+        "Another tab has just changed an entry, so nothing was merged. Check the list again.",
+        kind: :warning,
+      )
+      return
+    }
+
     added = store.diary.count_interruptions() - before
-    store.announce("Added {added.with_noun("interruption", "interruptions")}.")
+    took = if taken.is_empty() { "" } else { ", and took their version of {taken.size}" }
+    store.announce("Added {added.with_noun("interruption", "interruptions")}{took}.")
     on.close()
   }
 
@@ -97,7 +112,10 @@ view OpenedDialog(theirs: Diary, on.close) {
       }
       "Replacing discards all that's here."
     </p>
-    if @can_merge { <MergeWarnings theirs={theirs}/> }
+    if @can_merge {
+      <MergeWarnings theirs={theirs}/>
+      <Differences listed={@differing} chosen={edit @chosen}/>
+    }
     <footer class="row">
       <button on.click={on.close()}>"Cancel"</button>
       <button

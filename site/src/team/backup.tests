@@ -121,6 +121,61 @@ test "a teammate's correction is shown before a merge, and taken only if it's ch
   expect tab.is_visible("Merge into mine") and versions(tab).is_empty()
 }
 
+test "each entry has its own choice, with those that differ in time first" {
+  (first, second, third) = (woken("01:00", 5), woken("03:00", 5), woken("05:00", 5))
+  corrected = [
+    Interruption { ..first, cause: "Flap", note: "Not the disk." },
+    Interruption { ..second, cause: "DISK full" },
+    Interruption { ..third, at: woken("05:30", 5).at, cause: "DISK full" },
+  ]
+
+  tab = open_with(team([first, second, third].map(it => ("2027-02-27", it))), "/team")
+  open_file(tab, json.encode(team(corrected.map(it => ("2027-02-27", it)))))
+  expect tab.texts(css(".differences label")) == [
+    "Keep mine: 05:00 for 5m, Disk full",
+    "Take theirs: 05:30 for 5m, DISK full",
+    "Keep mine: 01:00 for 5m, Disk full",
+    "Take theirs: 01:00 for 5m, Flap, “Not the disk.”",
+  ]
+
+  tab.click("Take theirs: 05:30 for 5m, DISK full")
+  tab.click("Take theirs: 01:00 for 5m, Flap, “Not the disk.”")
+  tab.click("Keep mine: 01:00 for 5m, Disk full")
+  tab.click("Merge into mine")
+  expect shown_on_the_27th(tab)[2..].join(", ")
+    == "Disk full, 01:00–01:05 · 5m, Disk full, 03:00–03:05 · 5m, Disk full, 05:30–05:35 · 5m"
+}
+
+test "an entry that runs into the next night is merged in, but can't be taken in place of mine" {
+  logged = woken("11:50", 60)
+  theirs = [Interruption { ..logged, minutes: 720 }, woken("11:55", 720, "Outage")]
+  tab = open_with(team([("2027-02-27", logged)]), "/team")
+  open_file(tab, json.encode(team(theirs.map(it => ("2027-02-27", it)))))
+  expect tab.is_disabled(css(take_theirs))
+  expect tab.has_text(
+    css(".differences small"),
+    "End it earlier, and log the rest on the next night.",
+  )
+  tab.click("Merge into mine")
+  expect shown_on_the_27th(tab)[2..]
+    == ["Disk full", "11:50–12:50 · 1h", "Outage", "11:55–23:55 · 12h"]
+}
+
+test "a difference that another tab has only just made is shown before the merge too" {
+  logged = woken("02:00", 10)
+  edited = team([("2027-02-27", Interruption { ..logged, minutes: 20 })])
+  tab = open_with(team([("2027-02-27", logged)]), "/team")
+  open_file(tab, json.encode(team([("2027-02-27", logged), ("2027-02-20", logged)])))
+  tab.store(:unsent, "diary", json.encode(edited), is_heard: false)
+  tab.click("Merge into mine")
+  expect tab.has_text(css(".toast"), "so nothing was merged")
+  expect json.decode<Diary>(tab.stored(:unsent, "diary") else "") == edited
+  expect versions(tab)[1..]
+    == ["Keep mine: 02:00 for 20m, Disk full", "Take theirs: 02:00 for 10m, Disk full"]
+  tab.click("Merge into mine")
+  expect tab.is_visible("Added 1 interruption.")
+}
+
 test "a file that isn't a diary, or breaks its limits, changes nothing" {
   diary = last_night([woken("05:00", 45)])
   tab = open_with(diary, "/team")
