@@ -1,6 +1,7 @@
 import test_tabs { css, open_tab, wait }
-import ./pages { open_with, table_rows, team }
+import ./pages { open_with, table_rows, team, weekday_team }
 import ./rules/diary { Diary }
+import ./rules/diary_file { read_diary_file }
 import ./rules/fixtures { date, woken }
 import ./rules/policy { Policy, standard }
 import ./rules/rota { Rota }
@@ -41,6 +42,29 @@ test "every screen judges a night by the policy that it had" {
   ]
   tab.click("Causes")
   expect table_rows(tab) == ["Disk full | 100% | 3h | 3 | 3 | Feb 22, 2027"]
+}
+
+// The page wrote this before it knew of working days or records of time off.
+const older_diary = `{"zone":"UTC","rotas":{"changes":[{"from":"2027-02-17","value":{"order":["Ana","Ben","Cy"],"nights_each":2}}]},"policies":{"changes":[{"from":"2000-01-01","value":{"hours":{"bedtime":"23:00","get_up":"07:00","usual_start":"09:00","latest_start":"13:00"},"settling":15,"shortest_sleep":45,"needed_rest":300,"time_off_percent":100,"least_time_off":30,"step":15}}]},"swaps":{},"log":{"2027-02-26":[{"id":"02:00 100 Disk full","at":"02:00","minutes":100,"cause":"Disk full","note":"","is_second_time":false}]},"is_sample":false}`
+
+test "an older diary or file works all seven days, so its Friday night still has a start" {
+  opened = read_diary_file(older_diary) else panic("it was refused")
+  expect opened == weekday_team([("2027-02-26", woken("02:00", 100))], policy: standard)
+  expect (standard.working_days.size, standard.day_length, standard.lapses_after) == (7, 480, none)
+
+  tab = open_tab("/")
+  tab.store(:unsent, "diary", older_diary)
+  tab.visit("/?night=2027-02-26")
+  expect tab.texts(css(".start h2, .figures dd"))
+    == ["Start work at 11:00", "3h 5m", "1h 55m", "2h"]
+}
+
+test "Night and Burden both count a late start that became time off" {
+  tab = open_with(weekday_team([("2027-02-26", woken("02:00", 100))]), "/?night=2027-02-26")
+  expect tab.texts(css(".start h2, .figures dd"))
+    == ["Saturday is not a working day", "3h 5m", "1h 55m", "4h"]
+  tab.click("Burden")
+  expect table_rows(tab)[0] == "Ben | 25% | 1 | 4 | 0 | 29m | 4h"
 }
 
 test "every screen fits a small phone, even with long names" {

@@ -1,9 +1,10 @@
 // What the page tests share. Their clock starts at 09:00 UTC on Monday, March 1, 2027.
 import json
 import test_tabs { BrowserTab, css, open_blank_tab }
-import ./rules/diary { Diary }
-import ./rules/fixtures { date }
+import ./rules/diary { Diary, earliest_date }
+import ./rules/fixtures { date, weekdays }
 import ./rules/night { Interruption }
+import ./rules/policy { Policy }
 import ./rules/rota { Rota }
 
 // In February, Ana has the 17th, 18th, 23rd and 24th, Ben the 19th, 20th, 25th and 26th, and Cy the
@@ -11,6 +12,12 @@ import ./rules/rota { Rota }
 pub fn team(logged: [(Str, Interruption)] = []) -> Diary {
   var diary = Diary("UTC", date("2027-02-17"), Rota { order: ["Ana", "Ben", "Cy"], nights_each: 2 })
   for (night, interruption) in logged { diary.add(date(night), interruption) }
+  diary
+}
+
+pub fn weekday_team(logged: [(Str, Interruption)], policy: Policy = weekdays) -> Diary {
+  var diary = team(logged)
+  diary.set_policy(earliest_date, policy)
   diary
 }
 

@@ -1,6 +1,7 @@
 // How lengths of time and dates are written, everywhere on the page.
 import locale
 import time { Date }
+import ./local_time { shifted }
 import ./rules/clock { ClockChange }
 import ./rules/span { Span }
 
@@ -17,6 +18,8 @@ expect [0, 45, 60, 125].map(duration) == ["0m", "45m", "1h", "2h 5m"]
 pub fn short_date(date: Date) -> Text {
   "{locale.date(date, :short_weekday)}, {locale.date(date, :month_and_day)}"
 }
+
+pub fn morning_name(night: Date) -> Text { locale.date(shifted(night, 1), :weekday) }
 
 pub fn times(span: Span, clocks: ClockChange) -> Text {
   "{clocks.time_at(span.from)}–{clocks.time_at(span.to)}"

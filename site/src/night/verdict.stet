@@ -1,6 +1,7 @@
 // The answers that someone wants first thing in the morning.
 import ../rules/night { Night, Outcome }
-import ../words { duration }
+import ../rules/recovery { Recovery }
+import ../words { duration, morning_name }
 
 pub view Verdict(night: Night, outcome: Outcome) {
   <div class="verdict">
@@ -8,6 +9,8 @@ pub view Verdict(night: Night, outcome: Outcome) {
       <h2>
         if outcome.recovery.start is some(start) {
           "Start work at " <strong>"{start}"</strong>
+        } else if not night.ends_on_working_day() {
+          "{morning_name(night.date)} is " <strong>"not a working day"</strong>
         } else {
           "Take " <strong>"the day off"</strong>
         }
@@ -24,6 +27,7 @@ pub view Verdict(night: Night, outcome: Outcome) {
 
 // It names whatever decided the start.
 fn reason(night: Night, outcome: Outcome) -> Text {
+  if not night.ends_on_working_day() { return reason_without_start(night, outcome.recovery) }
   toll = outcome.toll
   if outcome.recovery.delay == 0 { return "No rest was lost, so it's the usual start." }
   if outcome.recovery.waited > 0 {
@@ -39,4 +43,10 @@ fn reason(night: Night, outcome: Outcome) -> Text {
   }
 
   "That makes up for {duration(toll.lost)} of lost rest."
+}
+
+pub fn reason_without_start(night: Night, recovery: Recovery) -> Text {
+  if recovery.delay == 0 { return "No rest was lost, so there's nothing to make up." }
+  missed = if recovery.is_past_latest_start(night.policy) { "a day off" } else { "a late start" }
+  "In place of {missed}, {duration(recovery.in_lieu)} is added to the time off."
 }

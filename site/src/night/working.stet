@@ -3,7 +3,8 @@ import icons { Icon }
 import widgets/toasts
 import ../rules/night { Night, Outcome }
 import ../rules/recovery { Toll }
-import ../words { duration, short_date }
+import ../words { duration, morning_name, short_date }
+import ./verdict { reason_without_start }
 
 pub view Working(night: Night, outcome: Outcome) {
   <dl class="working">
@@ -44,6 +45,7 @@ fn rest_step(night: Night, outcome: Outcome) -> Text {
 }
 
 fn start_step(night: Night, outcome: Outcome) -> Text {
+  if not night.ends_on_working_day() { return no_start_step(night, outcome) }
   (hours, recovery) = (night.policy.hours, outcome.recovery)
   if recovery.delay == 0 { return "Nothing puts off the usual {hours.usual_start}." }
   owed = recovery.delay - recovery.waited
@@ -68,6 +70,26 @@ fn start_step(night: Night, outcome: Outcome) -> Text {
   "{opening}{moved}{ending}"
 }
 
+fn no_start_step(night: Night, outcome: Outcome) -> Text {
+  recovery = outcome.recovery
+  var text = "There's none, since {morning_name(night.date)} isn't a working day."
+  owed = recovery.delay - recovery.waited
+  if owed > 0 {
+    text.add(
+      " It would have been {duration(owed)} late, which is {rivals(outcome.toll)}, rounded up."
+    )
+  }
+
+  if recovery.waited > 0 {
+    text.add(
+      " It would have fallen inside an incident, and moved {duration(recovery.waited)} later."
+    )
+  }
+
+  if recovery.is_past_latest_start(night.policy) { text.add(" That's past the latest start.") }
+  text
+}
+
 fn rivals(toll: Toll) -> Text {
   lost = "the rest lost ({duration(toll.lost)})"
   shortfall = "the shortfall ({duration(toll.shortfall)})"
@@ -76,14 +98,30 @@ fn rivals(toll: Toll) -> Text {
 }
 
 fn time_off_step(night: Night, outcome: Outcome) -> Text {
-  policy = night.policy
-  if outcome.rest.lost == 0 { return "None is earned, since no rest was lost." }
-  "{duration(outcome.recovery.time_off)}, which is {policy.time_off_percent}% of the rest lost, at least {duration(policy.least_time_off)}, rounded up in steps of {duration(policy.step)}."
+  (policy, recovery) = (night.policy, outcome.recovery)
+  for_rest = "{duration(recovery.time_off - recovery.in_lieu)}, which is {policy.time_off_percent}% of the rest lost, at least {duration(policy.least_time_off)}, rounded up in steps of {duration(policy.step)}."
+  if recovery.in_lieu == 0 {
+    return if outcome.rest.lost == 0 { "None is earned, since no rest was lost." } else { for_rest }
+  }
+
+  why = if recovery.is_past_latest_start(policy) {
+    "the day off, which is a whole working day"
+  } else if recovery.in_lieu < recovery.delay {
+    "the late start, up to one working day"
+  } else {
+    "the late start"
+  }
+
+  for_start = "{duration(recovery.in_lieu)} in place of {why}."
+  if outcome.rest.lost == 0 { return "{for_start} No rest was lost." }
+  "{for_rest} Another {for_start} That's {duration(recovery.time_off)} in all."
 }
 
 fn message(night: Night, outcome: Outcome) -> Text {
   plan = if outcome.recovery.start is some(start) {
     "Starting at {start}"
+  } else if not night.ends_on_working_day() {
+    "{morning_name(night.date)} isn't a working day"
   } else {
     "Taking the day off"
   }
@@ -92,6 +130,7 @@ fn message(night: Night, outcome: Outcome) -> Text {
     "On call {short_date(night.date)}: {night.covered_by else "nobody"}. {plan}.",
   ]
   for it in night.in_order() { lines.push("- {it.at}, {duration(it.minutes)}: {it.cause}") }
+  if outcome.recovery.in_lieu > 0 { lines.push(reason_without_start(night, outcome.recovery)) }
   lines.push(
     "Longest rest {duration(outcome.rest.longest)}, time off earned {duration(outcome.recovery.time_off)}."
   )

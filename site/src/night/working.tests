@@ -1,6 +1,7 @@
 import test_tabs { css }
-import ../pages { last_night, open_with }
-import ../rules/fixtures { woken }
+import ../pages { last_night, open_with, weekday_team }
+import ../rules/fixtures { weekdays, woken }
+import ../rules/policy { Policy }
 
 with test_tabs
 
@@ -70,5 +71,58 @@ test "the note for the team has the verdict and each interruption" {
     - 23:00, 5m: Flap
     - 05:00, 45m: Disk full
     Longest rest 5h 40m, time off earned 1h 30m.
+    """
+}
+
+test "the verdict and the working say what became of a late start that isn't on a working day" {
+  (logged, reason, start, time_off) = each(
+    (
+      [woken("20:00", 5)],
+      "No rest was lost, so there's nothing to make up.",
+      "",
+      "None is earned, since no rest was lost.",
+    ),
+    (
+      [woken("02:00", 100)],
+      "In place of a late start, 2h is added to the time off.",
+      " It would have been 2h late, which is the longer of the rest lost (1h 55m) and the shortfall (1h 55m), rounded up.",
+      "2h, which is 100% of the rest lost, at least 30m, rounded up in steps of 15m. Another 2h in place of the late start. That's 4h in all.",
+    ),
+    (
+      [woken("02:00", 200)],
+      "In place of a late start, 3h is added to the time off.",
+      " It would have been 3h 45m late, which is the longer of the rest lost (3h 35m) and the shortfall (2h), rounded up.",
+      "3h 45m, which is 100% of the rest lost, at least 30m, rounded up in steps of 15m. Another 3h in place of the late start, up to one working day. That's 6h 45m in all.",
+    ),
+    (
+      [woken("08:00", 330)],
+      "In place of a day off, 3h is added to the time off.",
+      " It would have been 4h 30m late, which is the longest of the rest lost (0m), the shortfall (0m) and the incident's overrun (4h 30m), rounded up. That's past the latest start.",
+      "3h in place of the day off, which is a whole working day. No rest was lost.",
+    ),
+  )
+
+  short_days = Policy { ..weekdays, day_length: 3 * 60 }
+  diary = weekday_team(logged.map(it => ("2027-02-26", it)), policy: short_days)
+  tab = open_with(diary, "/?night=2027-02-26")
+  expect tab.texts(css(".start > *")) == ["Saturday is not a working day", reason]
+  expect tab.texts(css(".working dd"))[1..]
+    == ["There's none, since Saturday isn't a working day.{start}", time_off]
+}
+
+test "the note for the team has no start on a morning that isn't a working day" {
+  logged = [woken("02:00", 100), woken("10:30", 80)].map(it => ("2027-02-27", it))
+  tab = open_with(weekday_team(logged), "/?night=2027-02-27")
+  expect tab.has_text(
+    css(".working"),
+    "It would have fallen inside an incident, and moved 1h later.",
+  )
+  tab.click("Copy a note for the team")
+  expect tab.copied() == """
+    On call Sat, Feb 27: Cy. Sunday isn't a working day.
+    - 02:00, 1h 40m: Disk full
+    - 10:30, 1h 20m: Disk full
+    In place of a late start, 3h is added to the time off.
+    Longest rest 3h 5m, time off earned 5h.
     """
 }

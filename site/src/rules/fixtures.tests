@@ -3,7 +3,9 @@ import time { Date }
 import ./clock { ClockChange, ClockTime }
 import ./name { Name }
 import ./night { Interruption, Length, Night }
-import ./policy { standard }
+import ./policy { Policy, monday_to_friday, standard }
+
+pub const weekdays = Policy { ..standard, working_days: monday_to_friday }
 
 pub fn date(text: Str) -> Date { Date.parse(text) else panic("that isn't a date") }
 

@@ -2,8 +2,10 @@
 import time { Date }
 import ./clock { ClockChange, ClockTime }
 import ./name { Name }
-import ./policy { Policy }
-import ./recovery { Recovery, Toll, heavier_toll_owes_no_less, owes_no_less, recover, wait_out }
+import ./policy { Policy, standard }
+import ./recovery {
+  Recovery, Toll, heavier_toll_owes_no_less, owes_no_less, recover, wait_out, without_start,
+}
 import ./rest {
   Rest, Sleep, is_covered_by, measure, more_incidents_never_add_rest, overlap_counts_once,
   quiet_night_is_whole,
@@ -75,6 +77,8 @@ pub fn Night.is_swapped(self) -> Bool { @rostered is not none and @covered_by !=
 // A night that nobody covered wasn't a quiet one, and has no figures unless something is logged.
 pub fn Night.is_recorded(self) -> Bool { @covered_by is not none or not @interruptions.is_empty() }
 
+pub fn Night.ends_on_working_day(self) -> Bool { @policy.works_morning_after(@date) }
+
 // The clocks going forward can't turn a quiet night into a bad one.
 pub fn Night.needed_rest(self) -> Minute {
   claim result == @policy.needed_rest
@@ -88,6 +92,10 @@ fn Night.usual_start(self) -> Minute {
   claim @clocks.skips(reading) or @clocks.reading_at(result) == reading
 
   @clocks.minute_of(@policy.hours.usual_start.next_day())
+}
+
+spec fn Night.owed_on_working_day(self, toll: Toll) -> Recovery {
+  wait_out(@policy, recover(@policy, toll), @clocks, @incidents())
 }
 
 pub fn Night.assess(self) -> Outcome {
@@ -112,7 +120,13 @@ pub fn Night.assess(self) -> Outcome {
   claim result.toll.lost == result.rest.lost
   claim result.toll.shortfall == max(0, @needed_rest() - result.rest.longest)
   claim result.toll.overrun == @overrun(@incidents())
-  claim result.recovery == wait_out(@policy, recover(@policy, result.toll), @clocks, @incidents())
+  claim result.recovery
+    == if @ends_on_working_day() {
+      @owed_on_working_day(result.toll)
+    } else {
+      without_start(@policy, @owed_on_working_day(result.toll))
+    }
+
   claim (result.grade == :bad) == (result.rest.longest < @needed_rest())
   claim (result.grade == :disturbed)
     == (result.rest.longest >= @needed_rest() and result.rest.lost > 0)
@@ -125,7 +139,8 @@ pub fn Night.assess(self) -> Outcome {
     overrun: @overrun(incidents),
   }
 
-  recovery = wait_out(@policy, recover(@policy, toll), @clocks, incidents)
+  owed = wait_out(@policy, recover(@policy, toll), @clocks, incidents)
+  recovery = if @ends_on_working_day() { owed } else { without_start(@policy, owed) }
   Outcome { rest, toll, recovery, grade: grade_of(toll) }
 }
 
@@ -196,7 +211,14 @@ pub proof fn quiet_night_owes_nothing(night: Night) {
   require night.interruptions.is_empty()
   claim night.assess().grade == :quiet
   claim night.assess().recovery.time_off == 0
-  claim night.assess().recovery.start == night.policy.hours.usual_start
+  claim night.assess().recovery.start
+    == if night.ends_on_working_day() { some(night.policy.hours.usual_start) } else { none }
 
   quiet_night_is_whole(night.sleep(), night.incidents())
+}
+
+// An older policy has the suggested working days, so each of its nights is owed what it always was.
+pub proof fn older_policies_owe_the_same(night: Night) {
+  require night.policy.working_days == standard.working_days
+  claim night.assess().recovery == night.owed_on_working_day(night.assess().toll)
 }

@@ -1,5 +1,5 @@
 import ./clock { at }
-import ./fixtures { night_of, woken }
+import ./fixtures { night_of, weekdays, woken }
 import ./policy { Hours }
 
 test "five minutes at 03:00 make a bad night, since no stretch is long enough" {
@@ -93,4 +93,28 @@ test "a start is placed in real time to see if it's inside an incident" {
   }
 
   expect night.assess().recovery.start == at(3, 30)
+}
+
+fn owed_on(night: Str, logged: List<Interruption>, policy: Policy = weekdays) -> (ClockTime?, Int) {
+  recovery = Night { ..night_of(logged, on: night), policy }.assess().recovery
+  (recovery.start, recovery.time_off)
+}
+
+test "it's the morning that has to be a working day, and not the evening" {
+  thursday_to_sunday = [25, 26, 27, 28].map(day => owed_on("2027-02-{day}", [woken("02:00", 100)]))
+  expect thursday_to_sunday == [(some(at(11)), 120), (none, 240), (none, 240), (some(at(11)), 120)]
+}
+
+test "a late start becomes time off, up to a working day, and a day off becomes a whole one" {
+  friday = "2027-02-26"
+  expect owed_on(friday, []) == (none, 0)
+  expect owed_on(friday, [woken("00:30", 225)]) == (none, 8 * 60)
+  expect owed_on(friday, [woken("00:30", 300)]) == (none, 13 * 60 + 15)
+  short_days = Policy { ..weekdays, day_length: 3 * 60 }
+  expect owed_on(friday, [woken("02:00", 200)], policy: short_days) == (none, 6 * 60 + 45)
+}
+
+test "the late start that becomes time off includes the wait for an incident to end" {
+  expect owed_on("2027-02-26", [woken("02:00", 100), woken("10:30", 80)]) == (none, 5 * 60)
+  expect owed_on("2027-02-26", [woken("08:00", 90)]) == (none, 30)
 }

@@ -1,4 +1,5 @@
 // A team's own terms for rest and recovery.
+import time { Date }
 import ./clock { ClockChange, ClockTime, at, noon }
 import ./rest { Settling, ShortestSleep, Sleep }
 import ./span { Span }
@@ -9,6 +10,22 @@ pub type NeededRest = Int where 0 <= it <= 720, "must be from 0 to 720 minutes"
 pub type Percent = Int where 0 <= it <= 500, "must be from 0 to 500 percent"
 pub type LeastTimeOff = Int where 0 <= it <= 480, "must be from 0 to 480 minutes"
 pub type Step = Int where 1 <= it <= 60, "must be from 1 to 60 minutes"
+pub type DayLength = Int where 60 <= it <= 720, "must be from 60 to 720 minutes"
+pub type LapseDays = Int where 1 <= it <= 730, "must be from 1 to 730 days"
+
+pub table Weekday | label: Str {
+  monday          | "Mon"
+  tuesday         | "Tue"
+  wednesday       | "Wed"
+  thursday        | "Thu"
+  friday          | "Fri"
+  saturday        | "Sat"
+  sunday          | "Sun"
+}
+
+pub type WorkingDays = List<Weekday> where it.size > 0, "must have at least one day"
+
+pub const monday_to_friday: WorkingDays = [:monday, :tuesday, :wednesday, :thursday, :friday]
 
 pub data Hours {
   bedtime: ClockTime,
@@ -43,6 +60,12 @@ pub data Policy {
   time_off_percent: Percent,     // Time off is this share of the rest that was lost,
   least_time_off: LeastTimeOff,  // and at least this much if any was.
   step: Step,                    // Late starts and time off are rounded up to this.
+  // An older policy lacks these three, and its answers stay the same with their defaults.
+  working_days: WorkingDays = [
+    :monday, :tuesday, :wednesday, :thursday, :friday, :saturday, :sunday,
+  ],
+  day_length: DayLength = 8 * 60,
+  lapses_after: LapseDays? = none,
 } where find_flaw(hours, needed_rest) is none
 
 pub const standard = Policy {
@@ -59,6 +82,16 @@ pub fn Policy.sleep(self, clocks: ClockChange) -> Sleep {
   from = clocks.minute_of(@hours.bedtime.in_night())
   to = clocks.minute_of(@hours.get_up.next_day())
   Sleep { hours: Span { from, to }, settling: @settling, shortest: @shortest_sleep }
+}
+
+pub fn Policy.is_working_day(self, date: Date) -> Bool {
+  @working_days.any(day => Int(day) + 1 == date.weekday())
+}
+
+pub fn Policy.works_morning_after(self, night: Date) -> Bool {
+  claim if night.plus_days(1) is some(morning) { result == @is_working_day(morning) }
+
+  @working_days.any(day => Int(day) == night.weekday() % 7)
 }
 
 test "a policy whose hours make no sense has a flaw" {

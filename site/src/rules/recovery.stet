@@ -16,8 +16,9 @@ pub type Owed = Int where 0 <= it <= 20_000
 pub data Recovery {
   delay: Owed,
   waited: Owed = 0,   // The part of the delay that's only there to get clear of an incident.
-  start: ClockTime?,  // It's none if work would start so late that the day is off.
+  start: ClockTime?,  // It's none if it would be so late that the day is off, or there's no work.
   time_off: Owed,
+  in_lieu: Owed = 0,  // The part of the time off that stands in for a late start.
 }
 
 pub fn round_up(minutes: Int, step: Step) -> Int {
@@ -89,6 +90,25 @@ pub fn wait_out(
   }
 
   Recovery { ..owed, delay, waited: delay - owed.delay, start: start_after(policy, delay) }
+}
+
+pub fn Recovery.is_past_latest_start(self, policy: Policy) -> Bool {
+  start_after(policy, @delay) is none
+}
+
+// A morning that isn't a working day has no start, so its late start is owed as time off.
+pub fn without_start(policy: Policy, owed: Recovery) -> Recovery {
+  claim result.start is none and result.delay == owed.delay and result.waited == owed.waited
+  claim result.time_off == owed.time_off + result.in_lieu
+  claim result.in_lieu
+    == if owed.start is none or owed.delay > policy.day_length {
+      policy.day_length
+    } else {
+      owed.delay
+    }
+
+  in_lieu = if owed.start is none { policy.day_length } else { min(owed.delay, policy.day_length) }
+  Recovery { ..owed, start: none, time_off: owed.time_off + in_lieu, in_lieu }
 }
 
 fn time_off_for(policy: Policy, lost: Minute) -> Owed {

@@ -55,8 +55,10 @@ fn Trouble.strike(self, date: Date, edit dice: random.Rng) -> Interruption {
 }
 
 pub fn example_night(policy: Policy) -> Night {
+  week = earliest_date.through(days_after(earliest_date, 6))
   Night {
-    date: earliest_date,
+    date: week.first_where(night => policy.works_morning_after(night))
+      else panic("a policy has a working day"),
     rostered: none,
     covered_by: none,
     policy,
@@ -76,4 +78,8 @@ fn the_last_night() -> List<Interruption> {
 
 fn logged(time: ClockTime, minutes: Length, trouble: Trouble, note: Str) -> Interruption {
   Interruption { id: "sample-{trouble.name}", at: time, minutes, cause: trouble.cause, note }
+}
+
+test "the example night ends on a working day, whichever those are" (policy: Policy) {
+  expect example_night(policy).ends_on_working_day()
 }
