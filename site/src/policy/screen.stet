@@ -7,7 +7,7 @@ import ../local_time
 import ../night/timeline { Timeline }
 import ../night/verdict { Verdict }
 import ../rules/diary { earliest_date }
-import ../rules/policy { Policy, standard }
+import ../rules/policy { Policy, Weekday, standard }
 import ../rules/sample { example_night }
 import ../store
 import ./typed { Field, Problem, Typed }
@@ -15,6 +15,7 @@ import ./typed { Field, Problem, Typed }
 view PolicyScreen() at "/policy" in Layout {
   live changes = store.diary.policies.changes
   live latest = @changes.last()?.value else standard
+  live days = @latest.working_days.map(day => day.label)
 
   <title>"Policy · Broken Nights Log"</title>
   <header>
@@ -34,7 +35,7 @@ view PolicyScreen() at "/policy" in Layout {
     </hgroup>
   </header>
   <PolicyForm
-    key="{@changes.size} {Typed.of(@latest).texts.join(" ")}"
+    key="{@changes.size} {Typed.of(@latest).texts.join(" ")} {@days.join(" ")}"
     saved={@latest}
     is_first={@changes.is_empty()}
   />
@@ -54,7 +55,7 @@ view PolicyForm(saved: Policy, is_first: Bool) {
   fn save() {
     policy = @typed.read() catch found {
       @problem = found
-      Window.focus("policy-{found.field.name}")
+      Window.focus("policy-{found.field?.name else "monday"}")
       return
     }
 
@@ -68,7 +69,7 @@ view PolicyForm(saved: Policy, is_first: Bool) {
     on.input={@problem = none}
     on.change={if @readable is some(policy) { @typed = Typed.of(policy) }}
   >
-    <div class="panels">
+    <div class="panels terms">
       <Group
         title="Sleep"
         fields={[:bedtime, :get_up, :settling, :shortest_sleep]}
@@ -83,10 +84,13 @@ view PolicyForm(saved: Policy, is_first: Bool) {
       />
       <Group
         title="Time off"
-        fields={[:time_off_percent, :least_time_off, :step]}
+        fields={[:time_off_percent, :least_time_off, :step, :lapses_after]}
         typed={edit @typed}
         problem={@problem}
       />
+      <Group title="The working week" fields={[:day_length]} typed={edit @typed} problem={@problem}>
+        <DayChoices typed={edit @typed} problem={@problem}/>
+      </Group>
     </div>
     <footer class="scope">
       <label>
@@ -117,9 +121,16 @@ view PolicyForm(saved: Policy, is_first: Bool) {
   }
 }
 
-view Group(title: Str, fields: List<Field>, edit typed: Typed, problem: Problem?) {
+view Group(
+  title: Str,
+  fields: List<Field>,
+  edit typed: Typed,
+  problem: Problem?,
+  children: view() = view() {},
+) {
   <section class="card stack">
     <h2>{title}</h2>
+    children()
     for field in fields {
       <div class="field">
         <label for="policy-{field.name}">{field.label}</label>
@@ -137,6 +148,32 @@ view Group(title: Str, fields: List<Field>, edit typed: Typed, problem: Problem?
       </div>
     }
   </section>
+}
+
+view DayChoices(edit typed: Typed, problem: Problem?) {
+  <fieldset class="week" aria-describedby="hint-week">
+    <legend>"Working days"</legend>
+    <div class="days">
+      for day in Weekday.all {
+        <label>
+          <input
+            id="policy-{day.name}"
+            type="checkbox"
+            checked={@typed.working_days.has(day)}
+            on.change={@typed.set_working(day, checked)}
+          />
+          {day.label}
+        </label>
+      }
+    </div>
+    if problem is some(found) and found.field is none {
+      <small id="hint-week" class="danger" role="alert">{found.message}</small>
+    } else {
+      <small id="hint-week" class="muted">
+        "On any other morning, a late start becomes time off."
+      </small>
+    }
+  </fieldset>
 }
 
 view Preview(policy: Policy) {

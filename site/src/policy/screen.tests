@@ -1,5 +1,6 @@
+import json
 import test_tabs { BrowserTab, css, role }
-import ../pages { open_with, team }
+import ../pages { open_with, team, weekday_team }
 import ../rules/fixtures { date, woken }
 
 with test_tabs
@@ -92,4 +93,48 @@ test "the policy is only said to be saved when it is" {
   tab.set_storage_full(false)
   tab.click("Save from this night on")
   expect tab.is_visible("The policy is saved.")
+}
+
+test "the working week is saved from its date, and the example still ends on a working day" {
+  tab = open_policy()
+  for day in ["Sat", "Sun"] { tab.click(day) }
+  tab.type("Length of a working day", "7:30")
+  tab.type("Lapses after", "730")
+  expect figures(tab) == ["Start work at 11:00", "3h 10m", "1h 50m", "2h"]
+  tab.click("Apply it to every night, even those that have passed")
+  tab.type("First night under this policy", "2027-02-20")
+  tab.click("Save from this night on")
+
+  tab.reload()
+  expect ["Fri", "Sat", "Sun"].map(day => tab.is_checked(day)) == [true, false, false]
+  expect (tab.value("Length of a working day"), tab.value("Lapses after")) == ("7h 30m", "730 days")
+  expect figures_on(tab, "2027-02-19")[0] == "Start work at 09:00"
+  expect figures_on(tab, "2027-02-20") == ["Sunday is not a working day", "6h", "1h", "2h"]
+}
+
+test "a working week or a lapse that's out of range isn't saved" {
+  tab = open_policy()
+  lapse = "This has to be from 1 to 730 days, or “never”."
+  for (label, text, message) in [
+    ("Lapses after", "0", lapse),
+    ("Lapses after", "731 days", lapse),
+    ("Lapses after", "3 months", lapse),
+    ("Length of a working day", "59m", "This has to be from 1h to 12h."),
+    ("Length of a working day", "12h 1m", "This has to be from 1h to 12h."),
+  ] {
+    tab.type(label, text)
+    tab.click("Save for every night")
+    expect tab.texts(role(:alert)) == [message] and tab.is_focused(label)
+  }
+
+  for day in Weekday.all { tab.click(day.label) }
+  tab.click("Save for every night")
+  expect tab.texts(role(:alert)) == ["Choose at least one working day."] and tab.is_focused("Mon")
+}
+
+test "the form follows another tab that changed only the working days" {
+  tab = open_with(weekday_team([], policy: standard), "/policy")
+  expect tab.is_checked("Sat")
+  tab.store(:unsent, "diary", json.encode(weekday_team([])))
+  expect not tab.is_checked("Sat")
 }
