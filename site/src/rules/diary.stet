@@ -7,6 +7,7 @@ import ./name { Name }
 import ./night { Interruption, Night, adding_never_helps, is_no_better }
 import ./policy { Policy, standard }
 import ./rota { Rota }
+import ./time_off { TimeOff }
 
 // No diary goes back further than this, which keeps a mistyped year from making the page crawl.
 pub const earliest_date = Date { year: 2000, month: 1, day: 1 }
@@ -17,6 +18,7 @@ pub data Diary {
   policies: History<Policy> = History {},
   swaps: Map<Date, Name> = Map(),
   log: Map<Date, List<Interruption>> = Map(),
+  time_off: List<TimeOff> = [],
   is_sample: Bool = false,
 }
 
@@ -96,13 +98,17 @@ pub fn Diary.first_date(self) -> Date? {
   max(earliest_date, try dates.min())
 }
 
-// Everyone who has been on a rota or taken a swap, in alphabetical order.
+// Everyone who has been on a rota, taken a swap or has a record of time off, in alphabetical order.
 pub fn Diary.people(self) -> List<Name> {
   claim every date: Date {
     if @covered_by(date) is some(person) { result.has(person) }
   }
 
-  names = @rotas.changes.flat_map(change => change.value.order) + @swaps.values()
+  claim every record in @time_off { result.has(record.person) }
+
+  names = @rotas.changes.flat_map(change => change.value.order)
+    + @swaps.values()
+    + @time_off.map(record => record.person)
   Set.of(names).keys().sorted()
 }
 

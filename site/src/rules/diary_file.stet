@@ -4,11 +4,14 @@ import json
 import ./diary { Diary }
 import ./night { Interruption }
 
-// There's a rota for Team to change, and an id picks out just one of a night's interruptions.
+// There's a rota for Team to change, and an id picks out just one of a night's interruptions, or
+// just one record of time off.
 spec fn is_sound(diary: Diary) -> Bool {
-  diary.rotas.changes.size > 0 and every _, logged in diary.log {
-    every it in logged { logged.count(other => other.id == it.id) == 1 }
-  }
+  diary.rotas.changes.size > 0
+    and (every it in diary.time_off { diary.time_off.count(other => other.id == it.id) == 1 })
+    and every _, logged in diary.log {
+      every it in logged { logged.count(other => other.id == it.id) == 1 }
+    }
 }
 
 pub fn read_diary_file(text: Str) -> Diary? {
@@ -22,6 +25,8 @@ pub fn read_diary_file(text: Str) -> Diary? {
     return none
   }
 
+  records = diary.time_off
+  if records.any(it => records.count(other => other.id == it.id) > 1) { return none }
   diary
 }
 

@@ -6,6 +6,7 @@ import ./history { Dated, History }
 import ./name { Name }
 import ./night { Interruption }
 import ./rota { Rota }
+import ./time_off { TimeOff }
 
 spec fn renamed(name: Name, from: Name, to: Name) -> Name {
   if name == from { to } else { name }
@@ -38,11 +39,26 @@ pub fn rename_person(edit diary: Diary, from: Name, to: Name) -> Bool {
     diary.covered_by(date) == (old diary).covered_by(date).map(person => renamed(person, from, to))
   }
 
-  claim identical(diary, Diary { ..old diary, rotas: diary.rotas, swaps: diary.swaps })
+  // So do their records of time off, whatever those then add up to.
+  claim diary.time_off.size == (old diary).time_off.size
+  claim not result or every i, it in (old diary).time_off {
+    diary.time_off[i] == TimeOff { ..it, person: renamed(it.person, from, to) }
+  }
+
+  claim identical(diary, Diary {
+    ..old diary,
+    rotas: diary.rotas,
+    swaps: diary.swaps,
+    time_off: diary.time_off,
+  })
 
   if rota_mates(diary, from).has(to) { return false }
   rename_in_rotas(edit diary.rotas, from, to)
   rename_in_swaps(edit diary.swaps, from, to)
+  for edit record in diary.time_off {
+    if record.person == from { record.person = to }
+  }
+
   true
 }
 

@@ -1,10 +1,11 @@
 import test_tabs { BrowserTab, css, open_tab, role }
 import ../pages { last_night, open_with, team }
-import ../rules/fixtures { date, woken }
+import ../rules/fixtures { date, off, woken }
 import ../rules/history { History }
 import ../rules/night { Interruption }
 import ../rules/renaming { rename_person }
 import ../rules/rota { Rota }
+import ../rules/time_off { TimeOff }
 
 with test_tabs
 
@@ -189,23 +190,24 @@ test "a file that isn't a diary, or breaks its limits, changes nothing" {
 }
 
 fn damaged_diaries() -> List<Diary> {
-  logged = woken("05:00", 45)
+  (logged, taken) = (woken("05:00", 45), off("2027-02-25", 90))
   [
     last_night([logged, woken("03:00", 5), Interruption { ..woken("01:00", 5), id: logged.id }]),
     Diary { ..last_night([logged]), rotas: History {} },
+    Diary { ..team(), time_off: [taken, TimeOff { ..off("2027-02-26", 30, "Ben"), id: taken.id }] },
   ]
 }
 
-test "a file with two entries of one id on a night, or with no rota, is refused" {
+test "a file with a repeated id on a night or among its records, or with no rota, is refused" {
   tab = open_with(team(), "/team")
-  open_file(tab, json.encode(damaged_diaries()[each(0, 1)]))
+  open_file(tab, json.encode(damaged_diaries()[each(0, 1, 2)]))
   expect tab.texts(role(:alert))
     == ["That file isn't a diary from this page, so nothing has changed."]
   expect not tab.is_visible("Replace mine")
 }
 
 test "a diary that was saved from such a file still opens" {
-  tab = open_with(damaged_diaries()[each(0, 1)], "/team")
+  tab = open_with(damaged_diaries()[each(0, 1, 2)], "/team")
   expect tab.is_visible("Erase this diary") and tab.count(role(:alert)) == 0
 }
 

@@ -83,7 +83,7 @@ view OthersCard() {
         }
       </ul>
       <p class="muted footnote">
-        "They're in swaps or earlier rotas. If one person has two names, rename one to the other."
+        "They're in swaps, earlier rotas or records of time off. If one person has two names, rename one to the other."
       </p>
     </section>
   }
