@@ -1,0 +1,77 @@
+// The time off that one person has in hand, and when each part of it lapses.
+import time { Date }
+import ./recovery { Owed }
+
+data Lot { minutes: Owed, last_day: Date }
+
+pub type Account {
+  lapsing: List<Lot>,
+  lasting: Int,  // What never lapses. It's negative when the account is overdrawn.
+}
+  // Nothing is left to lapse while anything is overdrawn.
+  claim @lasting >= 0 or @lapsing.is_empty()
+
+pub fn Account.new() -> Account { Account { lapsing: [], lasting: 0 } }
+
+pub fn Account.balance(self) -> Int { @lasting + @lapsing.sum(lot => lot.minutes) }
+
+// What the balance would be on a date, if nothing more were earned or taken.
+pub spec fn Account.left_on(self, date: Date) -> Int { @lasting + unlapsed(@lapsing, date) }
+
+spec fn unlapsed(lots: [Lot], date: Date) -> Int {
+  lots.sum(lot => if lot.last_day >= date { lot.minutes } else { 0 })
+}
+
+// Returns how much has lapsed by this date.
+pub fn Account.lapse(edit self, today: Date) -> Int {
+  claim @balance() == old @left_on(today) and result == old @balance() - @balance()
+  claim every date: Date { @left_on(date) == (old self).left_on(max(date, today)) }
+
+  // Only time that's still in hand can lapse, so no minute is both taken and lapsed.
+  claim 0 <= result <= max(0, old @balance())
+
+  before = @balance()
+  @lapsing.retain(lot => lot.last_day >= today)
+  before - @balance()
+}
+
+// Once an earning has lapsed, all that remains of it is what it repaid.
+pub spec fn after_earning(left: Int, minutes: Int, last_day: Date?, date: Date) -> Int {
+  if last_day is some(last) and last < date {
+    max(left, min(left + minutes, 0))
+  } else {
+    left + minutes
+  }
+}
+
+pub fn Account.earn(edit self, minutes: Owed, last_day: Date?) {
+  claim @balance() == old @balance() + minutes
+  claim every date: Date {
+    @left_on(date) == after_earning((old self).left_on(date), minutes, last_day, date)
+  }
+
+  repaid = min(minutes, max(0, -@lasting))
+  if last_day is some(last) and repaid < minutes {
+    @lasting += repaid
+    @lapsing.push(Lot { minutes: minutes - repaid, last_day: last })
+  } else {
+    @lasting += minutes
+  }
+}
+
+pub fn Account.spend(edit self, minutes: Owed) {
+  claim @balance() == old @balance() - minutes
+
+  // It uses what would lapse soonest, so as much as possible is left on every date.
+  claim every date: Date { @left_on(date) == min((old self).left_on(date), @balance()) }
+
+  var wanted: Owed = minutes
+  while wanted > 0 and @lapsing.min_by(lot => lot.last_day) is some(soonest) {
+    lot = @lapsing.remove(@lapsing.find(soonest) else panic("it came from this list"))
+    used = min(wanted, lot.minutes)
+    if used < lot.minutes { @lapsing.push(Lot { ..lot, minutes: lot.minutes - used }) }
+    wanted -= used
+  }
+
+  @lasting -= wanted
+}
