@@ -1,9 +1,11 @@
 // Short ways for tests to write dates, interruptions and nights.
 import time { Date }
 import ./clock { ClockChange, ClockTime }
+import ./diary { Diary, earliest_date }
 import ./name { Name }
 import ./night { Interruption, Length, Night }
-import ./policy { Policy, monday_to_friday, standard }
+import ./policy { LapseDays, Policy, monday_to_friday, standard }
+import ./rota { Rota }
 import ./time_off { TimeOff }
 
 pub const weekdays = Policy { ..standard, working_days: monday_to_friday }
@@ -17,6 +19,15 @@ pub fn woken(time: Str, minutes: Length, cause: Name = "Disk full") -> Interrupt
 
 pub fn off(on: Str, minutes: Length, person: Name = "Ana") -> TimeOff {
   TimeOff { id: "{on} {minutes} {person}", person, date: date(on), minutes }
+}
+
+// Ana earns 2h on Thursday, February 18, 2027, and 1h on Wednesday the 24th.
+pub fn two_earnings(time_off: List<TimeOff>, lapses_after: LapseDays? = none) -> Diary {
+  var diary = Diary("UTC", date("2027-02-17"), Rota { order: ["Ana", "Ben", "Cy"], nights_each: 2 })
+  diary.set_policy(earliest_date, Policy { ..weekdays, lapses_after })
+  diary.add(date("2027-02-17"), woken("02:00", 100))
+  diary.add(date("2027-02-23"), woken("02:00", 45))
+  Diary { ..diary, time_off }
 }
 
 pub fn night_of(
