@@ -10,6 +10,8 @@ import ./night/screen as night_screen
 import ./policy/screen as policy_screen
 import ./store
 import ./team/screen as team_screen
+import ./time_off/screen as time_off_screen
+import ./time_off/statement
 
 // Only a downloaded file can bring an erased diary back.
 claim before store.erase() { dialog.confirm returned true }

@@ -8,7 +8,7 @@ import ./rules/rota { Rota }
 
 with test_tabs
 
-const screens: List<Text> = ["/", "/calendar", "/burden", "/causes", "/policy", "/team"]
+const screens: List<Text> = ["/", "/calendar", "/burden", "/causes", "/policy", "/team", "/time-off", "/time-off/statement?person=Cy"]
 
 test "a first visit shows the sample team's last night" {
   tab = open_tab("/")

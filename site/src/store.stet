@@ -3,9 +3,11 @@ import storage
 import time { Date }
 import widgets/toasts
 import ./local_time
+import ./rules/balance { ledger_of }
 import ./rules/diary { Diary }
 import ./rules/differences { Difference, merge_as_shown }
 import ./rules/first_night
+import ./rules/ledger { Statement }
 import ./rules/merging { Chosen }
 import ./rules/name { Name }
 import ./rules/night { Interruption, Night }
@@ -28,12 +30,18 @@ pub live is_unreadable = @saved.is_unreadable
 pub live people = @diary.people()
 pub live causes = @diary.causes()
 
+live logged_clocks = Map.of(@diary.log.keys(), date => (date, local_time.clocks_on(date, @diary.zone)))
+
 pub fn night_on(date: Date) -> Night { @diary.night(date, local_time.clocks_on(date, @diary.zone)) }
 
 pub fn sleep_after(date: Date) -> Sleep { night_on(local_time.shifted(date, 1)).sleep() }
 
 pub fn nights_on(dates: [Date]) -> List<Night> {
   @diary.nights(dates, Map.of(dates, date => (date, local_time.clocks_on(date, @diary.zone))))
+}
+
+pub fn statement_of(person: Name) -> Statement {
+  ledger_of(@diary, person, @logged_clocks).statement(local_time.today)
 }
 
 // A change that couldn't be saved still shows, under a notice that says so.

@@ -1,0 +1,46 @@
+import test_tabs { BrowserTab, css }
+import ../pages { open_statement, totals }
+import ../rules/fixtures { off, two_earnings }
+import ../rules/time_off { TimeOff }
+
+with test_tabs
+
+fn lines(tab: BrowserTab) -> List<Text> {
+  List.filled_by(tab.count(css(".what")), i => {
+    cells = tab.texts(css("tbody tr:nth-child({i + 1} of :has(.what)) td:not(:has(button))"))
+    cells.filter(text => not text.is_empty()).join(" | ")
+  })
+}
+
+test "a statement has the bookings, and then each change with its balance, newest first" {
+  booking = TimeOff { ..off("2027-03-03", 45), note: "Dentist" }
+  tab = open_statement(two_earnings([booking, off("2027-02-25", 90)], lapses_after: 7))
+  expect totals(tab) == "3h | 1h 30m | 30m | 1h | 45m | 15m, last day Mar 3, 2027"
+  expect lines(tab) == [
+    "Mar 3, 2027 | Booked: Dentist | −45m",
+    "Feb 26, 2027 | Lapsed | −30m | 1h",
+    "Feb 25, 2027 | Taken | −1h 30m | 1h 30m",
+    "Feb 24, 2027 | Earned on the night of Tue, Feb 23 | +1h | 3h",
+    "Feb 18, 2027 | Earned on the night of Wed, Feb 17 | +2h | 2h",
+  ]
+
+  tab.click("Earned on the night of Tue, Feb 23")
+  expect tab.texts(css("h1, .figures div:last-child dd")) == ["Tuesday night", "1h"]
+}
+
+test "within a date, a lapse comes first, then an earning, and then a taking" {
+  tab = open_statement(two_earnings([off("2027-02-24", 90)], lapses_after: 5))
+  expect lines(tab)[..3] == [
+    "Feb 24, 2027 | Taken | −1h 30m | 30m overdrawn",
+    "Feb 24, 2027 | Earned on the night of Tue, Feb 23 | +1h | 1h",
+    "Feb 24, 2027 | Lapsed | −2h | 0m",
+  ]
+}
+
+test "a statement says if it's empty, or if its person isn't in the diary" {
+  tab = open_statement(two_earnings([]))
+  tab.visit("/time-off/statement?person=Ben")
+  expect tab.is_visible("No time off has been earned, taken or booked.")
+  tab.visit("/time-off/statement?person=Dee")
+  expect tab.is_visible("Nobody of that name is in the diary.")
+}
