@@ -8,7 +8,10 @@ import ./rules/rota { Rota }
 
 with test_tabs
 
-const screens: List<Text> = ["/", "/calendar", "/burden", "/causes", "/policy", "/team", "/time-off", "/time-off/statement?person=Cy"]
+const screens: List<Text> = [
+  "/", "/calendar", "/burden", "/causes", "/policy", "/team", "/time-off",
+  "/time-off/statement?person=Cy",
+]
 
 test "a first visit shows the sample team's last night" {
   tab = open_tab("/")
@@ -104,6 +107,7 @@ test "no dialog is closed by the clock, and its screen catches up once it's clos
     ("/team", "Rename Ben"),
     ("/team", "Change the rota"),
     ("/team", "Move the first night"),
+    ("/time-off", "Record time off"),
   )
 
   logged = [("2026-08-31", woken("01:00", 5, "Flap")), ("2027-02-28", woken("05:00", 45))]
@@ -119,6 +123,7 @@ test "no dialog is closed by the clock, and its screen catches up once it's clos
   expect tab.has_text(css("main"), match address {
     "/" => "Mon, Mar 1 to Tue, Mar 2"
     "/causes" => "Sep 1, 2026 to Mar 1, 2027"
+    "/time-off" => "As of today, Mar 2, 2027"
     else => "Turns from Mar 3, 2027"
   })
 }
@@ -138,7 +143,7 @@ test "odd addresses still get a screen" {
 
 test "random use never breaks the page" {
   set_time_limit(120s)
-  open_tab(each("/", "/policy", "/team")).run_random_steps(40)
+  open_tab(each("/", "/policy", "/team", "/time-off/statement?person=Priya")).run_random_steps(40)
 }
 
 test "ten years of busy nights can all be shown" {

@@ -52,3 +52,10 @@ pub fn open_statement(diary: Diary) -> BrowserTab { open_with(diary, "/time-off/
 
 // Earned, taken, lapsed, the balance, booked, and what's next to lapse.
 pub fn totals(tab: BrowserTab) -> Text { tab.texts(css(".totals dd")).join(" | ") }
+
+pub fn begin_record(tab: BrowserTab, person: Str, on: Str, length: Str) {
+  tab.click("Record time off")
+  tab.type("Who", person)
+  tab.type(css("#record-date"), on)
+  tab.type("Length", length)
+}

@@ -3,7 +3,7 @@ import storage
 import time { Date }
 import widgets/toasts
 import ./local_time
-import ./rules/balance { ledger_of }
+import ./rules/balance
 import ./rules/diary { Diary }
 import ./rules/differences { Difference, merge_as_shown }
 import ./rules/first_night
@@ -17,6 +17,7 @@ import ./rules/rest { Sleep }
 import ./rules/rota { Rota }
 import ./rules/sample { sample_diary }
 import ./rules/swap { Swap }
+import ./rules/time_off { TimeOff }
 
 const storage_key = "diary"
 
@@ -30,7 +31,8 @@ pub live is_unreadable = @saved.is_unreadable
 pub live people = @diary.people()
 pub live causes = @diary.causes()
 
-live logged_clocks = Map.of(@diary.log.keys(), date => (date, local_time.clocks_on(date, @diary.zone)))
+live logged_clocks =
+  Map.of(@diary.log.keys(), date => (date, local_time.clocks_on(date, @diary.zone)))
 
 pub fn night_on(date: Date) -> Night { @diary.night(date, local_time.clocks_on(date, @diary.zone)) }
 
@@ -41,7 +43,11 @@ pub fn nights_on(dates: [Date]) -> List<Night> {
 }
 
 pub fn statement_of(person: Name) -> Statement {
-  ledger_of(@diary, person, @logged_clocks).statement(local_time.today)
+  balance.ledger_of(@diary, person, @logged_clocks).statement(local_time.today)
+}
+
+pub fn balance_with(record: TimeOff) -> Int {
+  balance.balance_with(@diary, record, local_time.today, @logged_clocks)
 }
 
 // A change that couldn't be saved still shows, under a notice that says so.
@@ -57,6 +63,13 @@ pub fn save_interruption(date: Date, interruption: Interruption) {
 }
 
 pub fn remove_interruption(date: Date, id: Str) { @saved.change(it => it.remove(date, id)) }
+
+pub fn save_time_off(record: TimeOff) {
+  today = local_time.today
+  @saved.change(it => time_off.save_time_off(edit it, record, today))
+}
+
+pub fn remove_time_off(id: Str) { @saved.change(it => time_off.remove_time_off(edit it, id)) }
 
 pub fn swap(agreed: Swap) { @saved.change(it => agreed.apply(edit it)) }
 

@@ -1,6 +1,6 @@
 import json
 import test_tabs { BrowserTab, css }
-import ./pages { last_night, log, open_with }
+import ./pages { begin_record, last_night, log, open_with }
 import ./rules/diary { earliest_date }
 import ./rules/fixtures { date, woken }
 import ./rules/policy { standard }
@@ -17,6 +17,7 @@ type Change =
   | rename_person
   | rename_cause
   | merge
+  | time_off
 
 fn address_for(change: Change) -> Text {
   match change {
@@ -24,6 +25,7 @@ fn address_for(change: Change) -> Text {
     :policy => "/policy"
     :rota | :first_night | :rename_person | :merge => "/team"
     :rename_cause => "/causes"
+    :time_off => "/time-off"
   }
 }
 
@@ -40,7 +42,7 @@ fn make(change: Change, tab: BrowserTab) {
       tab.click("Change the rota")
       tab.click("Save the rota")
     }
-    :first_night => tab.click(begin(change, tab))
+    :first_night | :time_off => tab.click(begin(change, tab))
     :rename_person => rename(tab, "Ben")
     :rename_cause => rename(tab, "Disk full")
     :merge => {
@@ -91,6 +93,7 @@ test "no change is announced as made unless it was saved" {
     :rota => ["The new rota begins on Mar 1, 2027."]
     :first_night => ["The rota now covers no night before Feb 18, 2027."]
     :merge => ["Added 1 interruption."]
+    :time_off => ["Ben has 1h off on Mar 1, 2027."]
   }
 
   unsaved: List<Text> = if change == :remove {
@@ -140,6 +143,10 @@ fn begin(change: Change, tab: BrowserTab) -> Text {
       tab.add_file("diary.json", "application/json", json.encode(last_night([])).bytes)
       tab.type(css("input[type=file]"), "diary.json")
       "Replace mine"
+    }
+    :time_off => {
+      begin_record(tab, "Ben", "2027-03-01", "1h")
+      "Save"
     }
   }
 }

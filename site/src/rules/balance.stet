@@ -5,6 +5,7 @@ import ./diary { Diary }
 import ./ledger { Earning, Ledger }
 import ./name { Name }
 import ./night { Night }
+import ./time_off { TimeOff, save_time_off }
 
 pub fn ledger_of(diary: Diary, person: Name, changes: Map<Date, ClockChange>) -> Ledger {
   var earnings = Map<Date, Earning>()
@@ -26,4 +27,11 @@ fn earning_of(night: Night) -> Earning {
   }
 
   Earning { night: night.date, minutes: night.assess().recovery.time_off, last_day }
+}
+
+// What its person's balance would be at the end of a record's date. Fails if it couldn't be saved.
+pub fn balance_with(diary: Diary, record: TimeOff, today: Date, changes: Map<Date, ClockChange>) -> Int {
+  var changed = copy diary
+  save_time_off(edit changed, record, today)
+  ledger_of(changed, record.person, changes).statement(record.date).balance
 }

@@ -9,11 +9,13 @@ import ../rules/name { Name }
 import ../store
 import ../words { duration }
 import ./parts { Balance, Heading, describe_lapse }
+import ./record_form { RecordButton }
 
 view TimeOffScreen() at "/time-off" in Layout {
   <title>"Time off · Broken Nights Log"</title>
   <header>
     <Heading title="Time off"/>
+    <RecordButton/>
   </header>
   <BalanceTable/>
   <p class="muted footnote">

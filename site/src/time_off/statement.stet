@@ -3,12 +3,15 @@ import fields
 import icons { Icon }
 import locale
 import extra/data_table { column }
+import widgets/dialog
 import ../layout { Layout }
 import ../rules/ledger { Line, Statement, earned_in, lapsed_in, taken_in }
 import ../rules/name { Name }
+import ../rules/time_off { Draft, TimeOff }
 import ../store
 import ../words { duration, short_date }
 import ./parts { Balance, Heading, describe_lapse }
+import ./record_form { RecordButton, RecordDialog }
 
 // A name can be anything, even "..", so it goes in the query and not in the path.
 view StatementScreen(person: Text = "") at "/time-off/statement" in Layout {
@@ -20,6 +23,7 @@ view StatementScreen(person: Text = "") at "/time-off/statement" in Layout {
     <Heading title={@title}/>
     <div class="row">
       <a class="button" href="/time-off"><Icon name={icons.chevron_left}/>"Everyone"</a>
+      <RecordButton person={@known else ""}/>
     </div>
   </header>
   if @known is some(name) {
@@ -62,12 +66,14 @@ fn rows_of(statement: Statement) -> List<Row> {
 
 // Each balance follows from the line below it, so the lines can't be sorted.
 view Lines(statement: Statement) {
+  var editing: TimeOff? = none
   live rows = rows_of(statement)
   live columns = [
     column("date", "Date", width: 140, has_data: false),
     column("what", "What", cell_class: "wrap", has_data: false),
     column("amount", "Amount", width: 110, numeric: true, has_data: false),
     column("balance", "Balance", numeric: true, has_data: false),
+    data_table.actions_column("Edit or remove", width: 96),
   ]
   live table = data_table.table(@rows, row => row.id(), @columns)
 
@@ -83,11 +89,61 @@ view Lines(statement: Statement) {
         "date" => "{locale.date(line.date)}"
         "what" => <What row={row}/>
         "amount" => "{if line.change is :earned(_) { "+" } else { "−" }}{duration(line.minutes)}"
+        "actions" => if line.change is :taken(record) {
+          <Buttons record={record} on.edit={@editing = record}/>
+        }
         else => if not row.is_booked { <Balance minutes={line.balance}/> }
       }
     }
   </data_table.Table>
   if not @rows.is_empty() { <data_table.Footer table={@table}/> }
+  if @editing is some(record) {
+    <RecordDialog
+      key={record.id}
+      title="Edit the time off"
+      initial={draft_of(record)}
+      on.close={@editing = none}
+    />
+  }
+}
+
+fn draft_of(it: TimeOff) -> Draft {
+  Draft { id: it.id, person: it.person, date: it.date, length: duration(it.minutes), note: it.note }
+}
+
+view Buttons(record: TimeOff, on.edit) {
+  <button
+    class="ghost icon small"
+    aria-label="Edit {describe(record)}"
+    data-tip="Edit"
+    on.click={on.edit()}
+  >
+    <Icon name={icons.pencil}/>
+  </button>
+  <button
+    class="ghost icon small"
+    aria-label="Remove {describe(record)}"
+    data-tip="Remove"
+    on.click={await remove(record)}
+  >
+    <Icon name={icons.trash}/>
+  </button>
+}
+
+fn describe(record: TimeOff) -> Text { "{duration(record.minutes)} on {locale.date(record.date)}" }
+
+// It asks first and has no Undo, which could put a record back on a date that has since been
+// filled.
+fn remove(record: TimeOff) {
+  name = "{record.person}'s {describe(record)}"
+  was_sample = store.diary.is_sample
+  is_agreed = await dialog.confirm("Remove {name}?", accept: "Remove it", is_destructive: true)
+
+  // The question can outlast the sample.
+  if is_agreed and store.diary.is_sample == was_sample {
+    store.remove_time_off(record.id)
+    store.announce("Removed {name}.")
+  }
 }
 
 view What(row: Row) {

@@ -1,0 +1,2 @@
+.record { overflow-wrap: anywhere; }
+.record select { width: 100%; min-width: 0; }
