@@ -9,6 +9,7 @@ import ./rules/differences { Difference, merge_as_shown }
 import ./rules/first_night
 import ./rules/ledger { Statement }
 import ./rules/merging { Chosen }
+import ./rules/merging_records { RecordDifference }
 import ./rules/name { Name }
 import ./rules/night { Interruption, Night }
 import ./rules/policy { Policy }
@@ -94,8 +95,8 @@ pub fn rename_cause(from: Name, to: Name) {
   @saved.change(it => renaming.rename_cause(edit it, from, to))
 }
 
-pub fn merge(theirs: Diary, shown: List<Difference>, chosen: Chosen) -> Bool {
-  @saved.change(it => merge_as_shown(edit it, theirs, shown, chosen))
+pub fn merge(theirs: Diary, shown: List<Difference>, chosen: Chosen, shown_records: List<RecordDifference>, chosen_records: Set<Text>) -> Bool {
+  @saved.change(it => merge_as_shown(edit it, theirs, shown, chosen, shown_records, chosen_records))
 }
 
 pub fn replace(other: Diary) { @saved.set(other) }

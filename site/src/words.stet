@@ -30,6 +30,8 @@ pub fn date_range(dates: [Date]) -> Text {
   if first == last { short_date(first) } else { "{short_date(first)} to {short_date(last)}" }
 }
 
+pub fn record_count(count: Int) -> Text { "{count.with_noun("record", "records")} of time off" }
+
 pub fn percent(part: Int, whole: Int) -> Text { "{(part * 100 + whole / 2) / max(whole, 1)}%" }
 
 expect [percent(1, 3), percent(2, 3), percent(0, 0)] == ["33%", "67%", "0%"]

@@ -30,7 +30,12 @@ fn earning_of(night: Night) -> Earning {
 }
 
 // What its person's balance would be at the end of a record's date. Fails if it couldn't be saved.
-pub fn balance_with(diary: Diary, record: TimeOff, today: Date, changes: Map<Date, ClockChange>) -> Int {
+pub fn balance_with(
+  diary: Diary,
+  record: TimeOff,
+  today: Date,
+  changes: Map<Date, ClockChange>,
+) -> Int {
   var changed = copy diary
   save_time_off(edit changed, record, today)
   ledger_of(changed, record.person, changes).statement(record.date).balance

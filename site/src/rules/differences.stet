@@ -2,6 +2,7 @@
 import time { Date }
 import ./diary { Diary }
 import ./merging { Chosen, merge }
+import ./merging_records { RecordDifference, is_record_difference, record_differences }
 import ./name { is_among, is_spelling_of }
 import ./night { Interruption }
 
@@ -80,12 +81,14 @@ fn shared_on(date: Date, diary: Diary, theirs: Diary) -> List<Difference> {
   })
 }
 
-// Returns false if `shown` is out of date, as it is when another tab has just changed an entry.
+// Returns false if what was shown is out of date, as when another tab has just changed an entry.
 pub fn merge_as_shown(
   edit diary: Diary,
   theirs: Diary,
   shown: [Difference],
   chosen: Chosen,
+  shown_records: [RecordDifference] = [],
+  chosen_records: Set<Text> = Set(),
 ) -> Bool {
   claim result or identical(diary, old diary)
 
@@ -94,7 +97,14 @@ pub fn merge_as_shown(
     if result and is_difference(it, old diary, theirs) { shown.has(it) }
   }
 
+  claim every it: RecordDifference {
+    if result and is_record_difference(it, (old diary).time_off, theirs.time_off) {
+      shown_records.has(it)
+    }
+  }
+
   if differences(diary, theirs) != shown { return false }
-  merge(edit diary, theirs, chosen: chosen)
+  if record_differences(diary.time_off, theirs.time_off) != shown_records { return false }
+  merge(edit diary, theirs, chosen: chosen, chosen_records: chosen_records)
   true
 }

@@ -67,7 +67,12 @@ fn Ledger.post_day(self, edit account: Account, date: Date) -> List<Line> {
 
   if @earnings.get(date) is some(it) and it.minutes > 0 {
     account.earn(it.minutes, it.last_day)
-    lines.push(Line { date, change: :earned(it.night), minutes: it.minutes, balance: account.balance() })
+    lines.push(Line {
+      date,
+      change: :earned(it.night),
+      minutes: it.minutes,
+      balance: account.balance(),
+    })
   }
 
   for it in @records.get(date) else [] {

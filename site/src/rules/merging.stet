@@ -2,6 +2,7 @@
 import time { Date }
 import ./clock { ClockChange }
 import ./diary { Diary }
+import ./merging_records { are_records_merged, merge_records }
 import ./name { Name, is_spelling_of, read_name }
 import ./night { Interruption, adding_never_helps, is_no_better }
 
@@ -49,9 +50,14 @@ spec fn is_cover_merged(merged: Diary, mine: Diary, theirs: Diary, date: Date) -
   }
 }
 
-// It adds the interruptions and swaps that this diary lacks. Where both have one, this diary's
-// stays, unless theirs was chosen.
-pub fn merge(edit diary: Diary, theirs: Diary, chosen: Chosen = Set()) {
+// It adds the interruptions, swaps and records of time off that this diary lacks. Where both have
+// one, this diary's stays, unless theirs was chosen.
+pub fn merge(
+  edit diary: Diary,
+  theirs: Diary,
+  chosen: Chosen = Set(),
+  chosen_records: Set<Text> = Set(),
+) {
   // An entry of mine changes only where I chose theirs, and then theirs is what's left.
   claim every date: Date {
     every it in (old diary).interruptions_on(date) {
@@ -71,10 +77,17 @@ pub fn merge(edit diary: Diary, theirs: Diary, chosen: Chosen = Set()) {
   claim every date: Date { is_night_merged(diary, old diary, theirs, chosen, date) }
   claim every date: Date { is_cover_merged(diary, old diary, theirs, date) }
   claim every date, person in (old diary).swaps { diary.swaps.get(date) == person }
-  claim identical(diary, Diary { ..old diary, log: diary.log, swaps: diary.swaps })
+  claim are_records_merged(diary.time_off, (old diary).time_off, theirs.time_off, chosen_records)
+  claim identical(diary, Diary {
+    ..old diary,
+    log: diary.log,
+    swaps: diary.swaps,
+    time_off: diary.time_off,
+  })
 
   merge_log(edit diary, theirs, chosen)
   merge_swaps(edit diary, theirs)
+  diary.time_off = merge_records(diary.time_off, theirs.time_off, chosen_records, diary.people())
 }
 
 fn merge_log(edit diary: Diary, theirs: Diary, chosen: Chosen) {

@@ -12,8 +12,11 @@ import ../rules/diary_file { read_diary_file }
 import ../rules/differences { differences }
 import ../rules/disputes { disputes, newcomers }
 import ../rules/merging { Chosen }
+import ../rules/merging_records { newcomers_by_record, record_differences }
+import ../rules/name { Name }
 import ../store
-import ./versions { Differences, find_mistake }
+import ../words { record_count }
+import ./versions { Differences, RecordDifferences, find_mistake }
 
 const most_disputes_listed = 5
 
@@ -81,22 +84,33 @@ view OpenedDialog(theirs: Diary, on.close) {
   // Made-up nights must never be mixed with real ones.
   live can_merge = not store.diary.is_sample and not theirs.is_sample
   live differing = differences(store.diary, theirs)
+  live differing_records = record_differences(store.diary.time_off, theirs.time_off)
   var chosen: Chosen = Set()
+  var chosen_records = Set<Text>()
 
   fn merge() {
     taken = @differing.filter(it => @chosen.has((it.date, it.mine.id)) and find_mistake(it) is none)
-    before = store.diary.count_interruptions()
-    if not store.merge(theirs, @differing, Set.of(taken.map(it => (it.date, it.mine.id)))) {
+    entries = Set.of(taken.map(it => (it.date, it.mine.id)))
+    records = Set.of(@differing_records.map(it => it.mine.id).filter(id => @chosen_records.has(id)))
+    (before, records_before) = (store.diary.count_interruptions(), store.diary.time_off.size)
+    if not store.merge(theirs, @differing, entries, @differing_records, records) {
       toasts.show(
-        "Another tab has just changed an entry, so nothing was merged. Check the list again.",
+        "Another tab has just changed an entry or a record, so nothing was merged. Check the list again.",
         kind: :warning,
       )
       return
     }
 
     added = store.diary.count_interruptions() - before
-    took = if taken.is_empty() { "" } else { ", and took their version of {taken.size}" }
-    store.announce("Added {added.with_noun("interruption", "interruptions")}{took}.")
+    also = if theirs.time_off.is_empty() {
+      ""
+    } else {
+      " and {record_count(store.diary.time_off.size - records_before)}"
+    }
+
+    versions = taken.size + records.size
+    took = if versions == 0 { "" } else { ", and took their version of {versions}" }
+    store.announce("Added {added.with_noun("interruption", "interruptions")}{also}{took}.")
     on.close()
   }
 
@@ -105,16 +119,18 @@ view OpenedDialog(theirs: Diary, on.close) {
     <p class="contents">
       "It has {theirs.count_interruptions().with_noun("interruption", "interruptions")} and "
       "{theirs.swaps.size.with_noun("swapped night", "swapped nights")}, for {theirs.people().join(", ")}."
+      if not theirs.time_off.is_empty() { " It also has {record_count(theirs.time_off.size)}." }
     </p>
     <p class="muted">
       if @can_merge {
-        "Merging adds the interruptions and swaps that yours lacks, even any that you removed, and keeps your rota and policy. "
+        "Merging adds the interruptions, swaps and time off that yours lacks, even any that you removed, and keeps your rota and policy. "
       }
       "Replacing discards all that's here."
     </p>
     if @can_merge {
-      <MergeWarnings theirs={theirs}/>
+      <MergeWarnings theirs={theirs} chosen_records={@chosen_records}/>
       <Differences listed={@differing} chosen={edit @chosen}/>
+      <RecordDifferences listed={@differing_records} chosen={edit @chosen_records}/>
     }
     <footer class="row">
       <button on.click={on.close()}>"Cancel"</button>
@@ -134,7 +150,7 @@ view OpenedDialog(theirs: Diary, on.close) {
   </dialog.AlertDialog>
 }
 
-view MergeWarnings(theirs: Diary) {
+view MergeWarnings(theirs: Diary, chosen_records: Set<Text>) {
   live disputed = disputes(store.diary, theirs)
   live added = newcomers(store.diary, theirs)
 
@@ -158,10 +174,18 @@ view MergeWarnings(theirs: Diary) {
       </div>
     </div>
   }
-  if not @added.is_empty() {
+  <Newcomers what="swaps" added={@added}/>
+  <Newcomers
+    what="time off"
+    added={newcomers_by_record(store.diary, theirs.time_off, chosen_records)}
+  />
+}
+
+view Newcomers(what: Str, added: List<Name>) {
+  if not added.is_empty() {
     <div class="alert warning">
       <p>
-        "Merging adds swaps for someone new: {@added.join(", ")}. "
+        "Merging adds {what} for someone new: {added.join(", ")}. "
         "If your diary has them under another name, first rename them to match, or they'll count as two people."
       </p>
     </div>

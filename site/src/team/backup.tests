@@ -1,6 +1,6 @@
 import test_tabs { BrowserTab, css, open_tab, role }
-import ../pages { last_night, open_with, team }
-import ../rules/fixtures { date, off, woken }
+import ../pages { last_night, open_with, team, totals }
+import ../rules/fixtures { date, off, two_earnings, woken }
 import ../rules/history { History }
 import ../rules/night { Interruption }
 import ../rules/renaming { rename_person }
@@ -175,6 +175,56 @@ test "a difference that another tab has only just made is shown before the merge
     == ["Keep mine: 02:00 for 20m, Disk full", "Take theirs: 02:00 for 10m, Disk full"]
   tab.click("Merge into mine")
   expect tab.is_visible("Added 1 interruption.")
+}
+
+fn anas_totals(tab: BrowserTab) -> Text {
+  tab.visit("/time-off/statement?person=Ana")
+  shown = totals(tab)
+  tab.visit("/team")
+  shown
+}
+
+test "a merge adds each record once, and takes their version of one only if it's chosen" {
+  mine = off("2027-02-25", 90)
+  records = [off("2027-02-26", 30), TimeOff { ..mine, minutes: 60 }]
+  file = json.encode(two_earnings(records))
+  tab = open_with(two_earnings([mine]), "/team")
+  open_file(tab, file)
+  expect tab.has_text(css(".contents"), "It also has 2 records of time off.")
+  expect versions(tab) == [
+    "Time off on Feb 25, 2027",
+    "Keep mine: Ana, 1h 30m on Feb 25, 2027",
+    "Take theirs: Ana, 1h on Feb 25, 2027",
+  ]
+  tab.click("Merge into mine")
+  expect tab.is_visible("Added 0 interruptions and 1 record of time off.")
+  expect anas_totals(tab) == "3h | 2h | 0m | 1h | 0m | Nothing"
+
+  open_file(tab, file)
+  tab.click(css(take_theirs))
+  tab.click("Merge into mine")
+  expect tab.is_visible(
+    "Added 0 interruptions and 0 records of time off, and took their version of 1."
+  )
+  expect anas_totals(tab) == "3h | 1h 30m | 0m | 1h 30m | 0m | Nothing"
+
+  open_file(tab, file)
+  expect versions(tab).is_empty()
+  tab.click("Merge into mine")
+  tab.click("Download the diary")
+  expect json.decode<Diary>(tab.downloads()[0].text()).time_off == records
+}
+
+test "a merge first says when a record, or their version of one, would add a person" {
+  mine = off("2027-02-25", 90)
+  tab = open_with(two_earnings([mine]), "/team")
+  open_file(tab, json.encode(two_earnings([
+    TimeOff { ..mine, person: "Anna" },
+    off("2027-02-26", 30, "Dee"),
+  ])))
+  expect tab.has_text(css("dialog .warning"), "Merging adds time off for someone new: Dee.")
+  tab.click(css(take_theirs))
+  expect tab.has_text(css("dialog .warning"), "Merging adds time off for someone new: Anna, Dee.")
 }
 
 test "a file that isn't a diary, or breaks its limits, changes nothing" {

@@ -1,11 +1,13 @@
-// The entries that two diaries have in different versions, with a choice for each.
+// The entries and records that two diaries have in different versions, with a choice for each.
 import locale
 import ../rules/differences { Difference }
 import ../rules/entry { Entry, Mistake }
 import ../rules/merging { Chosen }
+import ../rules/merging_records { RecordDifference }
 import ../rules/night { Interruption }
+import ../rules/time_off { TimeOff }
 import ../store
-import ../words { duration }
+import ../words { duration, record_count }
 
 // Taking theirs counts as editing mine, so it's refused if the Edit form couldn't read it.
 pub fn find_mistake(it: Difference) -> Mistake? {
@@ -22,39 +24,79 @@ pub view Differences(listed: List<Difference>, edit chosen: Chosen) {
         "Taking theirs counts as editing yours."
       </p>
       for place, it in listed key place {
-        <Choice place={place} difference={it} chosen={edit @chosen}/>
+        <EntryChoice place={place} difference={it} chosen={edit @chosen}/>
       }
     </div>
   }
 }
 
-view Choice(place: Int, difference: Difference, edit chosen: Chosen) {
+view EntryChoice(place: Int, difference: Difference, edit chosen: Chosen) {
   live entry = (difference.date, difference.mine.id)
   live mistake = find_mistake(difference)
-  live is_taken = @chosen.has(@entry) and @mistake is none
 
+  <Choice
+    group="{place}"
+    title="The night of {locale.date(difference.date)}"
+    mine={describe(difference.mine)}
+    theirs={describe(difference.theirs)}
+    is_taken={@chosen.has(@entry) and @mistake is none}
+    mistake={@mistake}
+    on.choose={if value { @chosen.add(@entry) } else { _ = @chosen.swap_remove(@entry) }}
+  />
+}
+
+pub view RecordDifferences(listed: List<RecordDifference>, edit chosen: Set<Text>) {
+  if not listed.is_empty() {
+    <div class="differences stack">
+      <p>"The two diaries have different versions of {record_count(listed.size)}."</p>
+      for place, it in listed key place {
+        <Choice
+          group="record-{place}"
+          title="Time off on {locale.date(it.mine.date)}"
+          mine={describe_record(it.mine)}
+          theirs={describe_record(it.theirs)}
+          is_taken={@chosen.has(it.mine.id)}
+          on.choose={
+            if value { @chosen.add(it.mine.id) } else { _ = @chosen.swap_remove(it.mine.id) }
+          }
+        />
+      }
+    </div>
+  }
+}
+
+// `on.choose` says whether theirs is to be taken.
+view Choice(
+  group: Str,
+  title: Str,
+  mine: Str,
+  theirs: Str,
+  is_taken: Bool,
+  mistake: Mistake? = none,
+  on.choose: Bool,
+) {
   <fieldset>
-    <legend>"The night of {locale.date(difference.date)}"</legend>
+    <legend>{title}</legend>
     <label>
       <input
         type="radio"
-        name="version-{place}"
-        checked={not @is_taken}
-        on.change={_ = @chosen.swap_remove(@entry)}
+        name="version-{group}"
+        checked={not is_taken}
+        on.change={on.choose(false)}
       />
-      <span><b>"Keep mine: "</b>{describe(difference.mine)}</span>
+      <span><b>"Keep mine: "</b>{mine}</span>
     </label>
     <label>
       <input
         type="radio"
-        name="version-{place}"
-        checked={@is_taken}
-        disabled={@mistake is not none}
-        on.change={@chosen.add(@entry)}
+        name="version-{group}"
+        checked={is_taken}
+        disabled={mistake is not none}
+        on.change={on.choose(true)}
       />
-      <span><b>"Take theirs: "</b>{describe(difference.theirs)}</span>
+      <span><b>"Take theirs: "</b>{theirs}</span>
     </label>
-    if @mistake is some(found) {
+    if mistake is some(found) {
       <small class="danger">"Theirs can't be taken as it is. {found.message}"</small>
     }
   </fieldset>
@@ -62,6 +104,13 @@ view Choice(place: Int, difference: Difference, edit chosen: Chosen) {
 
 fn describe(it: Interruption) -> Text {
   hour = if it.is_second_time { " (after the clocks went back)" } else { "" }
-  note = if it.note.is_empty() { "" } else { ", “{it.note}”" }
-  "{it.at}{hour} for {duration(it.minutes)}, {it.cause}{note}"
+  "{it.at}{hour} for {duration(it.minutes)}, {it.cause}{quoted(it.note)}"
+}
+
+fn describe_record(it: TimeOff) -> Text {
+  "{it.person}, {duration(it.minutes)} on {locale.date(it.date)}{quoted(it.note)}"
+}
+
+fn quoted(note: Str) -> Text {
+  if note.is_empty() { "" } else { ", “{note}”" }
 }

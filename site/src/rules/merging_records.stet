@@ -1,0 +1,98 @@
+// Takes in the records of time off from a teammate's copy of the diary.
+import ./diary { Diary }
+import ./name { Name, is_among, is_spelling_of, read_name }
+import ./time_off { TimeOff }
+
+pub data RecordDifference { mine: TimeOff, theirs: TimeOff }
+
+// A record arrives whole. Only its person may take this diary's spelling.
+spec fn is_copy_of(taken: TimeOff, theirs: TimeOff) -> Bool {
+  taken == TimeOff { ..theirs, person: taken.person }
+    and is_spelling_of(taken.person, theirs.person)
+}
+
+spec fn is_merge_of(merged: [TimeOff], mine: [TimeOff], theirs: [TimeOff]) -> Bool {
+  // All of mine stay as they were, and none of theirs is missed.
+  merged.size >= mine.size
+    and (every i, it in mine { merged[i] == it })
+    and (every it in theirs { merged.any(other => other.id == it.id) })
+    // The rest are theirs, and none comes twice.
+    and (every i in mine.size..merged.size {
+      any it in theirs { is_copy_of(merged[i], it) }
+    })
+    and (every i in mine.size..merged.size {
+      every j in 0..i { merged[j].id != merged[i].id }
+    })
+}
+
+pub spec fn are_records_merged(
+  merged: [TimeOff],
+  mine: [TimeOff],
+  theirs: [TimeOff],
+  chosen: Set<Text>,
+) -> Bool {
+  kept = mine.filter(it => not (chosen.has(it.id) and theirs.any(other => other.id == it.id)))
+  is_merge_of(merged, kept, theirs)
+}
+
+// `chosen` has the ids for which their version is taken. No limit on a date applies here.
+pub fn merge_records(
+  mine: [TimeOff],
+  theirs: [TimeOff],
+  chosen: Set<Text>,
+  people: [Name],
+) -> List<TimeOff> {
+  claim are_records_merged(result, mine, theirs, chosen)
+
+  // With mine out of the way, theirs comes in as any record that this diary lacks.
+  var merged = mine.filter(it => not (chosen.has(it.id) and theirs.any(other => other.id == it.id)))
+  var known = Set.of(people)
+  for record in theirs {
+    if merged.any(it => it.id == record.id) { continue }
+    person = read_name(record.person, known.keys()) else record.person
+    known.add(person)
+    merged.push(TimeOff { ..record, person })
+  }
+
+  merged
+}
+
+pub spec fn is_record_difference(it: RecordDifference, mine: [TimeOff], theirs: [TimeOff]) -> Bool {
+  mine.has(it.mine)
+    and theirs.has(it.theirs)
+    and it.mine.id == it.theirs.id
+    and not (is_copy_of(it.mine, it.theirs) or is_copy_of(it.theirs, it.mine))
+}
+
+// They're in the order of this diary's dates.
+pub fn record_differences(mine: [TimeOff], theirs: [TimeOff]) -> List<RecordDifference> {
+  claim every it: RecordDifference { result.has(it) == is_record_difference(it, mine, theirs) }
+
+  mine.sorted_by(own => own.date).flat_map(own => {
+    theirs
+      .filter(it => it.id == own.id and differs(own, it))
+      .map(it => RecordDifference { mine: own, theirs: it })
+  })
+}
+
+fn differs(mine: TimeOff, theirs: TimeOff) -> Bool {
+  claim result == not (is_copy_of(mine, theirs) or is_copy_of(theirs, mine))
+
+  mine != TimeOff { ..theirs, person: mine.person }
+    or not (is_among(mine.person, [theirs.person]) or is_among(theirs.person, [mine.person]))
+}
+
+// Lists the people that their records would add. Any of them may be a teammate who has been
+// renamed.
+pub fn newcomers_by_record(diary: Diary, theirs: [TimeOff], chosen: Set<Text>) -> List<Name> {
+  claim every person: Name {
+    result.has(person)
+      == (not is_among(person, diary.people()) and any it in theirs {
+        it.person == person and (chosen.has(it.id) or diary.time_off.all(own => own.id != it.id))
+      })
+  }
+
+  (people, ids) = (diary.people(), Set.of(diary.time_off.map(it => it.id)))
+  arriving = theirs.filter(it => chosen.has(it.id) or not ids.has(it.id))
+  Set.of(arriving.map(it => it.person)).keys().filter(person => not is_among(person, people))
+}
