@@ -88,12 +88,26 @@ view OpenedDialog(theirs: Diary, on.close) {
   var chosen: Chosen = Set()
   var chosen_records = Set<Text>()
 
+  // An entry whose other version is refused stays mine, even if it's among those chosen.
+  live entries = Set.of(
+    @differing
+      .filter(it => @chosen.has((it.date, it.mine.id)) and find_mistake(it) is none)
+      .map(it => (it.date, it.mine.id))
+  )
+  live records =
+    Set.of(@differing_records.map(it => it.mine.id).filter(id => @chosen_records.has(id)))
+  live versions = @entries.size + @records.size
+  live choices = @differing.size + @differing_records.size
+
+  fn take_all() {
+    @chosen = Set.of(@differing.map(it => (it.date, it.mine.id)))
+    @chosen_records = Set.of(@differing_records.map(it => it.mine.id))
+  }
+
   fn merge() {
-    taken = @differing.filter(it => @chosen.has((it.date, it.mine.id)) and find_mistake(it) is none)
-    entries = Set.of(taken.map(it => (it.date, it.mine.id)))
-    records = Set.of(@differing_records.map(it => it.mine.id).filter(id => @chosen_records.has(id)))
+    took = if @versions == 0 { "" } else { ", and took their version of {@versions}" }
     (before, records_before) = (store.diary.count_interruptions(), store.diary.time_off.size)
-    if not store.merge(theirs, @differing, entries, @differing_records, records) {
+    if not store.merge(theirs, @differing, @entries, @differing_records, @records) {
       toasts.show(
         "Another tab has just changed an entry or a record, so nothing was merged. Check the list again.",
         kind: :warning,
@@ -108,29 +122,38 @@ view OpenedDialog(theirs: Diary, on.close) {
       " and {record_count(store.diary.time_off.size - records_before)}"
     }
 
-    versions = taken.size + records.size
-    took = if versions == 0 { "" } else { ", and took their version of {versions}" }
     store.announce("Added {added.with_noun("interruption", "interruptions")}{also}{took}.")
     on.close()
   }
 
-  <dialog.AlertDialog aria-label="Open this diary" on.close={on.close()}>
+  <dialog.AlertDialog class="opened" aria-label="Open this diary" on.close={on.close()}>
     <h2>"Open this diary"</h2>
-    <p class="contents">
-      "It has {theirs.count_interruptions().with_noun("interruption", "interruptions")} and "
-      "{theirs.swaps.size.with_noun("swapped night", "swapped nights")}, for {theirs.people().join(", ")}."
-      if not theirs.time_off.is_empty() { " It also has {record_count(theirs.time_off.size)}." }
-    </p>
-    <p class="muted">
+    <div class="findings">
+      <p class="contents">
+        "It has {theirs.count_interruptions().with_noun("interruption", "interruptions")} and "
+        "{theirs.swaps.size.with_noun("swapped night", "swapped nights")}, for {theirs.people().join(", ")}."
+        if not theirs.time_off.is_empty() { " It also has {record_count(theirs.time_off.size)}." }
+      </p>
+      <p class="muted">
+        if @can_merge {
+          "Merging adds the interruptions, swaps and time off that yours lacks, even any that you removed, and keeps your rota and policy. "
+        }
+        "Replacing discards all that's here."
+      </p>
       if @can_merge {
-        "Merging adds the interruptions, swaps and time off that yours lacks, even any that you removed, and keeps your rota and policy. "
+        <MergeWarnings theirs={theirs} chosen_records={@chosen_records}/>
+        <Differences listed={@differing} chosen={edit @chosen}/>
+        <RecordDifferences listed={@differing_records} chosen={edit @chosen_records}/>
       }
-      "Replacing discards all that's here."
-    </p>
-    if @can_merge {
-      <MergeWarnings theirs={theirs} chosen_records={@chosen_records}/>
-      <Differences listed={@differing} chosen={edit @chosen}/>
-      <RecordDifferences listed={@differing_records} chosen={edit @chosen_records}/>
+    </div>
+    if @can_merge and @choices > 0 {
+      <div class="row all-at-once">
+        <button class="small" on.click={(@chosen, @chosen_records) = (Set(), Set())}>
+          "Keep all of mine"
+        </button>
+        <button class="small" on.click={take_all()}>"Take all of theirs"</button>
+        <small class="muted" role="status">"Taking theirs for {@versions} of {@choices}"</small>
+      </div>
     }
     <footer class="row">
       <button on.click={on.close()}>"Cancel"</button>

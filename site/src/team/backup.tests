@@ -3,7 +3,7 @@ import ../pages { last_night, open_with, team, totals }
 import ../rules/fixtures { date, off, two_earnings, woken }
 import ../rules/history { History }
 import ../rules/night { Interruption }
-import ../rules/renaming { rename_person }
+import ../rules/renaming { rename_cause, rename_person }
 import ../rules/rota { Rota }
 import ../rules/time_off { TimeOff }
 
@@ -225,6 +225,37 @@ test "a merge first says when a record, or their version of one, would add a per
   expect tab.has_text(css("dialog .warning"), "Merging adds time off for someone new: Dee.")
   tab.click(css(take_theirs))
   expect tab.has_text(css("dialog .warning"), "Merging adds time off for someone new: Anna, Dee.")
+}
+
+test "all versions can be chosen at once, with the buttons in view" {
+  set_time_limit(120s)
+  (long, record) = (woken("11:50", 60), off("2027-02-25", 90))
+  logged = List.filled_by(24, i => ("2027-02-20", woken("03:00", i + 1)))
+  mine = Diary { ..team(logged + [("2027-02-27", long)]), time_off: [record] }
+  var theirs = Diary { ..mine, time_off: [TimeOff { ..record, minutes: 600 }] }
+  rename_cause(edit theirs, "Disk full", "Disk")
+  theirs.save(date("2027-02-27"), Interruption { ..long, minutes: 720 })
+
+  tab = open_with(mine, "/team")
+  tab.resize(each(340, 1200), 600)
+  open_file(tab, json.encode(theirs))
+  for label in ["Keep all of mine", "Take all of theirs", "Cancel", "Merge into mine"] {
+    (button, frame) = (tab.bounding_box(label), tab.bounding_box(css("dialog[open]")))
+    expect 0.0 <= frame.y <= button.y
+      and button.y + button.height <= frame.y + frame.height <= 600.0
+  }
+
+  for (label, taken) in [
+    ("Take all of theirs", 25), ("Keep all of mine", 0), ("Take all of theirs", 25),
+  ] {
+    tab.click(label)
+    expect tab.count(css("{take_theirs}:checked")) == taken
+    expect tab.is_visible("Taking theirs for {taken} of 26")
+  }
+
+  tab.click("Merge into mine")
+  theirs.save(date("2027-02-27"), long)
+  expect json.decode<Diary>(tab.stored(:unsent, "diary") else "") == theirs
 }
 
 test "a file that isn't a diary, or breaks its limits, changes nothing" {
