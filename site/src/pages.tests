@@ -48,7 +48,9 @@ pub fn table_rows(tab: BrowserTab) -> List<Text> {
   })
 }
 
-pub fn open_statement(diary: Diary) -> BrowserTab { open_with(diary, "/time-off/statement?person=Ana") }
+pub fn open_statement(diary: Diary) -> BrowserTab {
+  open_with(diary, "/time-off/statement?person=Ana")
+}
 
 // Earned, taken, lapsed, the balance, booked, and what's next to lapse.
 pub fn totals(tab: BrowserTab) -> Text { tab.texts(css(".totals dd")).join(" | ") }

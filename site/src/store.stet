@@ -95,7 +95,13 @@ pub fn rename_cause(from: Name, to: Name) {
   @saved.change(it => renaming.rename_cause(edit it, from, to))
 }
 
-pub fn merge(theirs: Diary, shown: List<Difference>, chosen: Chosen, shown_records: List<RecordDifference>, chosen_records: Set<Text>) -> Bool {
+pub fn merge(
+  theirs: Diary,
+  shown: List<Difference>,
+  chosen: Chosen,
+  shown_records: List<RecordDifference>,
+  chosen_records: Set<Text>,
+) -> Bool {
   @saved.change(it => merge_as_shown(edit it, theirs, shown, chosen, shown_records, chosen_records))
 }
 

@@ -5,8 +5,9 @@ import ./clock { ClockChange, ClockTime, at }
 import ./diary { Diary, earliest_date }
 import ./name { Name }
 import ./night { Interruption, Length, Night }
-import ./policy { Policy }
+import ./policy { Policy, monday_to_friday, standard }
 import ./rota { Rota }
+import ./time_off { TimeOff }
 
 const team: List<Name> = ["Priya", "Marcus", "Ines", "Tom", "Wen"]
 
@@ -25,6 +26,13 @@ table Trouble | cause: Str              | percent: Int | hour: Int | spread: Int
 pub fn sample_diary(zone: Str, last_night: Date) -> Diary {
   start = days_after(last_night, -days_back)
   var diary = Diary { ..Diary(zone, start, Rota { order: team, nights_each: 7 }), is_sample: true }
+  diary.set_policy(earliest_date, Policy {
+    ..standard,
+    working_days: monday_to_friday,
+    lapses_after: 90,
+  })
+
+  diary.time_off = fridays_off(start)
   for (first, count, person) in [
     (22, 5, "Priya"), (92, 4, "Priya"), (121, 2, "Marcus"), (162, 3, "Priya"), (182, 2, "Wen"),
   ] {
@@ -41,6 +49,27 @@ pub fn sample_diary(zone: Str, last_night: Date) -> Diary {
 
   for interruption in the_last_night() { diary.add(last_night, interruption) }
   diary
+}
+
+// The last is still to come, so it's a booking.
+fn fridays_off(start: Date) -> List<TimeOff> {
+  taken: List<(Int, Name, Length, Text)> = [
+    (6, "Priya", 240, ""),
+    (9, "Marcus", 120, "Left early"),
+    (14, "Ines", 90, ""),
+    (17, "Priya", 480, "A long weekend"),
+    (20, "Tom", 120, ""),
+    (22, "Wen", 60, "Dentist"),
+    (27, "Priya", 240, "School play"),
+  ]
+
+  taken.map(((week, person, minutes, note)) => TimeOff {
+    id: "sample-{week}",
+    person,
+    date: days_after(start.monday(), week * 7 + 4),
+    minutes,
+    note,
+  })
 }
 
 fn days_after(date: Date, days: Int) -> Date { date.plus_days(days) else date }
