@@ -87,4 +87,4 @@ dialog.rename { text-align: start; white-space: normal; overflow-wrap: anywhere;
 /* All seven screens have to fit along the bottom of a phone. */
 @media (width < 480px) { .shell nav a { flex: 1 1 0; min-width: 0; padding-inline: 0; } }
 @media (width < 400px) { .segmented button { padding-inline: 0.4rem; font-size: 0.87rem; } }
-@media (720px <= width < 880px) { .shell nav svg { display: none; } }
+@media (720px <= width < 980px) { .shell nav svg { display: none; } }

@@ -2,7 +2,7 @@ import test_tabs { css, open_tab, wait }
 import ./pages { open_with, table_rows, team, weekday_team }
 import ./rules/diary { Diary }
 import ./rules/diary_file { read_diary_file }
-import ./rules/fixtures { date, woken }
+import ./rules/fixtures { date, off, woken }
 import ./rules/policy { Policy, standard }
 import ./rules/rota { Rota }
 
@@ -152,6 +152,7 @@ test "ten years of busy nights can all be shown" {
   var diary = Diary("Europe/London", start, Rota { order: ["Ana", "Ben", "Cy"], nights_each: 7 })
   for night in start.through(date("2027-02-28")) {
     diary.add(night, woken("05:00", 45, "Cause {night.day}"))
+    diary.time_off.push(off("{night}", 15))
   }
 
   tab = open_with(diary, "/causes")
@@ -159,4 +160,10 @@ test "ten years of busy nights can all be shown" {
   expect tab.has_text(css(".headline p"), "of the 3652h that was lost")
   tab.click("Burden")
   expect tab.has_text(css(".headline p"), " in 3652 covered.")
+
+  // Ana has had 174 turns of seven nights, each of which earned 1h.
+  tab.click(css("nav a", text: "Time off"))
+  expect table_rows(tab)[0] == "Ana | 1218h | 913h | 0m | 305h | 0m | Nothing"
+  tab.click("Ana")
+  expect tab.texts(css("tbody .balance"))[..2] == ["305h", "305h 15m"]
 }

@@ -17,11 +17,11 @@ pub view Layout(children: view()) {
         <a href="/calendar" aria-current={current("calendar")}>
           <Icon name={icons.calendar_days}/>"Calendar"
         </a>
+        <a href="/burden" aria-current={current("burden")}><Icon name={icons.scale}/>"Burden"</a>
+        <a href="/causes" aria-current={current("causes")}><Icon name={icons.siren}/>"Causes"</a>
         <a href="/time-off" aria-current={current("time-off")}>
           <Icon name={icons.tree_palm}/>"Time off"
         </a>
-        <a href="/burden" aria-current={current("burden")}><Icon name={icons.scale}/>"Burden"</a>
-        <a href="/causes" aria-current={current("causes")}><Icon name={icons.siren}/>"Causes"</a>
         <a href="/policy" aria-current={current("policy")}>
           <Icon name={icons.scroll_text}/>"Policy"
         </a>

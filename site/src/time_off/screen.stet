@@ -58,7 +58,7 @@ view BalanceTable() {
     column("lapsed", "Lapsed"),
     column("balance", "Balance"),
     column("booked", "Booked"),
-    column("next_lapse.last_day", "Next to lapse", cell_class: "wrap"),
+    column("next_lapse.last_day", "Next to lapse"),
   ]
   live table = data_table.table(@rows, row => row.person, @columns, is_paged: false)
 

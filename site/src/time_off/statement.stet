@@ -112,22 +112,24 @@ fn draft_of(it: TimeOff) -> Draft {
 }
 
 view Buttons(record: TimeOff, on.edit) {
-  <button
-    class="ghost icon small"
-    aria-label="Edit {describe(record)}"
-    data-tip="Edit"
-    on.click={on.edit()}
-  >
-    <Icon name={icons.pencil}/>
-  </button>
-  <button
-    class="ghost icon small"
-    aria-label="Remove {describe(record)}"
-    data-tip="Remove"
-    on.click={await remove(record)}
-  >
-    <Icon name={icons.trash}/>
-  </button>
+  <span class="record-buttons">
+    <button
+      class="ghost icon small"
+      aria-label="Edit {describe(record)}"
+      data-tip="Edit"
+      on.click={on.edit()}
+    >
+      <Icon name={icons.pencil}/>
+    </button>
+    <button
+      class="ghost icon small"
+      aria-label="Remove {describe(record)}"
+      data-tip="Remove"
+      on.click={await remove(record)}
+    >
+      <Icon name={icons.trash}/>
+    </button>
+  </span>
 }
 
 fn describe(record: TimeOff) -> Text { "{duration(record.minutes)} on {locale.date(record.date)}" }

@@ -1,5 +1,5 @@
 import test_tabs { BrowserTab, css }
-import ../pages { open_statement, totals }
+import ../pages { open_statement, open_with, totals }
 import ../rules/fixtures { off, two_earnings }
 import ../rules/time_off { TimeOff }
 
@@ -43,4 +43,17 @@ test "a statement says if it's empty, or if its person isn't in the diary" {
   expect tab.is_visible("No time off has been earned, taken or booked.")
   tab.visit("/time-off/statement?person=Dee")
   expect tab.is_visible("Nobody of that name is in the diary.")
+}
+
+test "on a small phone a long name and note fit, and Remove doesn't cover Edit" {
+  long = "W".repeat(200)
+  record = TimeOff { ..off("2027-02-25", 90, long), note: long }
+  tab = open_with(two_earnings([record]), "/time-off/statement?person={long}")
+  tab.resize(340, 700)
+  expect not tab.overflows_horizontally(css("html"))
+  first = tab.bounding_box("Edit 1h 30m on Feb 25, 2027")
+  second = tab.bounding_box("Remove 1h 30m on Feb 25, 2027")
+  expect first.x + first.width <= second.x and second.x + second.width <= 340.0
+  tab.click("Edit 1h 30m on Feb 25, 2027")
+  expect not tab.overflows_horizontally(css("dialog[open]"))
 }
