@@ -13,7 +13,14 @@ pub type Account {
 
 pub fn Account.new() -> Account { Account { lapsing: [], lasting: 0 } }
 
-pub fn Account.balance(self) -> Int { @lasting + @lapsing.sum(lot => lot.minutes) }
+// Claims use this, since its sum can't overflow.
+pub spec fn Account.total(self) -> Int { @lasting + @lapsing.sum(lot => lot.minutes) }
+
+pub fn Account.balance(self) -> Int {
+  claim result == @total()
+
+  @lasting + @lapsing.sum(lot => lot.minutes)
+}
 
 // What the balance would be on a date, if nothing more were earned or taken.
 pub spec fn Account.left_on(self, date: Date) -> Int { @lasting + unlapsed(@lapsing, date) }
@@ -24,11 +31,11 @@ spec fn unlapsed(lots: [Lot], date: Date) -> Int {
 
 // Returns how much has lapsed by this date.
 pub fn Account.lapse(edit self, today: Date) -> Int {
-  claim @balance() == old @left_on(today) and result == old @balance() - @balance()
+  claim @total() == old @left_on(today) and result == old @total() - @total()
   claim every date: Date { @left_on(date) == (old self).left_on(max(date, today)) }
 
   // Only time that's still in hand can lapse, so no minute is both taken and lapsed.
-  claim 0 <= result <= max(0, old @balance())
+  claim 0 <= result <= max(0, old @total())
 
   before = @balance()
   @lapsing.retain(lot => lot.last_day >= today)
@@ -45,7 +52,7 @@ pub spec fn after_earning(left: Int, minutes: Int, last_day: Date?, date: Date) 
 }
 
 pub fn Account.earn(edit self, minutes: Owed, last_day: Date?) {
-  claim @balance() == old @balance() + minutes
+  claim @total() == old @total() + minutes
   claim every date: Date {
     @left_on(date) == after_earning((old self).left_on(date), minutes, last_day, date)
   }
@@ -60,13 +67,21 @@ pub fn Account.earn(edit self, minutes: Owed, last_day: Date?) {
 }
 
 pub fn Account.spend(edit self, minutes: Owed) {
-  claim @balance() == old @balance() - minutes
+  claim @total() == old @total() - minutes
 
   // It uses what would lapse soonest, so as much as possible is left on every date.
-  claim every date: Date { @left_on(date) == min((old self).left_on(date), @balance()) }
+  claim every date: Date { @left_on(date) == min((old self).left_on(date), @total()) }
 
   var wanted: Owed = minutes
   while wanted > 0 and @lapsing.min_by(lot => lot.last_day) is some(soonest) {
+    invariant @lasting == old @lasting and (@lasting >= 0 or @lapsing.is_empty())
+    invariant @lapsing.sum(lot => lot.minutes) - wanted
+      == (old @lapsing).sum(lot => lot.minutes) - minutes
+    invariant every date: Date {
+      unlapsed(@lapsing, date)
+        == min(unlapsed(old @lapsing, date), @lapsing.sum(lot => lot.minutes))
+    }
+
     lot = @lapsing.remove(@lapsing.find(soonest) else panic("it came from this list"))
     used = min(wanted, lot.minutes)
     if used < lot.minutes { @lapsing.push(Lot { ..lot, minutes: lot.minutes - used }) }

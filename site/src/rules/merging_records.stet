@@ -68,11 +68,25 @@ pub spec fn is_record_difference(it: RecordDifference, mine: [TimeOff], theirs: 
 pub fn record_differences(mine: [TimeOff], theirs: [TimeOff]) -> List<RecordDifference> {
   claim every it: RecordDifference { result.has(it) == is_record_difference(it, mine, theirs) }
 
-  mine.sorted_by(own => own.date).flat_map(own => {
-    theirs
-      .filter(it => it.id == own.id and differs(own, it))
-      .map(it => RecordDifference { mine: own, theirs: it })
-  })
+  in_order = mine.sorted_by(own => own.date)
+  var found = List<RecordDifference>()
+  for done, own in in_order {
+    invariant every it: RecordDifference {
+      found.has(it) == is_record_difference(it, in_order[..done], theirs)
+    }
+
+    found.extend(other_versions(own, theirs))
+  }
+
+  found
+}
+
+fn other_versions(mine: TimeOff, theirs: [TimeOff]) -> List<RecordDifference> {
+  claim every it: RecordDifference { result.has(it) == is_record_difference(it, [mine], theirs) }
+
+  theirs
+    .filter(it => it.id == mine.id and differs(mine, it))
+    .map(it => RecordDifference { mine, theirs: it })
 }
 
 fn differs(mine: TimeOff, theirs: TimeOff) -> Bool {

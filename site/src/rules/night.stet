@@ -189,22 +189,29 @@ pub spec fn is_no_better(after: Outcome, before: Outcome) -> Bool {
 // Adding interruptions never lengthens the rest that's recorded, or reduces the recovery that's
 // owed.
 pub proof fn adding_never_helps(night: Night, more: Night) {
-  require more.policy == night.policy, more.clocks == night.clocks
+  require more.date == night.date, more.policy == night.policy, more.clocks == night.clocks
   require every interruption in night.interruptions { more.interruptions.has(interruption) }
   claim is_no_better(more.assess(), night.assess())
 
   more_incidents_never_add_rest(night.sleep(), night.incidents(), more.incidents())
   heavier_toll_owes_no_less(night.policy, night.assess().toll, more.assess().toll)
+  prove owes_no_less(
+    more.owed_on_working_day(more.assess().toll),
+    night.owed_on_working_day(night.assess().toll),
+  )
 }
 
 // Nobody earns anything from an interruption that repeats another, or falls within it.
 pub proof fn repeats_earn_nothing(night: Night, more: Night) {
-  require more.policy == night.policy, more.clocks == night.clocks
+  require more.date == night.date, more.policy == night.policy, more.clocks == night.clocks
   require is_covered_by(night.incidents(), more.incidents())
   require is_covered_by(more.incidents(), night.incidents())
   claim more.assess().recovery == night.assess().recovery
 
   overlap_counts_once(night.sleep(), night.incidents(), more.incidents())
+  toll = night.assess().toll
+  prove more.assess().toll == toll
+  prove more.owed_on_working_day(toll) == night.owed_on_working_day(toll)
 }
 
 pub proof fn quiet_night_owes_nothing(night: Night) {

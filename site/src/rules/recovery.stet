@@ -41,6 +41,7 @@ pub fn recover(policy: Policy, toll: Toll) -> Recovery {
   spec largest = max(toll.lost, max(toll.shortfall, toll.overrun))
   claim largest <= result.delay < largest + policy.step
   claim starts_after_delay(policy, result)
+  claim result.in_lieu == 0
 
   // Rounding never costs the person who was woken.
   claim result.time_off * 100 >= toll.lost * policy.time_off_percent
@@ -74,6 +75,7 @@ pub fn wait_out(
 ) -> Recovery {
   require owed.delay % policy.step == 0
   claim result.delay == owed.delay + result.waited and result.time_off == owed.time_off
+  claim result.in_lieu == owed.in_lieu
   claim starts_after_delay(policy, result)
 
   // It stops at the first step that's clear, or that's past the latest start.
