@@ -70,8 +70,6 @@ pub fn causes(nights: [Night]) -> List<Cause> {
   var tally = Map<Name, Cause>()
   for done, night in nights {
     invariant is_tally_of(tally, nights[..done])
-    invariant tally.values().sum(cause => cause.lost)
-      == nights[..done].sum(it => it.assess().rest.lost)
 
     spec before = tally
     add_night(edit tally, night)

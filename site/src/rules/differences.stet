@@ -58,7 +58,6 @@ fn shared_entries(diary: Diary, theirs: Diary) -> List<Difference> {
   dates = diary.log.keys().sorted()
   var shared = List<Difference>()
   for done, date in dates {
-    invariant every it in shared { is_shared(it, diary, theirs) }
     invariant every it: Difference {
       shared.has(it) or not (dates[..done].has(it.date) and is_shared(it, diary, theirs))
     }

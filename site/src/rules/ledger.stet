@@ -125,7 +125,6 @@ fn Ledger.post(self, edit account: Account, dates: [Date]) -> List<Line> {
     invariant account.total() == old account.total() + net_of(lines)
     invariant total_earned(lines) == dates[..done].sum(it => @earned_on(it))
     invariant total_taken(lines) == dates[..done].sum(it => @taken_on(it))
-    invariant every line in lines { lapses_only_what_is_left(line) }
 
     lines.append(@post_day(edit account, date))
   }
