@@ -1,5 +1,6 @@
 // The time off that one person has in hand, and when each part of it lapses.
 import time { Date }
+import ./policy { MostSaved }
 import ./recovery { Owed }
 
 data Lot { minutes: Owed, last_day: Date }
@@ -64,6 +65,44 @@ pub fn Account.earn(edit self, minutes: Owed, last_day: Date?) {
   } else {
     @lasting += minutes
   }
+}
+
+// Earns it all, and returns how much then lapses for being over the limit.
+pub fn Account.earn_up_to(edit self, limit: MostSaved?, minutes: Owed, last_day: Date?) -> Int {
+  @earn(minutes, last_day)
+  most = limit else return 0
+  over = min(minutes, @balance() - most)
+  if over <= 0 { return 0 }
+
+  // The earning gives way to time that lasts at least as long, but not to time that lapses sooner,
+  // or an earlier interruption could leave less on a later date.
+  @cut(over, max(most, @lasting_until(last_day) - minutes))
+  over
+}
+
+fn Account.lasting_until(self, last_day: Date?) -> Int {
+  last = last_day else return @lasting
+  @lasting + @lapsing.sum(lot => if lot.last_day >= last { lot.minutes } else { 0 })
+}
+
+// Going from what lasts longest to what lapses soonest, it passes over `spared` minutes and then
+// takes out the next `minutes`.
+fn Account.cut(edit self, minutes: Int, spared: Int) {
+  var passed = @lasting
+  var kept = List<Lot>()
+  for lot in reverse @lapsing.sorted_by(it => it.last_day) {
+    left = after_cut(passed + lot.minutes, minutes, spared) - after_cut(passed, minutes, spared)
+    if left > 0 { kept.push(Lot { ..lot, minutes: left }) }
+    passed += lot.minutes
+  }
+
+  @lasting = after_cut(@lasting, minutes, spared)
+  @lapsing = kept
+}
+
+// How many of the first `count` minutes a cut leaves.
+fn after_cut(count: Int, minutes: Int, spared: Int) -> Int {
+  min(count, max(spared, count - minutes))
 }
 
 pub fn Account.spend(edit self, minutes: Owed) {

@@ -12,6 +12,7 @@ pub type LeastTimeOff = Int where 0 <= it <= 480, "must be from 0 to 480 minutes
 pub type Step = Int where 1 <= it <= 60, "must be from 1 to 60 minutes"
 pub type DayLength = Int where 60 <= it <= 720, "must be from 60 to 720 minutes"
 pub type LapseDays = Int where 1 <= it <= 730, "must be from 1 to 730 days"
+pub type MostSaved = Int where 60 <= it <= 24_000, "must be from 60 to 24000 minutes"
 
 pub table Weekday | label: Str {
   monday          | "Mon"
