@@ -2,7 +2,7 @@ import test_tabs { css, open_tab, wait }
 import ./pages { open_with, table_rows, team, weekday_team }
 import ./rules/diary { Diary }
 import ./rules/diary_file { read_diary_file }
-import ./rules/fixtures { date, off, woken }
+import ./rules/fixtures { date, off, two_earnings, woken }
 import ./rules/policy { Policy, standard }
 import ./rules/rota { Rota }
 
@@ -60,6 +60,19 @@ test "an older diary or file works all seven days, so its Friday night still has
   tab.visit("/?night=2027-02-26")
   expect tab.texts(css(".start h2, .figures dd"))
     == ["Start work at 11:00", "3h 5m", "1h 55m", "2h"]
+}
+
+// The page wrote this before a policy could limit what's saved up.
+const unlimited_diary = `{"zone":"UTC","rotas":{"changes":[{"from":"2027-02-17","value":{"order":["Ana","Ben","Cy"],"nights_each":2}}]},"policies":{"changes":[{"from":"2000-01-01","value":{"hours":{"bedtime":"23:00","get_up":"07:00","usual_start":"09:00","latest_start":"13:00"},"settling":15,"shortest_sleep":45,"needed_rest":300,"time_off_percent":100,"least_time_off":30,"step":15,"working_days":["monday","tuesday","wednesday","thursday","friday"],"day_length":480,"lapses_after":30}}]},"swaps":{},"log":{"2027-02-17":[{"id":"02:00 100 Disk full","at":"02:00","minutes":100,"cause":"Disk full","note":"","is_second_time":false}],"2027-02-23":[{"id":"02:00 45 Disk full","at":"02:00","minutes":45,"cause":"Disk full","note":"","is_second_time":false}]},"time_off":[],"is_sample":false}`
+
+test "an older diary or file has no limit on what's saved up" {
+  expect read_diary_file(unlimited_diary) == two_earnings([], lapses_after: 30, most_saved: none)
+  expect standard.most_saved is none
+
+  tab = open_tab("/time-off")
+  tab.store(:unsent, "diary", unlimited_diary)
+  tab.reload()
+  expect table_rows(tab)[0] == "Ana | 3h | 0m | 0m | 3h | 0m | 2h, last day Mar 20, 2027"
 }
 
 test "Night and Burden both count a late start that became time off" {

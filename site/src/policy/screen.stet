@@ -84,7 +84,7 @@ view PolicyForm(saved: Policy, is_first: Bool) {
       />
       <Group
         title="Time off"
-        fields={[:time_off_percent, :least_time_off, :step, :lapses_after]}
+        fields={[:time_off_percent, :least_time_off, :step, :lapses_after, :most_saved]}
         typed={edit @typed}
         problem={@problem}
       />

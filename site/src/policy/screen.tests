@@ -1,7 +1,7 @@
 import json
 import test_tabs { BrowserTab, css, role }
-import ../pages { open_with, team, weekday_team }
-import ../rules/fixtures { date, woken }
+import ../pages { open_with, table_rows, team, weekday_team }
+import ../rules/fixtures { date, two_earnings, woken }
 
 with test_tabs
 
@@ -130,6 +130,35 @@ test "a working week or a lapse that's out of range isn't saved" {
   for day in Weekday.all { tab.click(day.label) }
   tab.click("Save for every night")
   expect tab.texts(role(:alert)) == ["Choose at least one working day."] and tab.is_focused("Mon")
+}
+
+test "the most saved up is from 1h to 400h or has no limit, and is kept after a reload" {
+  tab = open_policy()
+  expect tab.value("Most saved up") == "no limit"
+  for text in ["59m", "401h", "400h 1m", "lots", ""] {
+    tab.type("Most saved up", text)
+    tab.click("Save for every night")
+    expect tab.texts(role(:alert)) == ["This has to be from 1h to 400h, or “no limit”."]
+    expect tab.is_focused("Most saved up")
+  }
+
+  for (text, shown) in [
+    ("1h", "1h"), (" No limit ", "no limit"), ("400h", "400h"), ("no limit", "no limit"),
+  ] {
+    tab.type("Most saved up", text)
+    tab.click(css(".scope button"))
+    tab.reload()
+    expect tab.value("Most saved up") == shown
+  }
+}
+
+test "a limit on what's saved up applies from its own night" {
+  tab = open_with(two_earnings([]), "/policy")
+  tab.type("Most saved up", "1h")
+  tab.type("First night under this policy", "2027-02-23")
+  tab.click("Save from this night on")
+  tab.visit("/time-off")
+  expect table_rows(tab)[0] == "Ana | 3h | 0m | 1h | 2h | 0m | Nothing"
 }
 
 test "the form follows another tab that changed only the working days" {

@@ -2,8 +2,8 @@
 import ../rules/clock { ClockTime }
 import ../rules/entry { read_duration }
 import ../rules/policy {
-  DayLength, Flaw, Hours, LapseDays, LeastTimeOff, NeededRest, Percent, Policy, Step, Weekday,
-  WorkingDays, find_flaw,
+  DayLength, Flaw, Hours, LapseDays, LeastTimeOff, MostSaved, NeededRest, Percent, Policy, Step,
+  Weekday, WorkingDays, find_flaw,
 }
 import ../rules/rest { Settling, ShortestSleep }
 import ../words { duration }
@@ -21,6 +21,7 @@ pub table Field    | label: Str                  | allowed: Str                 
   step             | "Round up to"               | "from 1m to 1h"                  | "Late starts are rounded up too."
   day_length       | "Length of a working day"   | "from 1h to 12h"                 | "It's the most that can be taken off on one date."
   lapses_after     | "Lapses after"              | "from 1 to 730 days, or “never”" | "Give a number of days, or “never”."
+  most_saved       | "Most saved up"             | "from 1h to 400h, or “no limit”" | "Give a length, or “no limit”. What's earned above it lapses."
 }
 
 // One with no field is about the working days, which are ticked and not typed.
@@ -56,6 +57,7 @@ fn text_of(field: Field, policy: Policy) -> Text {
     } else {
       "never"
     }
+    :most_saved => if policy.most_saved is some(limit) { duration(limit) } else { "no limit" }
   }
 }
 
@@ -81,6 +83,7 @@ pub fn Typed.read(self) -> Policy {
       else fail Problem { field: none, message: "Choose at least one working day." },
     day_length: DayLength.of(@minutes(:day_length)) else fail misfit(:day_length),
     lapses_after: @lapse(),
+    most_saved: @limit(),
   }
 }
 
@@ -91,6 +94,11 @@ fn Typed.lapse(self) -> LapseDays? {
   if (unit else "") is not ("" | "ay" | "ays") { fail misfit(:lapses_after) }
   days = digits.trim().parse_digits(10) else fail misfit(:lapses_after)
   some(LapseDays.of(days) else fail misfit(:lapses_after))
+}
+
+fn Typed.limit(self) -> MostSaved? {
+  if @texts[Int(Field.most_saved)].trim().lower_ascii() == "no limit" { return none }
+  some(MostSaved.of(@minutes(:most_saved)) else fail misfit(:most_saved))
 }
 
 fn Typed.time(self, field: Field) -> ClockTime {

@@ -26,7 +26,12 @@ fn earning_of(night: Night) -> Earning {
     none
   }
 
-  Earning { night: night.date, minutes: night.assess().recovery.time_off, last_day }
+  Earning {
+    night: night.date,
+    minutes: night.assess().recovery.time_off,
+    last_day,
+    limit: night.policy.most_saved,
+  }
 }
 
 // What its person's balance would be at the end of a record's date. Fails if it couldn't be saved.

@@ -76,11 +76,63 @@ test "tonight's time off comes tomorrow, and the ends of the calendar do no harm
   expect statement(diary, on: "2027-03-02").balance == 235
 }
 
+fn balances(diary: Diary) -> List<Int> { statement(diary).past.map(it => it.balance) }
+
+test "a balance can reach the limit, and only what's over it lapses" {
+  expect statement(two_earnings([], most_saved: 180)) == statement(two_earnings([]))
+  expect figures(statement(two_earnings([]))) == [180, 0, 0, 180, 0]
+  expect figures(statement(two_earnings([], most_saved: 150))) == [180, 0, 30, 150, 0]
+}
+
+test "time taken makes room under the limit only if it's before the morning" {
+  (on, expected) = each(
+    ("2027-02-23", [180, 30, 0, 150, 0]),
+    ("2027-02-24", [180, 30, 30, 120, 0]),
+    ("2027-03-03", [180, 0, 30, 150, 30]),
+  )
+
+  expect figures(statement(two_earnings([off(on, 30)], most_saved: 150))) == expected
+}
+
+test "an earning repays an overdraft before the limit applies" {
+  diary = two_earnings([off("2027-02-17", 30)], most_saved: 60)
+  expect balances(diary) == [-30, 90, 60, 120, 60]
+  expect lapsed_in(statement(diary).past) == 90
+}
+
+test "a balance above a new limit isn't cut, and can't grow from that night on" {
+  (from, expected) = each(("2027-02-23", [180, 0, 60, 120, 0]), ("2027-02-24", [180, 0, 0, 180, 0]))
+  var diary = two_earnings([])
+  diary.set_policy(date(from), Policy { ..weekdays, most_saved: 60 })
+  expect figures(statement(diary)) == expected
+}
+
+test "time that lapses on a morning makes room for that morning's earning" {
+  diary = two_earnings([], lapses_after: 5, most_saved: 90)
+  expect statement(diary).past.map(it => (Int(it.date.day), it.minutes, it.balance))
+    == [(18, 120, 120), (18, 30, 90), (24, 90, 0), (24, 60, 60)]
+  expect statement(diary).next_lapse() == lapse(60, "2027-03-01")
+}
+
+// If the 30m came out of the second night's 1h, the first night would leave her worse off today.
+test "an earlier interruption that fills the limit doesn't lower a later balance" {
+  var diary = two_earnings([], lapses_after: 7, most_saved: 150)
+  expect balances(diary) == [120, 180, 150, 60]
+  diary.remove(date("2027-02-17"), woken("02:00", 100).id)
+  expect balances(diary) == [60]
+}
+
 // These are few and small, so that earnings, takings and lapses often meet.
 type Day = Int where 0 <= it <= 9
 type Minutes = Int where 1 <= it <= 150
 type Life = Int where 1 <= it <= 5
-type Step = wake(Day, Minutes) | rest(Day, Minutes, Bool) | lapse_after(Day, Life?) | give_away(Day)
+type Limit = Int where 60 <= it <= 300
+
+type Step =
+  | wake(Day, Minutes)
+  | rest(Day, Minutes, Bool)
+  | set_terms(Day, Life?, Limit?)
+  | give_away(Day)
 
 fn day(number: Int) -> Date {
   date("2027-02-16").plus_days(number) else panic("it's in 2027")
@@ -94,7 +146,8 @@ fn diary_after(steps: [Step]) -> Diary {
       :wake(on, minutes) => diary.add(day(on), woken("02:00", minutes))
       :rest(on, minutes, is_ben) =>
         diary.time_off.push(off("{day(on)}", minutes, if is_ben { "Ben" } else { "Ana" }))
-      :lapse_after(on, days) => diary.set_policy(day(on), Policy { ..weekdays, lapses_after: days })
+      :set_terms(on, lapses_after, most_saved) =>
+        diary.set_policy(day(on), Policy { ..weekdays, lapses_after, most_saved })
       :give_away(on) => diary.hand_over([day(on)], "Ben")
     }
   }
@@ -114,16 +167,27 @@ fn slow_statement(diary: Diary) -> List<(Date, Text, Int, Int)> {
 
     night = diary.night(day(today - 1), ClockChange {})
     earned = if night.covered_by == "Ana" { night.assess().recovery.time_off } else { 0 }
+    last_day = today + (night.policy.lapses_after else 99)
+    var over = 0
     for _ in 0..earned {
       if owing > 0 {
         owing -= 1
+      } else if night.policy.most_saved is some(limit) and last_days.size >= limit {
+        // One minute goes. The new one stays only if it's among the longest-lasting that fit.
+        over += 1
+        last_days.sort_by(last => -last)
+        last_days[limit - 1] = max(last_days[limit - 1], last_day)
       } else {
-        last_days.push(today + (night.policy.lapses_after else 99))
+        last_days.push(last_day)
       }
     }
 
     if earned > 0 {
-      lines.push((day(today), "earned", earned, last_days.size - owing))
+      lines.push((day(today), "earned", earned, last_days.size - owing + over))
+    }
+
+    if over > 0 {
+      lines.push((day(today), "lapsed over the limit", over, last_days.size))
     }
 
     last_days.sort_by(last => -last)
@@ -146,8 +210,9 @@ test "a statement agrees with one that follows every minute" (steps: List<Step>,
     == slow.map(it => (it.0, it.2, it.3))
 
   (past, to_come) = (slow.filter(it => it.0 <= day(today)), slow.filter(it => it.0 > day(today)))
-  totals =
-    ["earned", "taken", "lapsed"].map(kind => past.filter(it => it.1 == kind).sum(it => it.2))
+  totals = ["earned", "taken", "lapsed"].map(
+    kind => past.filter(it => it.1.starts_with(kind)).sum(it => it.2)
+  )
   booked = to_come.filter(it => it.1 == "taken").sum(it => it.2)
   expect figures(found) == totals + [past.last()?.3 else 0, booked]
   expect found.next_lapse().map(it => (it.last_day.plus_days(1), it.minutes))

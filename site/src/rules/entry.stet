@@ -84,7 +84,7 @@ pub fn read_duration(typed: Str) -> Int? {
   plain = typed.lower_ascii().replace(":", "h")
   (before, after) = plain.cut('h')
   rest = after else return read_minutes(before)
-  hours = try u8.of(try before.trim().parse_digits(10))
+  hours = try u16.of(try before.trim().parse_digits(10))
   minutes = if rest.is_blank() { 0 } else { try read_minutes(rest) }
   if minutes < 60 { Int(hours) * 60 + minutes } else { none }
 }

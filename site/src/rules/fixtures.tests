@@ -4,7 +4,7 @@ import ./clock { ClockChange, ClockTime }
 import ./diary { Diary, earliest_date }
 import ./name { Name }
 import ./night { Interruption, Length, Night }
-import ./policy { LapseDays, Policy, monday_to_friday, standard }
+import ./policy { LapseDays, MostSaved, Policy, monday_to_friday, standard }
 import ./rota { Rota }
 import ./time_off { TimeOff }
 
@@ -22,9 +22,9 @@ pub fn off(on: Str, minutes: Length, person: Name = "Ana") -> TimeOff {
 }
 
 // Ana earns 2h on Thursday, February 18, 2027, and 1h on Wednesday the 24th.
-pub fn two_earnings(time_off: List<TimeOff>, lapses_after: LapseDays? = none) -> Diary {
+pub fn two_earnings(time_off: List<TimeOff>, lapses_after: LapseDays? = none, most_saved: MostSaved? = none) -> Diary {
   var diary = Diary("UTC", date("2027-02-17"), Rota { order: ["Ana", "Ben", "Cy"], nights_each: 2 })
-  diary.set_policy(earliest_date, Policy { ..weekdays, lapses_after })
+  diary.set_policy(earliest_date, Policy { ..weekdays, lapses_after, most_saved })
   diary.add(date("2027-02-17"), woken("02:00", 100))
   diary.add(date("2027-02-23"), woken("02:00", 45))
   Diary { ..diary, time_off }

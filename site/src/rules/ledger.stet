@@ -1,15 +1,16 @@
 // Goes through what one person has earned and taken, in date order.
 import time { Date }
 import ./account { Account }
+import ./policy { MostSaved }
 import ./recovery { Owed }
 import ./time_off { TimeOff }
 
-pub data Earning { night: Date, minutes: Owed, last_day: Date? }
+pub data Earning { night: Date, minutes: Owed, last_day: Date?, limit: MostSaved? }
 
 // Both are kept by the date on which they count.
 pub data Ledger { earnings: Map<Date, Earning>, records: Map<Date, List<TimeOff>> }
 
-pub type Change = lapsed | earned(night: Date) | taken(TimeOff)
+pub type Change = lapsed | earned(night: Date) | over_limit(MostSaved) | taken(TimeOff)
 
 // `balance` is the balance after it.
 pub data Line { date: Date, change: Change, minutes: Int, balance: Int }
@@ -29,7 +30,7 @@ spec fn total_taken(lines: [Line]) -> Int {
 }
 
 spec fn total_lapsed(lines: [Line]) -> Int {
-  lines.sum(line => if line.change is :lapsed { line.minutes } else { 0 })
+  lines.sum(line => if line.change is :lapsed | :over_limit(_) { line.minutes } else { 0 })
 }
 
 pub fn earned_in(lines: [Line]) -> Int {
@@ -47,7 +48,7 @@ pub fn taken_in(lines: [Line]) -> Int {
 pub fn lapsed_in(lines: [Line]) -> Int {
   claim result == total_lapsed(lines)
 
-  lines.sum(line => if line.change is :lapsed { line.minutes } else { 0 })
+  lines.sum(line => if line.change is :lapsed | :over_limit(_) { line.minutes } else { 0 })
 }
 
 pub fn Statement.next_lapse(self) -> Lapse? {
@@ -78,7 +79,7 @@ spec fn net_of(lines: [Line]) -> Int {
 
 // If a minute that had been taken could lapse too, a lapse could overdraw the balance.
 spec fn lapses_only_what_is_left(line: Line) -> Bool {
-  if line.change is :lapsed { line.minutes > 0 and line.balance >= 0 }
+  if line.change is :lapsed | :over_limit(_) { line.minutes > 0 and line.balance >= 0 }
 }
 
 pub fn Ledger.statement(self, today: Date) -> Statement {
@@ -144,13 +145,12 @@ fn Ledger.post_day(self, edit account: Account, date: Date) -> List<Line> {
   }
 
   if @earnings.get(date) is some(it) and it.minutes > 0 {
-    account.earn(it.minutes, it.last_day)
-    lines.push(Line {
-      date,
-      change: :earned(it.night),
-      minutes: it.minutes,
-      balance: account.balance(),
-    })
+    over = account.earn_up_to(it.limit, it.minutes, it.last_day)
+    balance = account.balance()
+    lines.push(Line { date, change: :earned(it.night), minutes: it.minutes, balance: balance + over })
+    if it.limit is some(limit) and over > 0 {
+      lines.push(Line { date, change: :over_limit(limit), minutes: over, balance })
+    }
   }
 
   records = @records.get(date) else []

@@ -61,12 +61,13 @@ pub data Policy {
   time_off_percent: Percent,     // Time off is this share of the rest that was lost,
   least_time_off: LeastTimeOff,  // and at least this much if any was.
   step: Step,                    // Late starts and time off are rounded up to this.
-  // An older policy lacks these three, and its answers stay the same with their defaults.
+  // An older policy lacks some of these, and its answers stay the same with their defaults.
   working_days: WorkingDays = [
     :monday, :tuesday, :wednesday, :thursday, :friday, :saturday, :sunday,
   ],
   day_length: DayLength = 8 * 60,
   lapses_after: LapseDays? = none,
+  most_saved: MostSaved? = none,
 } where find_flaw(hours, needed_rest) is none
 
 pub const standard = Policy {

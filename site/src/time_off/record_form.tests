@@ -45,6 +45,12 @@ test "the warning goes by the record's own date, when that morning's earning can
   expect totals(tab) == "3h | 2h 30m | 0m | 30m | 0m | 30m, last day Mar 3, 2027"
 }
 
+test "the warning allows for what lapsed over the limit" {
+  tab = open_statement(two_earnings([], most_saved: 150))
+  begin_record(tab, "Ana", "2027-02-25", "3h")
+  expect warnings(tab) == ["This leaves Ana overdrawn by 30m on that date. You can still save it."]
+}
+
 const over_a_day = "One person can't have more than a working day (8h) off in all on one date."
 
 test "the form says why a record is refused" {

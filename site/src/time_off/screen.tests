@@ -21,6 +21,15 @@ test "everyone's figures are as of today, and follow the date" {
   expect table_rows(tab)[0] == "Ana | 3h | 2h 15m | 45m | 0m | 0m | Nothing"
 }
 
+test "what tonight will lose over the limit isn't next to lapse, and goes tomorrow" {
+  var diary = two_earnings([], most_saved: 180)
+  diary.add(date("2027-03-01"), woken("23:00", 45))
+  tab = open_with(diary, "/time-off")
+  expect table_rows(tab)[0] == "Ana | 3h | 0m | 0m | 3h | 0m | Nothing"
+  wait(24h)
+  expect table_rows(tab)[0] == "Ana | 4h | 0m | 1h | 3h | 0m | Nothing"
+}
+
 // There's real sleep between the two only because the clocks went back.
 test "a night earns the same as Night shows, even when the clocks change" {
   var diary =

@@ -54,6 +54,7 @@ fn Row.id(self) -> Text {
   match @line.change {
     :lapsed => "lapsed {@line.date}"
     :earned(night) => "earned {night}"
+    :over_limit(_) => "over the limit {@line.date}"
     :taken(record) => "taken {record.id}"
   }
 }
@@ -153,6 +154,7 @@ view What(row: Row) {
     match row.line.change {
       :lapsed => "Lapsed"
       :earned(night) => <a href="/?night={night}">"Earned on the night of {short_date(night)}"</a>
+      :over_limit(limit) => "Lapsed: over the limit of {duration(limit)}"
       :taken(record) => {
         if row.is_booked { "Booked" } else { "Taken" }
         if not record.note.is_empty() { ": " <i>{record.note}</i> }

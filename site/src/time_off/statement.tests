@@ -1,6 +1,6 @@
 import test_tabs { BrowserTab, css }
-import ../pages { open_statement, open_with, totals }
-import ../rules/fixtures { off, two_earnings }
+import ../pages { open_statement, open_with, table_rows, totals }
+import ../rules/fixtures { date, off, two_earnings, woken }
 import ../rules/time_off { TimeOff }
 
 with test_tabs
@@ -34,6 +34,34 @@ test "within a date, a lapse comes first, then an earning, and then a taking" {
     "Feb 24, 2027 | Taken | −1h 30m | 30m overdrawn",
     "Feb 24, 2027 | Earned on the night of Tue, Feb 23 | +1h | 1h",
     "Feb 24, 2027 | Lapsed | −2h | 0m",
+  ]
+}
+
+test "what's over the limit has its own line, and the night still earns it all on every screen" {
+  tab = open_statement(two_earnings([], most_saved: 150))
+  expect totals(tab) == "3h | 0m | 30m | 2h 30m | 0m | Nothing"
+  expect lines(tab) == [
+    "Feb 24, 2027 | Lapsed: over the limit of 2h 30m | −30m | 2h 30m",
+    "Feb 24, 2027 | Earned on the night of Tue, Feb 23 | +1h | 3h",
+    "Feb 18, 2027 | Earned on the night of Wed, Feb 17 | +2h | 2h",
+  ]
+
+  tab.click("Earned on the night of Tue, Feb 23")
+  expect tab.texts(css(".figures div:last-child dd")) == ["1h"]
+  tab.click("Copy a note for the team")
+  expect (tab.copied() else "").ends_with("time off earned 1h.")
+  tab.click("Burden")
+  expect table_rows(tab)[0] == "Ana | 50% | 2 | 4 | 0 | 44m | 3h"
+}
+
+test "both kinds of lapse can fall on one date, before what's taken" {
+  var diary = two_earnings([off("2027-02-24", 15)], lapses_after: 5, most_saved: 90)
+  diary.add(date("2027-02-23"), woken("05:00", 45))
+  expect lines(open_statement(diary))[..4] == [
+    "Feb 24, 2027 | Taken | −15m | 1h 15m",
+    "Feb 24, 2027 | Lapsed: over the limit of 1h 30m | −30m | 1h 30m",
+    "Feb 24, 2027 | Earned on the night of Tue, Feb 23 | +2h | 2h",
+    "Feb 24, 2027 | Lapsed | −1h 30m | 0m",
   ]
 }
 
