@@ -81,6 +81,9 @@ h2 { font-family: var(--font-heading); font-size: 1.3rem; font-weight: 500; }
 .named { display: inline-flex; align-items: center; gap: 0.6rem; }
 .named b { font-weight: 600; overflow-wrap: anywhere; white-space: normal; }
 
+/* A data table's usual gap after a column of numbers would cut this heading short. Below this width it has cards. */
+@container (width > 768px) { .balances :is(th, td):last-child { padding-inline-start: 1rem; } }
+
 /* This dialog is drawn inside a table's cell, and would inherit the cell's layout. */
 dialog.rename { text-align: start; white-space: normal; overflow-wrap: anywhere; }
 

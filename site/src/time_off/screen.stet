@@ -51,18 +51,20 @@ fn row_of(person: Name) -> Row {
 
 view BalanceTable() {
   live rows = store.people.map(person => row_of(person))
+
+  // These widths fit the narrowest table that isn't cards, so it never has to scroll sideways.
   live columns = [
     column("person", "Person"),
-    column("earned", "Earned"),
-    column("taken", "Taken"),
-    column("lapsed", "Lapsed"),
-    column("balance", "Balance"),
-    column("booked", "Booked"),
-    column("next_lapse.last_day", "Next to lapse"),
+    column("earned", "Earned", width: 95, cell_class: "wrap"),
+    column("taken", "Taken", width: 95, cell_class: "wrap"),
+    column("lapsed", "Lapsed", width: 95, cell_class: "wrap"),
+    column("balance", "Balance", width: 120, cell_class: "wrap"),
+    column("booked", "Booked", width: 95, cell_class: "wrap"),
+    column("next_lapse.last_day", "Next to lapse", cell_class: "wrap"),
   ]
   live table = data_table.table(@rows, row => row.person, @columns, is_paged: false)
 
-  <data_table.Table table={@table} label="Time off by person" class="in-pane">
+  <data_table.Table table={@table} label="Time off by person" class="in-pane balances">
     view cell(row, field) {
       match field {
         "person" => <a class="named row-link" href="/time-off/statement?person={row.person}">

@@ -1,4 +1,4 @@
-import test_tabs { css, wait }
+import test_tabs { css, open_tab, wait }
 import ../pages { open_with, table_rows, team }
 import ../rules/diary { Diary }
 import ../rules/fixtures { date, off, two_earnings, woken }
@@ -46,4 +46,21 @@ test "choosing a person opens their statement, whatever their name" {
   tab = open_with(two_earnings([off("2027-02-25", 90, name)]), "/time-off")
   tab.click(name)
   expect tab.texts(css("h1, .totals .balance")) == ["{name}'s time off", "1h 30m overdrawn"]
+}
+
+// 849 is the narrowest window in which the rows aren't cards.
+test "all of what's next to lapse can be read at every width" {
+  set_time_limit(120s)
+  tab = open_tab("/time-off")
+  for width in [340, 390, 849, 900, 1280, 1920] {
+    tab.resize(width, 1400)
+    expect tab.texts(css("tr:has(.named) td:last-child")) == [
+      "1h, last day Apr 1, 2027",
+      "30m, last day Apr 4, 2027",
+      "30m, last day Mar 5, 2027",
+      "45m, last day Mar 4, 2027",
+      "1h 30m, last day Mar 11, 2027",
+    ]
+    expect not tab.overflows_horizontally(css("html, .balances, td, th, th *"))
+  }
 }
