@@ -67,12 +67,40 @@ pub fn Account.earn(edit self, minutes: Owed, last_day: Date?) {
   }
 }
 
+// An amount can grow as far as the limit, and one that's already above it stays as it was.
+pub spec fn grown_within(limit: MostSaved?, from: Int, to: Int) -> Int {
+  if limit is some(most) { max(from, min(to, most)) } else { to }
+}
+
 // Earns it all, and returns how much then lapses for being over the limit.
 pub fn Account.earn_up_to(edit self, limit: MostSaved?, minutes: Owed, last_day: Date?) -> Int {
+  claim @total() == old @total() + minutes - result and 0 <= result <= minutes
+
+  // It leaves no balance above the limit, unless it was at least that high already.
+  claim if limit is some(most) { @total() <= most or @total() <= old @total() }
+
+  // The limit takes no more than it has to, and without one nothing is taken.
+  claim result == 0 or (limit is some(most) and @total() >= most)
+
+  // The same goes for what will be left on every date.
+  claim every date: Date {
+    left = (old self).left_on(date)
+    @left_on(date) == grown_within(limit, left, after_earning(left, minutes, last_day, date))
+  }
+
   @earn(minutes, last_day)
   most = limit else return 0
   over = min(minutes, @balance() - most)
   if over <= 0 { return 0 }
+
+  prove every date: Date { @left_on(date) <= @total() }
+  prove every date: Date {
+    if last_day is some(last) and last < date {
+      @left_on(date) <= @lasting_until(last_day) - minutes or @left_on(date) <= 0
+    } else {
+      @left_on(date) >= @lasting_until(last_day)
+    }
+  }
 
   // The earning gives way to time that lasts at least as long, but not to time that lapses sooner,
   // or an earlier interruption could leave less on a later date.
@@ -88,9 +116,30 @@ fn Account.lasting_until(self, last_day: Date?) -> Int {
 // Going from what lasts longest to what lapses soonest, it passes over `spared` minutes and then
 // takes out the next `minutes`.
 fn Account.cut(edit self, minutes: Int, spared: Int) {
+  proved require minutes >= 0 and spared >= 0
+  claim @total() == uncut(old @total(), minutes, spared)
+  claim every date: Date {
+    @left_on(date) == uncut((old self).left_on(date), minutes, spared)
+  }
+
   var passed = @lasting
   var kept = List<Lot>()
-  for lot in reverse @lapsing.sorted_by(it => it.last_day) {
+  lots = @lapsing.sorted_by(lot => lot.last_day).reversed()
+  for done, lot in lots {
+    invariant passed == @lasting + lots[..done].sum(it => it.minutes)
+    invariant uncut(@lasting, minutes, spared) + kept.sum(it => it.minutes)
+      == uncut(passed, minutes, spared)
+    invariant every date: Date {
+      uncut(@lasting, minutes, spared) + unlapsed(kept, date)
+        == uncut(@lasting + unlapsed(lots[..done], date), minutes, spared)
+    }
+
+    invariant every date: Date {
+      if done > 0 and date <= lots[done - 1].last_day {
+        @lasting + unlapsed(lots[..done], date) == passed
+      }
+    }
+
     left = after_cut(passed + lot.minutes, minutes, spared) - after_cut(passed, minutes, spared)
     if left > 0 { kept.push(Lot { ..lot, minutes: left }) }
     passed += lot.minutes
@@ -103,6 +152,11 @@ fn Account.cut(edit self, minutes: Int, spared: Int) {
 // How many of the first `count` minutes a cut leaves.
 fn after_cut(count: Int, minutes: Int, spared: Int) -> Int {
   min(count, max(spared, count - minutes))
+}
+
+// Claims use this, since its numbers can't overflow.
+spec fn uncut(count: Int, minutes: Int, spared: Int) -> Int {
+  count - min(minutes, max(0, count - spared))
 }
 
 pub fn Account.spend(edit self, minutes: Owed) {

@@ -22,7 +22,11 @@ pub fn off(on: Str, minutes: Length, person: Name = "Ana") -> TimeOff {
 }
 
 // Ana earns 2h on Thursday, February 18, 2027, and 1h on Wednesday the 24th.
-pub fn two_earnings(time_off: List<TimeOff>, lapses_after: LapseDays? = none, most_saved: MostSaved? = none) -> Diary {
+pub fn two_earnings(
+  time_off: List<TimeOff>,
+  lapses_after: LapseDays? = none,
+  most_saved: MostSaved? = none,
+) -> Diary {
   var diary = Diary("UTC", date("2027-02-17"), Rota { order: ["Ana", "Ben", "Cy"], nights_each: 2 })
   diary.set_policy(earliest_date, Policy { ..weekdays, lapses_after, most_saved })
   diary.add(date("2027-02-17"), woken("02:00", 100))

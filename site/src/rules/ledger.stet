@@ -1,6 +1,6 @@
 // Goes through what one person has earned and taken, in date order.
 import time { Date }
-import ./account { Account }
+import ./account { Account, after_earning, grown_within }
 import ./policy { MostSaved }
 import ./recovery { Owed }
 import ./time_off { TimeOff }
@@ -82,6 +82,28 @@ spec fn lapses_only_what_is_left(line: Line) -> Bool {
   if line.change is :lapsed | :over_limit(_) { line.minutes > 0 and line.balance >= 0 }
 }
 
+// The balance at the end of a day, given what was left of it that morning.
+pub spec fn Ledger.closing_balance(self, day: Date, opening: Int) -> Int {
+  earning = @earnings.get(day) else return opening - @taken_on(day)
+  grown_within(earning.limit, opening, opening + earning.minutes) - @taken_on(day)
+}
+
+// How a day's earning changes what will be left on a date.
+pub spec fn Ledger.after_morning(self, day: Date, left: Int, date: Date) -> Int {
+  it = @earnings.get(day) else return left
+  grown_within(it.limit, left, after_earning(left, it.minutes, it.last_day, date))
+}
+
+// What would be left on a date, if only these days were counted.
+pub spec fn Ledger.left_after(self, days: [Date], date: Date) -> Int {
+  day = days.last() else return 0
+  earlier = days[..days.size - 1]
+  min(
+    @after_morning(day, @left_after(earlier, max(date, day)), date),
+    @closing_balance(day, @left_after(earlier, day)),
+  )
+}
+
 pub fn Ledger.statement(self, today: Date) -> Statement {
   claim result.balance
     == total_earned(result.past) - total_taken(result.past) - total_lapsed(result.past)
@@ -91,6 +113,8 @@ pub fn Ledger.statement(self, today: Date) -> Statement {
   spec earlier = @dates_before(today)
   claim total_earned(result.past) == earlier.sum(date => @earned_on(date)) + @earned_on(today)
   claim total_taken(result.past) == earlier.sum(date => @taken_on(date)) + @taken_on(today)
+
+  claim result.balance == @closing_balance(today, @left_after(earlier, today))
 
   var account = Account()
   var past = @post(edit account, @dates_before(today))
@@ -120,12 +144,19 @@ fn Ledger.post(self, edit account: Account, dates: [Date]) -> List<Line> {
   claim total_earned(result) == dates.sum(date => @earned_on(date))
   claim total_taken(result) == dates.sum(date => @taken_on(date))
   claim every line in result { lapses_only_what_is_left(line) }
+  spec was_empty = every date: Date { (old account).left_on(date) == 0 }
+  claim if was_empty {
+    every date: Date { account.left_on(date) == @left_after(dates, date) }
+  }
 
   var lines = List<Line>()
   for done, date in dates {
     invariant account.total() == old account.total() + net_of(lines)
     invariant total_earned(lines) == dates[..done].sum(it => @earned_on(it))
     invariant total_taken(lines) == dates[..done].sum(it => @taken_on(it))
+    invariant if was_empty {
+      every it: Date { account.left_on(it) == @left_after(dates[..done], it) }
+    }
 
     lines.append(@post_day(edit account, date))
   }
@@ -137,6 +168,11 @@ fn Ledger.post_day(self, edit account: Account, date: Date) -> List<Line> {
   claim account.total() == old account.total() + net_of(result)
   claim total_earned(result) == @earned_on(date) and total_taken(result) == @taken_on(date)
   claim every line in result { lapses_only_what_is_left(line) }
+  claim account.total() == @closing_balance(date, (old account).left_on(date))
+  claim every later: Date {
+    left = (old account).left_on(max(later, date))
+    account.left_on(later) == min(@after_morning(date, left, later), account.total())
+  }
 
   var lines = List<Line>()
   lapsed = account.lapse(date)
@@ -147,16 +183,28 @@ fn Ledger.post_day(self, edit account: Account, date: Date) -> List<Line> {
   if @earnings.get(date) is some(it) and it.minutes > 0 {
     over = account.earn_up_to(it.limit, it.minutes, it.last_day)
     balance = account.balance()
-    lines.push(Line { date, change: :earned(it.night), minutes: it.minutes, balance: balance + over })
+    lines.push(Line {
+      date,
+      change: :earned(it.night),
+      minutes: it.minutes,
+      balance: balance + over,
+    })
+
     if it.limit is some(limit) and over > 0 {
       lines.push(Line { date, change: :over_limit(limit), minutes: over, balance })
     }
   }
 
+  spec morning = account
   records = @records.get(date) else []
   for done, it in records {
     invariant account.total() == old account.total() + net_of(lines)
-    invariant total_earned(lines) == @earned_on(date) and total_lapsed(lines) == lapsed
+    invariant total_earned(lines) == @earned_on(date)
+    invariant account.total() == morning.total() - total_taken(lines)
+    invariant every later: Date {
+      account.left_on(later) == min(morning.left_on(later), account.total())
+    }
+
     invariant total_taken(lines) == records[..done].sum(record => record.minutes)
     invariant every line in lines { lapses_only_what_is_left(line) }
 
