@@ -159,6 +159,18 @@ test "random use never breaks the page" {
   open_tab(each("/", "/policy", "/team", "/time-off/statement?person=Priya")).run_random_steps(40)
 }
 
+test "ten years of nights can be shown under the highest limit and the longest lapse" {
+  set_time_limit(120s)
+  start = date("2017-03-01")
+  var diary = Diary("UTC", start, Rota { order: ["Ana"], nights_each: 7 })
+  diary.set_policy(start, Policy { ..standard, lapses_after: 730, most_saved: 400 * 60 })
+  for night in start.through(date("2027-02-28")) { diary.add(night, woken("05:00", 45)) }
+
+  // She's left with the last 400 mornings' hours, the first of which came on January 26, 2026.
+  expect table_rows(open_with(diary, "/time-off"))
+    == ["Ana | 3652h | 0m | 3252h | 400h | 0m | 1h, last day Jan 26, 2028"]
+}
+
 test "ten years of busy nights can all be shown" {
   set_time_limit(120s)
   start = date("2017-03-01")
