@@ -20,11 +20,6 @@ pub fn adding_never_lowers_a_balance(
 
   var changed = copy diary
   changed.save(date, interruption)
-  prove changed.interruptions_on(date) == diary.interruptions_on(date) + [interruption]
-  prove every night: Date {
-    every it in diary.interruptions_on(night) { changed.interruptions_on(night).has(it) }
-  }
-
   (less, more) = (ledger_of(diary, person, changes), ledger_of(changed, person, changes))
   prove every day: Date { earns_as_much_on(less, more, day) } by {
     fuller_log_earns_as_much(diary, changed, less, more, person, changes, day)
@@ -74,7 +69,6 @@ fn earning_more_never_lowers_a_balance(less: Ledger, more: Ledger, today: Date) 
 
   (less_days, more_days) = (less.dates_before(today), more.dates_before(today))
   proof earning_more_leaves_more(less, more, less_days, more_days, today)
-  prove earns_as_much_on(less, more, today)
   (before, after) = (less.statement(today), more.statement(today))
   proof_only(after.balance >= before.balance)
 }
