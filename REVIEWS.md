@@ -69,3 +69,60 @@ These follow README.md or the page's own words, but could hurt someone. I saw ea
 9. **A night before the first can't be made nobody's again** once "Choose who covers" has given it to
    someone, so a slip there stays in Burden.
 10. **A bare number is minutes, even in "Most saved up".** Typing 100 and Enter saves 1h 40m.
+
+## January 9, 2027, second review, at 257803b
+
+The code hasn't changed since the review above, so its findings stand, and I didn't repeat them. I
+read the code, and drove the released site in Chromium with real keys, mouse and touch. Nothing was
+wrong with:
+
+- Dragging on the timeline and in the rota, sorting each table, Back from a dialog, a double click
+  on Remove, odd addresses, names such as "A&B" and "%41" in links, and six browser languages.
+- Killing the browser just after a save, a saved diary that can't be read, and a file that's cut
+  short or opened twice.
+- Clock changes at midnight, or by half an hour or two hours, and logging during the repeated hour.
+- Every screen at 11 widths from 320 to 1280 pixels, apart from a few names and dates that are cut
+  short at 320. "Next to lapse" always shows in full.
+- Ten years with 11,000 entries and 3,000 records, where no step took more than about two seconds.
+
+The cases have the same date, policy and rota as above.
+
+### Bugs
+
+**1. Enter in Policy starts next month's terms tonight, with its warning out of sight.**
+
+- Input: save the suggested policy for every night. Save a share of lost rest of 50% from April 1.
+  Open Policy again in a window of 1280 by 720. It's headed "Your team's terms from Apr 1, 2027.
+  Earlier nights keep the terms that they had." Change Bedtime to 22:30, and press Enter. The next
+  morning, log 02:00 for 100m.
+- Right answer: the night of March 1 earns 2h, unless the user was told that April's terms would
+  move. README.md says that a new policy "discards any that began later, and the form says so first".
+- What it did: it discarded the April policy, began the 50% on March 1, and said only "The policy is
+  saved." The night earned 1h. The date and "This discards the terms from Apr 1, 2027" were on the
+  page, but about 300 pixels below the window, and the warning went with the save.
+
+### For the owner to decide
+
+I saw each of these.
+
+1. **An entry that was moved to the right night is paid twice after a merge.** Both diaries have
+   Cy's 02:00 for 100m on February 27. Cy removes it and logs it on February 28, which is the only
+   way to move it. Merging Cy's file gives Cy 4h and not 2h, with no warning or difference listed.
+2. **A dialog that was left open undoes another tab's change, without a word.** Open Edit on an entry
+   of 30m, make it 90m in a second tab, and save a note in the first: it's 30m again. In the same way
+   a removed booking comes back, and "Change the rota" brings back Ben, who was renamed Benjamin, as
+   a second person.
+3. **A team's first policy applies to past nights by default, even if all that it adds is a limit.**
+   Ana has earned 3h and taken it on February 25. Typing 1h in "Most saved up" and Enter leaves her
+   2h overdrawn. The ticked box says "every night", but nothing says that balances will change.
+4. **Only the latest policy can be seen.** With terms saved from April 1, no screen lists today's,
+   and "See the policy" on last night shows April's. To change today's terms, you have to type them
+   in again, and then April's too.
+5. **A merge doesn't say that the file's policy differs.** The file has 200% from February 20, and
+   Cy's 02:00 for 100m on February 27. After the merge Cy has 2h, by my policy. The dialog says only
+   that it "keeps your rota and policy", so the two diaries can disagree without anyone noticing.
+6. **"12:30" is read as half past noon, the day before.** Someone who means half past midnight and
+   logs it for 60m is told "No rest was lost". Only the small print in the list says "Outside the
+   sleeping hours".
+7. **A download of the sample isn't named as one when it's opened.** Merge is missing with no reason
+   given, which leaves Cancel and "Replace mine".
