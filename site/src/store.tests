@@ -1,11 +1,13 @@
 import json
 import test_tabs { BrowserTab, css }
-import ./pages { begin_record, last_night, log, open_with }
+import ./pages { begin_record, last_night, log, open_with, team }
 import ./rules/diary { earliest_date }
 import ./rules/fixtures { date, woken }
 import ./rules/policy { standard }
 
 with test_tabs
+
+const notice = "Your changes couldn't be saved on this device."
 
 type Change =
   | log
@@ -74,11 +76,42 @@ test "no change loses an entry that another tab has saved, but this one hasn't y
   expect after != mine and after.interruptions_on(night) == [unheard]
 }
 
+fn has_notice(tab: BrowserTab) -> Bool { tab.has_text(css("body"), notice) }
+
+fn dismiss_notice(tab: BrowserTab) {
+  if tab.is_visible("Dismiss") { tab.click("Dismiss") }
+}
+
+fn times_shown(tab: BrowserTab) -> List<Text> { tab.texts(css(".when")).map(it => it[..5]) }
+
+test "the notice shows for each change that isn't saved, and they all go with the next save" {
+  tab = open_with(team())
+  tab.set_storage_full(true)
+  log(tab, "02:00", "100", "Disk full")
+  dismiss_notice(tab)
+  log(tab, "05:00", "10", "Disk full")
+  expect has_notice(tab)
+
+  dismiss_notice(tab)
+  tab.click("Policy")
+  tab.click("Save for every night")
+  expect has_notice(tab) and not tab.is_visible("The policy is saved.")
+
+  tab.set_storage_full(false)
+  tab.click("Night")
+  log(tab, "06:00", "5", "Disk full")
+  expect not has_notice(tab)
+  tab.reload()
+  expect times_shown(tab) == ["02:00", "05:00", "06:00"]
+  tab.click("Policy")
+  expect tab.is_visible("Your team's terms, for every night.")
+}
+
 fn toasts_after(change: Change, is_full: Bool) -> List<Text> {
   tab = open_with(last_night([woken("05:00", 45)]), address_for(change))
   tab.set_storage_full(is_full)
   make(change, tab)
-  expect tab.has_text(css("body"), "Your changes couldn't be saved on this device.") == is_full
+  expect has_notice(tab) == is_full
   tab.texts(css(".toast")).map(text => text.replace(" ×", ""))
 }
 
