@@ -72,7 +72,7 @@ test "no change loses an entry that another tab has saved, but this one hasn't y
   tab.store(:unsent, "diary", json.encode(mine), is_heard: false)
 
   make(change, tab)
-  after = json.decode<Diary>(tab.stored(:unsent, "diary") else "")
+  after = stored(tab)
   expect after != mine and after.interruptions_on(night) == [unheard]
 }
 
@@ -105,6 +105,32 @@ test "the notice shows for each change that isn't saved, and they all go with th
   expect times_shown(tab) == ["02:00", "05:00", "06:00"]
   tab.click("Policy")
   expect tab.is_visible("Your team's terms, for every night.")
+}
+
+fn go_to_screen_for(change: Change, tab: BrowserTab) {
+  tab.click(css("nav a[href='{address_for(change)}']"))
+}
+
+fn stored(tab: BrowserTab) -> Diary { json.decode<Diary>(tab.stored(:unsent, "diary") else "") }
+
+test "any change is either saved or has the notice in the window, whatever came before it" {
+  set_time_limit(240s)
+  (change, is_full) = (each(Change.all), each(false, true))
+  before = last_night([woken("05:00", 45)])
+  tab = open_with(before)
+  tab.resize(390, 500)
+  tab.set_storage_full(true)
+  log(tab, "00:30", "5", "Earlier")
+  dismiss_notice(tab)
+
+  tab.set_storage_full(is_full)
+  go_to_screen_for(change, tab)
+  make(change, tab)
+  expect (stored(tab) == before) == is_full and has_notice(tab) == is_full
+  if is_full {
+    box = tab.bounding_box(notice)
+    expect 0.0 <= box.y and box.y + box.height <= 500.0
+  }
 }
 
 fn toasts_after(change: Change, is_full: Bool) -> List<Text> {
@@ -196,7 +222,7 @@ test "nothing that was begun on the sample can be finished on a diary that takes
 
   tab.store(:unsent, "diary", json.encode(real))
   if tab.is_visible(button) { tab.click(button) }
-  after = json.decode<Diary>(tab.stored(:unsent, "diary") else "")
+  after = stored(tab)
   expect Diary { ..after, policies: real.policies } == real
   expect after.policy_on(date("2027-03-01")) == standard
 }
