@@ -42,6 +42,9 @@ h2 { font-family: var(--font-heading); font-size: 1.3rem; font-weight: 500; }
 
 .sky.waiting { place-items: center; padding-block: 5rem; font: 1.4rem var(--font-heading); }
 
+/* It stays in the window, since a form's button can be far down the page. */
+.unsaved { position: sticky; top: 3.75rem; z-index: 5; box-shadow: 0 2px 10px #0003; }
+
 .panels {
   display: grid;
   grid-template-columns: repeat(auto-fit, minmax(min(100%, 18rem), 1fr));

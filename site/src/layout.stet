@@ -31,6 +31,7 @@ pub view Layout(children: view()) {
     // The screen starts over when a real diary takes the sample's place, even from another tab, so
     // that a dialog that was opened on one can't save to the other.
     <main class="flow" key={store.diary.is_sample}>
+      if not store.is_saved() { <UnsavedNotice/> }
       if store.is_unreadable { <UnreadableNotice/> }
       if store.diary.is_sample { <SampleNotice/> }
       children()
@@ -38,6 +39,15 @@ pub view Layout(children: view()) {
     <dialog.ConfirmDialog/>
     <toasts.ToastList/>
     <tooltips.Tooltips/>
+  </div>
+}
+
+view UnsavedNotice() {
+  <div class="alert danger unsaved" role="alert">
+    <p>
+      <b>"Your changes couldn't be saved on this device."</b>
+      " They go with the next save that works, and are lost if you reload or close this tab first."
+    </p>
   </div>
 }
 

@@ -24,8 +24,9 @@ const storage_key = "diary"
 
 live sample = sample_diary(local_time.device_zone(), local_time.last_night)
 
-// In this area a save outlasts a crash of the browser.
-live saved = storage.slot(storage_key, @sample, area: :unsent)
+// In this area a save outlasts a crash of the browser. The slot's own notice wouldn't come back
+// once it was dismissed, so the layout draws one.
+live saved = storage.slot(storage_key, @sample, area: :unsent, shows_notice: false)
 
 pub live diary: Diary = @saved.value
 pub live is_unreadable = @saved.is_unreadable

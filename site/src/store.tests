@@ -1,5 +1,5 @@
 import json
-import test_tabs { BrowserTab, css }
+import test_tabs { BrowserTab, css, role }
 import ./pages { begin_record, last_night, log, open_with, team }
 import ./rules/diary { earliest_date }
 import ./rules/fixtures { date, woken }
@@ -128,7 +128,7 @@ test "any change is either saved or has the notice in the window, whatever came 
   make(change, tab)
   expect (stored(tab) == before) == is_full and has_notice(tab) == is_full
   if is_full {
-    box = tab.bounding_box(notice)
+    box = tab.bounding_box(role(:alert))
     expect 0.0 <= box.y and box.y + box.height <= 500.0
   }
 }
