@@ -1,5 +1,5 @@
 import test_tabs { BrowserTab, css, open_tab, role }
-import ../pages { last_night, open_with, team, totals }
+import ../pages { last_night, open_with, table_rows, team, totals }
 import ../rules/fixtures { date, off, two_earnings, woken }
 import ../rules/history { History }
 import ../rules/night { Interruption }
@@ -175,6 +175,35 @@ test "a difference that another tab has only just made is shown before the merge
     == ["Keep mine: 02:00 for 20m, Disk full", "Take theirs: 02:00 for 10m, Disk full"]
   tab.click("Merge into mine")
   expect tab.is_visible("Added 1 interruption.")
+}
+
+// February 27 is Cy's anyway.
+fn older_file() -> Text {
+  var theirs = team()
+  theirs.swaps[date("2027-03-03")] = "Ana"
+  theirs.swaps[date("2027-02-28")] = "Ben"
+  theirs.swaps[date("2027-02-27")] = "Cy"
+  json.encode(theirs)
+}
+
+// Ana's, Ben's and Cy's.
+fn balances(tab: BrowserTab) -> List<Text> {
+  tab.visit("/time-off")
+  shown = table_rows(tab).map(row => "{row.split_text(" | ").list()[4]}")
+  tab.visit("/team")
+  shown
+}
+
+test "a merge lists each night that it would give to someone else, and says how many it did" {
+  tab = open_with(last_night([woken("02:00", 100)]), "/team")
+  open_file(tab, older_file())
+  expect versions(tab) == [
+    "The night of Feb 28, 2027", "Keep mine: Cy", "Take theirs: Ben",
+    "The night of Mar 3, 2027", "Keep mine: Ben", "Take theirs: Ana",
+  ]
+  tab.click("Merge into mine")
+  expect tab.is_visible("Added 0 interruptions. 2 nights changed hands.")
+  expect balances(tab) == ["0m", "2h", "0m"]
 }
 
 fn anas_totals(tab: BrowserTab) -> Text {
