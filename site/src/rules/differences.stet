@@ -1,6 +1,7 @@
 // Finds the entries that two diaries have in different versions, to be shown before a merge.
 import time { Date }
 import ./diary { Diary }
+import ./handovers { Handover }
 import ./merging { Chosen, merge }
 import ./merging_records { RecordDifference, is_record_difference, record_differences }
 import ./name { is_among, is_spelling_of }
@@ -88,8 +89,16 @@ pub fn merge_as_shown(
   chosen: Chosen,
   shown_records: [RecordDifference] = [],
   chosen_records: Set<Text> = Set(),
+  shown_nights: [Handover] = [],
+  kept_nights: Set<Date> = Set(),
 ) -> Bool {
   claim result or identical(diary, old diary)
+
+  // Who covered a night changes only if that night was listed, and mine wasn't kept.
+  claim every date: Date {
+    diary.covered_by(date) == (old diary).covered_by(date)
+      or (shown_nights.any(it => it.date == date) and not kept_nights.has(date))
+  }
 
   // No differing version is dropped unannounced.
   claim every it: Difference {
