@@ -5,11 +5,9 @@ import widgets/toasts
 import ./local_time
 import ./rules/balance
 import ./rules/diary { Diary }
-import ./rules/differences { Difference, merge_as_shown }
+import ./rules/differences { MergePlan, merge_as_shown }
 import ./rules/first_night
 import ./rules/ledger { Statement }
-import ./rules/merging { Chosen }
-import ./rules/merging_records { RecordDifference }
 import ./rules/name { Name }
 import ./rules/night { Interruption, Night }
 import ./rules/policy { Policy }
@@ -96,15 +94,7 @@ pub fn rename_cause(from: Name, to: Name) {
   @saved.change(it => renaming.rename_cause(edit it, from, to))
 }
 
-pub fn merge(
-  theirs: Diary,
-  shown: List<Difference>,
-  chosen: Chosen,
-  shown_records: List<RecordDifference>,
-  chosen_records: Set<Text>,
-) -> Bool {
-  @saved.change(it => merge_as_shown(edit it, theirs, shown, chosen, shown_records, chosen_records))
-}
+pub fn merge(plan: MergePlan) -> Bool { @saved.change(it => merge_as_shown(edit it, plan)) }
 
 pub fn replace(other: Diary) { @saved.set(other) }
 

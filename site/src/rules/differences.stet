@@ -1,7 +1,7 @@
 // Finds the entries that two diaries have in different versions, to be shown before a merge.
 import time { Date }
 import ./diary { Diary }
-import ./handovers { Handover }
+import ./handovers { Handover, handovers }
 import ./merging { Chosen, merge }
 import ./merging_records { RecordDifference, is_record_difference, record_differences }
 import ./name { is_among, is_spelling_of }
@@ -81,38 +81,56 @@ fn shared_on(date: Date, diary: Diary, theirs: Diary) -> List<Difference> {
   })
 }
 
-// Returns false if what was shown is out of date, as when another tab has just changed an entry.
-pub fn merge_as_shown(
-  edit diary: Diary,
+// A file, with what the dialog listed and what was chosen there.
+pub data MergePlan {
   theirs: Diary,
-  shown: [Difference],
-  chosen: Chosen,
-  shown_records: [RecordDifference] = [],
+  shown: List<Difference> = [],
+  chosen: Chosen = Set(),
+  shown_records: List<RecordDifference> = [],
   chosen_records: Set<Text> = Set(),
-  shown_nights: [Handover] = [],
+  shown_nights: List<Handover> = [],
   kept_nights: Set<Date> = Set(),
-) -> Bool {
+}
+
+// Returns false if what was shown is out of date, as when another tab has just changed an entry.
+pub fn merge_as_shown(edit diary: Diary, plan: MergePlan) -> Bool {
   claim result or identical(diary, old diary)
 
   // Who covered a night changes only if that night was listed, and mine wasn't kept.
   claim every date: Date {
     diary.covered_by(date) == (old diary).covered_by(date)
-      or (shown_nights.any(it => it.date == date) and not kept_nights.has(date))
+      or (plan.shown_nights.any(it => it.date == date) and not plan.kept_nights.has(date))
+  }
+
+  // Each night that was listed does change hands, between the two who were named, unless it's kept.
+  claim not result or every it in plan.shown_nights {
+    it.mine == (old diary).covered_by(it.date)
+      and (plan.kept_nights.has(it.date)
+        or (diary.covered_by(it.date) is some(name)
+          and name != it.mine
+          and is_spelling_of(name, it.theirs)))
   }
 
   // No differing version is dropped unannounced.
   claim every it: Difference {
-    if result and is_difference(it, old diary, theirs) { shown.has(it) }
+    if result and is_difference(it, old diary, plan.theirs) { plan.shown.has(it) }
   }
 
   claim every it: RecordDifference {
-    if result and is_record_difference(it, (old diary).time_off, theirs.time_off) {
-      shown_records.has(it)
+    if result and is_record_difference(it, (old diary).time_off, plan.theirs.time_off) {
+      plan.shown_records.has(it)
     }
   }
 
-  if differences(diary, theirs) != shown { return false }
-  if record_differences(diary.time_off, theirs.time_off) != shown_records { return false }
-  merge(edit diary, theirs, chosen: chosen, chosen_records: chosen_records)
+  if differences(diary, plan.theirs) != plan.shown { return false }
+  if record_differences(diary.time_off, plan.theirs.time_off) != plan.shown_records { return false }
+  if handovers(diary, plan.theirs) != plan.shown_nights { return false }
+  merge(
+    edit diary,
+    plan.theirs,
+    chosen: plan.chosen,
+    chosen_records: plan.chosen_records,
+    kept_nights: plan.kept_nights,
+  )
   true
 }

@@ -40,7 +40,8 @@ test "what still differs after a merge is just what wasn't chosen" (
     diary_of([(night, Interruption { ..b, id: "1" }), (night, Interruption { ..c, id: "2" })])
   shown = differences(mine, theirs)
   taken = shown.filter(it => if it.mine.id == "1" { takes_first } else { takes_second })
-  expect merge_as_shown(edit mine, theirs, shown, Set.of(taken.map(it => (it.date, it.mine.id))))
+  chosen = Set.of(taken.map(it => (it.date, it.mine.id)))
+  expect merge_as_shown(edit mine, MergePlan { theirs, shown, chosen })
   expect differences(mine, theirs) == shown.filter(it => not taken.has(it))
   expect mine.count_interruptions() == 2
 }

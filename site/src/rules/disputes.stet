@@ -41,7 +41,8 @@ fn adds_interruption(date: Date, diary: Diary, theirs: Diary) -> Bool {
   theirs.interruptions_on(date).any(it => logged.all(other => other.id != it.id))
 }
 
-// A night that the file adds to either counts for the person in the file, or is disputed.
+// A night that the file adds to either counts for the person in the file, or is disputed, so long
+// as no night is kept.
 pub fn no_night_changes_hands_unannounced(diary: Diary, theirs: Diary, date: Date) -> Bool {
   claim result
 
@@ -56,20 +57,20 @@ pub fn no_night_changes_hands_unannounced(diary: Diary, theirs: Diary, date: Dat
 }
 
 // Lists the people that a merge would add. Any of them may be a teammate who has been renamed.
-pub fn newcomers(diary: Diary, theirs: Diary) -> List<Name> {
+pub fn newcomers(diary: Diary, theirs: Diary, kept_nights: Set<Date>) -> List<Name> {
   claim every date, person in theirs.swaps {
-    diary.swaps.has(date) or result.has(person) or is_among(person, diary.people())
+    diary.swaps.has(date) or kept_nights.has(date) or result.has(person) or is_among(person, diary.people())
   }
 
   claim every person in result { not is_among(person, diary.people()) }
   claim every person in result {
-    any date, taker in theirs.swaps { taker == person and not diary.swaps.has(date) }
+    any date, taker in theirs.swaps { taker == person and not diary.swaps.has(date) and not kept_nights.has(date) }
   }
 
   people = diary.people()
   var found = List<Name>()
   for date, person in theirs.swaps {
-    if diary.swaps.has(date) or found.has(person) { continue }
+    if diary.swaps.has(date) or kept_nights.has(date) or found.has(person) { continue }
     if not is_among(person, people) { found.push(person) }
   }
 

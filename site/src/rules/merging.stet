@@ -3,7 +3,7 @@ import time { Date }
 import ./clock { ClockChange }
 import ./diary { Diary }
 import ./merging_records { are_records_merged, merge_records }
-import ./name { Name, is_spelling_of, read_name }
+import ./name { Name, is_among, is_spelling_of, read_name }
 import ./night { Interruption, adding_never_helps, is_no_better }
 
 // The entries for which their version was chosen, each by its night and its id.
@@ -42,21 +42,30 @@ spec fn is_night_merged(
 }
 
 // A swap has to arrive as a swap, whoever the rota has, or the next rota would undo it.
-spec fn is_cover_merged(merged: Diary, mine: Diary, theirs: Diary, date: Date) -> Bool {
-  if theirs.swaps.get(date) is some(person) and not mine.swaps.has(date) {
-    merged.swaps.get(date) is some(name) and is_spelling_of(name, person)
+spec fn is_cover_merged(
+  merged: Diary,
+  mine: Diary,
+  theirs: Diary,
+  kept: Set<Date>,
+  date: Date,
+) -> Bool {
+  if theirs.swaps.get(date) is some(person) and not mine.swaps.has(date) and not kept.has(date) {
+    merged.swaps.get(date) is some(name)
+      and is_spelling_of(name, person)
+      and (if mine.covered_by(date) is some(own) and is_spelling_of(own, person) { name == own })
   } else {
     merged.swaps.get(date) == mine.swaps.get(date)
   }
 }
 
 // It adds the interruptions, swaps and records of time off that this diary lacks. Where both have
-// one, this diary's stays, unless theirs was chosen.
+// one, this diary's stays, unless theirs was chosen. It adds no swap on a night that's kept.
 pub fn merge(
   edit diary: Diary,
   theirs: Diary,
   chosen: Chosen = Set(),
   chosen_records: Set<Text> = Set(),
+  kept_nights: Set<Date> = Set(),
 ) {
   // An entry of mine changes only where I chose theirs, and then theirs is what's left.
   claim every date: Date {
@@ -75,7 +84,7 @@ pub fn merge(
   }
 
   claim every date: Date { is_night_merged(diary, old diary, theirs, chosen, date) }
-  claim every date: Date { is_cover_merged(diary, old diary, theirs, date) }
+  claim every date: Date { is_cover_merged(diary, old diary, theirs, kept_nights, date) }
   claim every date, person in (old diary).swaps { diary.swaps.get(date) == person }
   claim are_records_merged(diary.time_off, (old diary).time_off, theirs.time_off, chosen_records)
   claim identical(diary, Diary {
@@ -86,7 +95,7 @@ pub fn merge(
   })
 
   merge_log(edit diary, theirs, chosen)
-  merge_swaps(edit diary, theirs)
+  merge_swaps(edit diary, theirs, kept_nights)
   diary.time_off = merge_records(diary.time_off, theirs.time_off, chosen_records, diary.people())
 }
 
@@ -141,8 +150,8 @@ fn merge_night(
   merged
 }
 
-fn merge_swaps(edit diary: Diary, theirs: Diary) {
-  claim every date: Date { is_cover_merged(diary, old diary, theirs, date) }
+fn merge_swaps(edit diary: Diary, theirs: Diary, kept_nights: Set<Date>) {
+  claim every date: Date { is_cover_merged(diary, old diary, theirs, kept_nights, date) }
   claim every date, person in (old diary).swaps { diary.swaps.get(date) == person }
   claim identical(diary, Diary { ..old diary, swaps: diary.swaps })
 
@@ -150,14 +159,20 @@ fn merge_swaps(edit diary: Diary, theirs: Diary) {
     invariant identical(diary, Diary { ..old diary, swaps: diary.swaps })
     invariant every night: Date {
       if theirs.swaps.has(night) and not _rest.has(night) {
-        is_cover_merged(diary, old diary, theirs, night)
+        is_cover_merged(diary, old diary, theirs, kept_nights, night)
       } else {
         diary.swaps.get(night) == (old diary).swaps.get(night)
       }
     }
 
-    if diary.swaps.has(date) { continue }
-    diary.swaps[date] = read_name(person, diary.people()) else person
+    if diary.swaps.has(date) or kept_nights.has(date) { continue }
+
+    // Even a diary that has two spellings of a name must leave the night with the one that has it.
+    diary.swaps[date] = if diary.covered_by(date) is some(own) and is_among(person, [own]) {
+      own
+    } else {
+      read_name(person, diary.people()) else person
+    }
   }
 }
 

@@ -1,4 +1,4 @@
-import ./differences { merge_as_shown }
+import ./differences { MergePlan, merge_as_shown }
 import ./fixtures { date, off, two_earnings }
 
 test "records arrive in this diary's spelling, even if they're outside the limits of a date" {
@@ -15,6 +15,6 @@ test "nothing is merged if a record's other version wasn't shown" {
   record = off("2027-02-25", 90)
   var mine = two_earnings([record])
   theirs = two_earnings([TimeOff { ..record, note: "Dentist" }, off("2027-02-26", 30)])
-  expect not merge_as_shown(edit mine, theirs, [], Set())
+  expect not merge_as_shown(edit mine, MergePlan { theirs })
   expect mine.time_off == [record]
 }

@@ -3,20 +3,22 @@ import browser
 import icons { Icon }
 import json
 import locale
+import time { Date }
 import uploads
 import widgets/dialog
 import widgets/toasts
 import ../local_time
 import ../rules/diary { Diary }
 import ../rules/diary_file { read_diary_file }
-import ../rules/differences { differences }
+import ../rules/differences { MergePlan, differences }
 import ../rules/disputes { disputes, newcomers }
+import ../rules/handovers { handovers }
 import ../rules/merging { Chosen }
 import ../rules/merging_records { newcomers_by_record, record_differences }
 import ../rules/name { Name }
 import ../store
 import ../words { record_count }
-import ./versions { Differences, RecordDifferences, find_mistake }
+import ./versions { Differences, Handovers, RecordDifferences, find_mistake }
 
 const most_disputes_listed = 5
 
@@ -85,8 +87,10 @@ view OpenedDialog(theirs: Diary, on.close) {
   live can_merge = not store.diary.is_sample and not theirs.is_sample
   live differing = differences(store.diary, theirs)
   live differing_records = record_differences(store.diary.time_off, theirs.time_off)
+  live nights = handovers(store.diary, theirs)
   var chosen: Chosen = Set()
   var chosen_records = Set<Text>()
+  var kept = Set<Date>()
 
   // An entry whose other version is refused stays mine, even if it's among those chosen.
   live entries = Set.of(
@@ -96,20 +100,44 @@ view OpenedDialog(theirs: Diary, on.close) {
   )
   live records =
     Set.of(@differing_records.map(it => it.mine.id).filter(id => @chosen_records.has(id)))
+  live kept_nights = Set.of(@nights.map(it => it.date).filter(date => @kept.has(date)))
   live versions = @entries.size + @records.size
-  live choices = @differing.size + @differing_records.size
+  live handed_over = @nights.size - @kept_nights.size
+  live choices = @nights.size + @differing.size + @differing_records.size
+
+  fn keep_all() {
+    (@chosen, @chosen_records) = (Set(), Set())
+    @kept = Set.of(@nights.map(it => it.date))
+  }
 
   fn take_all() {
     @chosen = Set.of(@differing.map(it => (it.date, it.mine.id)))
     @chosen_records = Set.of(@differing_records.map(it => it.mine.id))
+    @kept = Set()
   }
 
   fn merge() {
     took = if @versions == 0 { "" } else { ", and took their version of {@versions}" }
+    moved = if @handed_over == 0 {
+      ""
+    } else {
+      " {@handed_over.with_noun("night", "nights")} changed hands."
+    }
+
+    plan = MergePlan {
+      theirs,
+      shown: @differing,
+      chosen: @entries,
+      shown_records: @differing_records,
+      chosen_records: @records,
+      shown_nights: @nights,
+      kept_nights: @kept_nights,
+    }
+
     (before, records_before) = (store.diary.count_interruptions(), store.diary.time_off.size)
-    if not store.merge(theirs, @differing, @entries, @differing_records, @records) {
+    if not store.merge(plan) {
       toasts.show(
-        "Another tab has just changed an entry or a record, so nothing was merged. Check the list again.",
+        "Another tab has just changed a night, an entry or a record, so nothing was merged. Check the list again.",
         kind: :warning,
       )
       return
@@ -122,7 +150,7 @@ view OpenedDialog(theirs: Diary, on.close) {
       " and {record_count(store.diary.time_off.size - records_before)}"
     }
 
-    store.announce("Added {added.with_noun("interruption", "interruptions")}{also}{took}.")
+    store.announce("Added {added.with_noun("interruption", "interruptions")}{also}{took}.{moved}")
     on.close()
   }
 
@@ -141,18 +169,19 @@ view OpenedDialog(theirs: Diary, on.close) {
         "Replacing discards all that's here."
       </p>
       if @can_merge {
-        <MergeWarnings theirs={theirs} chosen_records={@chosen_records}/>
+        <MergeWarnings theirs={theirs} chosen_records={@chosen_records} kept_nights={@kept_nights}/>
+        <Handovers listed={@nights} kept={edit @kept}/>
         <Differences listed={@differing} chosen={edit @chosen}/>
         <RecordDifferences listed={@differing_records} chosen={edit @chosen_records}/>
       }
     </div>
     if @can_merge and @choices > 0 {
       <div class="row all-at-once">
-        <button class="small" on.click={(@chosen, @chosen_records) = (Set(), Set())}>
-          "Keep all of mine"
-        </button>
+        <button class="small" on.click={keep_all()}>"Keep all of mine"</button>
         <button class="small" on.click={take_all()}>"Take all of theirs"</button>
-        <small class="muted" role="status">"Taking theirs for {@versions} of {@choices}"</small>
+        <small class="muted" role="status">
+          "Taking theirs for {@handed_over + @versions} of {@choices}"
+        </small>
       </div>
     }
     <footer class="row">
@@ -173,9 +202,9 @@ view OpenedDialog(theirs: Diary, on.close) {
   </dialog.AlertDialog>
 }
 
-view MergeWarnings(theirs: Diary, chosen_records: Set<Text>) {
+view MergeWarnings(theirs: Diary, chosen_records: Set<Text>, kept_nights: Set<Date>) {
   live disputed = disputes(store.diary, theirs)
-  live added = newcomers(store.diary, theirs)
+  live added = newcomers(store.diary, theirs, kept_nights)
 
   if not @disputed.is_empty() {
     <div class="alert warning">

@@ -36,7 +36,7 @@ test "a teammate's file adds their interruptions and swaps, and only once" {
   var theirs = last_night([shared, woken("06:00", 10, "disk FULL")])
   theirs.hand_over([date("2027-02-28")], "ben")
   tab = open_with(last_night([shared, woken("00:30", 15, "Mine")]), "/team")
-  for notice in ["Added 1 interruption.", "Added 0 interruptions."] {
+  for notice in ["Added 1 interruption. 1 night changed hands.", "Added 0 interruptions."] {
     open_file(tab, json.encode(theirs))
     expect warnings(tab).is_empty()
     tab.click("Merge into mine")
@@ -83,6 +83,8 @@ test "a merge first says when a swap would bring back a name that was changed" {
   expect warnings(tab) == [
     "Merging adds swaps for someone new: Ben. If your diary has them under another name, first rename them to match, or they'll count as two people.",
   ]
+  tab.click("Keep all of mine")
+  expect warnings(tab).is_empty()
 }
 
 const keep_mine = ".differences label:first-of-type input"
@@ -194,6 +196,16 @@ fn balances(tab: BrowserTab) -> List<Text> {
   shown
 }
 
+fn covers(tab: BrowserTab, nights: [Str]) -> List<Text> {
+  shown = nights.map(night => {
+    tab.visit("/?night={night}")
+    tab.texts(css(".cover b")).first() else "nobody"
+  })
+
+  tab.visit("/team")
+  shown
+}
+
 test "a merge lists each night that it would give to someone else, and says how many it did" {
   tab = open_with(last_night([woken("02:00", 100)]), "/team")
   open_file(tab, older_file())
@@ -204,6 +216,58 @@ test "a merge lists each night that it would give to someone else, and says how 
   tab.click("Merge into mine")
   expect tab.is_visible("Added 0 interruptions. 2 nights changed hands.")
   expect balances(tab) == ["0m", "2h", "0m"]
+}
+
+test "a night that I keep stays mine, and the same file asks about it again" {
+  tab = open_with(last_night([woken("02:00", 100)]), "/team")
+  open_file(tab, older_file())
+  tab.click("Keep mine: Cy")
+  expect tab.is_visible("Taking theirs for 1 of 2")
+  tab.click("Merge into mine")
+  expect tab.is_visible("Added 0 interruptions. 1 night changed hands.")
+  expect covers(tab, ["2027-03-03"]) == ["Ana"] and balances(tab) == ["0m", "0m", "2h"]
+
+  open_file(tab, older_file())
+  expect versions(tab) == ["The night of Feb 28, 2027", "Keep mine: Cy", "Take theirs: Ben"]
+  tab.click("Keep all of mine")
+  tab.click("Merge into mine")
+  expect tab.is_visible("Added 0 interruptions.") and covers(tab, ["2027-02-28"]) == ["Cy"]
+
+  open_file(tab, older_file())
+  tab.click("Keep all of mine")
+  tab.click("Take all of theirs")
+  tab.click("Merge into mine")
+  expect covers(tab, ["2027-02-28"]) == ["Ben"]
+}
+
+test "a night that I keep still gets the file's entries, and one that I swapped is only warned of" {
+  var mine = team(), theirs = last_night([woken("02:00", 100)])
+  nights = ["2027-02-10", "2027-02-27", "2027-02-28"]
+  mine.hand_over([date("2027-02-27")], "Ana")
+  theirs.hand_over(nights.map(night => date(night)), "Ben")
+  tab = open_with(mine, "/team")
+  open_file(tab, json.encode(theirs))
+  expect versions(tab) == [
+    "The night of Feb 10, 2027", "Keep mine: nobody", "Take theirs: Ben",
+    "The night of Feb 28, 2027", "Keep mine: Cy", "Take theirs: Ben",
+  ]
+  tab.click("Keep all of mine")
+  expect warnings(tab)[1..] == ["Feb 27, 2027: Ben in the file, Ana in yours"]
+  tab.click("Merge into mine")
+  expect tab.is_visible("Added 1 interruption.")
+  expect covers(tab, nights) == ["nobody", "Ana", "Cy"] and balances(tab) == ["0m", "0m", "2h"]
+}
+
+test "a swap that another tab has only just called off is listed before the merge too" {
+  var swapped = team()
+  swapped.hand_over([date("2027-02-28")], "Ben")
+  tab = open_with(swapped, "/team")
+  open_file(tab, json.encode(swapped))
+  tab.store(:unsent, "diary", json.encode(team()), is_heard: false)
+  tab.click("Merge into mine")
+  expect tab.has_text(css(".toast"), "so nothing was merged")
+  expect versions(tab) == ["The night of Feb 28, 2027", "Keep mine: Cy", "Take theirs: Ben"]
+  expect covers(tab, ["2027-02-28"]) == ["Cy"]
 }
 
 fn anas_totals(tab: BrowserTab) -> Text {

@@ -1,7 +1,9 @@
-// The entries and records that two diaries have in different versions, with a choice for each.
+// The nights, entries and records on which two diaries differ, with a choice for each.
 import locale
+import time { Date }
 import ../rules/differences { Difference }
 import ../rules/entry { Entry, Mistake }
+import ../rules/handovers { Handover }
 import ../rules/merging { Chosen }
 import ../rules/merging_records { RecordDifference }
 import ../rules/night { Interruption }
@@ -14,6 +16,27 @@ pub fn find_mistake(it: Difference) -> Mistake? {
   (clocks, next) = (store.night_on(it.date).clocks, store.sleep_after(it.date))
   _ = Entry.of(it.theirs).read(it.theirs.id, clocks, next, []) catch found { return found }
   none
+}
+
+pub view Handovers(listed: List<Handover>, edit kept: Set<Date>) {
+  if not listed.is_empty() {
+    <div class="differences stack">
+      <p>
+        "The file's swaps would give {listed.size.with_noun("night", "nights")} to someone else. "
+        "Keep yours if a swap was called off."
+      </p>
+      for it in listed {
+        <Choice
+          group="night-{it.date}"
+          title="The night of {locale.date(it.date)}"
+          mine={it.mine else "nobody"}
+          theirs={it.theirs}
+          is_taken={not @kept.has(it.date)}
+          on.choose={if value { _ = @kept.swap_remove(it.date) } else { @kept.add(it.date) }}
+        />
+      }
+    </div>
+  }
 }
 
 pub view Differences(listed: List<Difference>, edit chosen: Chosen) {
