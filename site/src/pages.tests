@@ -33,6 +33,8 @@ pub fn open_with(diary: Diary, address: Str = "/") -> BrowserTab {
   tab
 }
 
+pub fn stored(tab: BrowserTab) -> Diary { json.decode<Diary>(tab.stored(:unsent, "diary") else "") }
+
 pub fn log(tab: BrowserTab, at: Str, minutes: Str, cause: Str) {
   tab.type("Woken at", at)
   tab.type("Minutes it took", minutes)

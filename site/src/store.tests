@@ -1,6 +1,6 @@
 import json
 import test_tabs { BrowserTab, css, role }
-import ./pages { begin_record, last_night, log, open_with, team }
+import ./pages { begin_record, last_night, log, open_with, stored, team }
 import ./rules/diary { earliest_date }
 import ./rules/fixtures { date, woken }
 import ./rules/policy { standard }
@@ -110,8 +110,6 @@ test "the notice shows for each change that isn't saved, and they all go with th
 fn go_to_screen_for(change: Change, tab: BrowserTab) {
   tab.click(css("nav a[href='{address_for(change)}']"))
 }
-
-fn stored(tab: BrowserTab) -> Diary { json.decode<Diary>(tab.stored(:unsent, "diary") else "") }
 
 test "any change is either saved or has the notice in the window, whatever came before it" {
   set_time_limit(240s)

@@ -1,6 +1,6 @@
 import json
-import test_tabs { BrowserTab, css, role }
-import ../pages { open_with, table_rows, team, weekday_team }
+import test_tabs { BrowserTab, css, role, wait }
+import ../pages { log, open_with, stored, table_rows, team, weekday_team }
 import ../rules/fixtures { date, two_earnings, woken }
 
 with test_tabs
@@ -63,6 +63,64 @@ test "a policy that would discard later ones says so first" {
   expect tab.count(css(".alert")) == 0
   tab.click("Apply it to every night, even those that have passed")
   expect tab.texts(css(".alert")) == ["This discards the terms from Feb 20, 2027 and May 1, 2027."]
+}
+
+const first_night_field = "First night under this policy"
+
+fn open_april_terms() -> BrowserTab {
+  var diary = weekday_team([], policy: standard)
+  diary.set_policy(date("2027-04-01"), Policy { ..standard, time_off_percent: 50 })
+  tab = open_with(diary, "/policy")
+  tab.resize(1280, 720)
+  tab
+}
+
+// The first date, the bedtime and the share of each policy that's saved.
+fn saved_terms(tab: BrowserTab) -> List<Text> {
+  stored(tab).policies.changes.map(it => {
+    "{it.from} {it.value.hours.bedtime} {it.value.time_off_percent}%"
+  })
+}
+
+fn earned_tonight(tab: BrowserTab) -> Text {
+  wait(24h)
+  tab.visit("/?night=2027-03-01")
+  log(tab, "02:00", "100", "Disk full")
+  figures(tab)[3]
+}
+
+test "terms that begin after today keep their date when they're changed" {
+  tab = open_april_terms()
+  expect tab.value(first_night_field) == "2027-04-01"
+  tab.type("Bedtime", "22:30")
+  tab.press("enter")
+  expect tab.count(css("dialog[open]")) == 0
+  expect saved_terms(tab) == ["2000-01-01 23:00 100%", "2027-04-01 22:30 50%"]
+  expect earned_tonight(tab) == "2h"
+}
+
+test "a policy that would discard later terms asks first, by Enter or by the button" {
+  tab = open_april_terms()
+  tab.type(first_night_field, "2027-03-01")
+  tab.type("Bedtime", "22:30")
+  is_by_enter = each(true, false)
+  for answer in ["Cancel", "Discard and save"] {
+    expect saved_terms(tab) == ["2000-01-01 23:00 100%", "2027-04-01 23:00 50%"]
+    expect (tab.value("Bedtime"), tab.value(first_night_field)) == ("22:30", "2027-03-01")
+    if is_by_enter {
+      tab.press_in("Bedtime", "enter")
+    } else {
+      tab.click("Save from this night on")
+    }
+
+    expect tab.has_text(css("dialog[open]"), "Discard the terms from Apr 1, 2027?")
+    box = tab.bounding_box(css("dialog[open]"))
+    expect 0.0 <= box.y and box.y + box.height <= 720.0
+    tab.click(answer)
+  }
+
+  expect saved_terms(tab) == ["2000-01-01 23:00 100%", "2027-03-01 22:30 50%"]
+  expect earned_tonight(tab) == "1h"
 }
 
 test "a policy that makes no sense isn't saved, and the field says why" {
