@@ -16,6 +16,9 @@ import ./time_off/statement
 // Only a downloaded file can bring an erased diary back.
 claim before store.erase() { dialog.confirm returned true }
 
+// Later terms are said to be agreed to only after a yes.
+claim before store.set_policy(_, _, agreed) { agreed.is_empty() or dialog.confirm returned true }
+
 // Nothing is announced as done unless it was saved, or was copied.
 claim before toasts.show(_, kind, _) {
   kind != :success or store.is_saved() returned true or Clipboard.write returned true

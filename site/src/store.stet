@@ -78,7 +78,9 @@ pub fn replace_sample(own: Diary) {
   @saved.change(it => if it.is_sample { it = copy own })
 }
 
-pub fn set_policy(from: Date, policy: Policy) { @saved.change(it => it.set_policy(from, policy)) }
+pub fn set_policy(from: Date, policy: Policy, agreed: List<Date>) -> Bool {
+  @saved.change(it => it.set_policy_as_agreed(from, policy, agreed))
+}
 
 pub fn set_rota(from: Date, rota: Rota) { @saved.change(it => it.set_rota(from, rota)) }
 

@@ -59,7 +59,8 @@ view PolicyForm(saved: Policy, is_first: Bool) {
       return
     }
 
-    store.set_policy(@first_night else return, policy)
+    first = @first_night else return
+    _ = store.set_policy(first, policy, store.diary.policies.discarded_by(first))
     store.announce("The policy is saved.")
   }
 

@@ -215,6 +215,18 @@ pub fn Diary.set_policy(edit self, from: Date, policy: Policy) {
   @policies.set_from(from, policy)
 }
 
+// `agreed` has the first dates of the terms that may be discarded. Returns false if others would
+// be, as when another tab has just saved some.
+pub fn Diary.set_policy_as_agreed(edit self, from: Date, policy: Policy, agreed: [Date]) -> Bool {
+  // Terms from any other date stay, unless they were agreed to.
+  claim every terms in (old self).policies.changes {
+    terms.from == from or agreed.has(terms.from) or @policies.changes.has(terms)
+  }
+
+  @set_policy(from, policy)
+  true
+}
+
 // A new policy reaches every night from its date on, and leaves each earlier one just as it was.
 pub fn new_policy_spares_earlier_nights(
   diary: Diary,

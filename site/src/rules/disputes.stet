@@ -59,12 +59,17 @@ pub fn no_night_changes_hands_unannounced(diary: Diary, theirs: Diary, date: Dat
 // Lists the people that a merge would add. Any of them may be a teammate who has been renamed.
 pub fn newcomers(diary: Diary, theirs: Diary, kept_nights: Set<Date>) -> List<Name> {
   claim every date, person in theirs.swaps {
-    diary.swaps.has(date) or kept_nights.has(date) or result.has(person) or is_among(person, diary.people())
+    diary.swaps.has(date)
+      or kept_nights.has(date)
+      or result.has(person)
+      or is_among(person, diary.people())
   }
 
   claim every person in result { not is_among(person, diary.people()) }
   claim every person in result {
-    any date, taker in theirs.swaps { taker == person and not diary.swaps.has(date) and not kept_nights.has(date) }
+    any date, taker in theirs.swaps {
+      taker == person and not diary.swaps.has(date) and not kept_nights.has(date)
+    }
   }
 
   people = diary.people()
