@@ -30,6 +30,8 @@ pub fn date_range(dates: [Date]) -> Text {
   if first == last { short_date(first) } else { "{short_date(first)} to {short_date(last)}" }
 }
 
+pub fn date_list(dates: [Date]) -> Text { dates.map(date => locale.date(date)).join(" and ") }
+
 pub fn record_count(count: Int) -> Text { "{count.with_noun("record", "records")} of time off" }
 
 pub fn percent(part: Int, whole: Int) -> Text { "{(part * 100 + whole / 2) / max(whole, 1)}%" }

@@ -1,6 +1,8 @@
 // The screen where a team sets its own terms, and sees at once what they'd mean.
 import locale
 import time { Date }
+import widgets/dialog
+import widgets/toasts
 import ../discards { Discards }
 import ../layout { Layout }
 import ../local_time
@@ -10,11 +12,13 @@ import ../rules/diary { earliest_date }
 import ../rules/policy { Policy, Weekday, standard }
 import ../rules/sample { example_night }
 import ../store
+import ../words { date_list }
 import ./typed { Field, Problem, Typed }
 
 view PolicyScreen() at "/policy" in Layout {
   live changes = store.diary.policies.changes
   live latest = @changes.last()?.value else standard
+  live begins = @changes.last()?.from else earliest_date
   live days = @latest.working_days.map(day => day.label)
 
   <title>"Policy · Broken Nights Log"</title>
@@ -35,17 +39,18 @@ view PolicyScreen() at "/policy" in Layout {
     </hgroup>
   </header>
   <PolicyForm
-    key="{@changes.size} {Typed.of(@latest).texts.join(" ")} {@days.join(" ")}"
+    key="{@changes.size} {@begins} {Typed.of(@latest).texts.join(" ")} {@days.join(" ")}"
     saved={@latest}
+    begins={@begins}
     is_first={@changes.is_empty()}
   />
 }
 
 // A team's first terms are usually meant for every night, and later ones for the nights to come.
-view PolicyForm(saved: Policy, is_first: Bool) {
+view PolicyForm(saved: Policy, begins: Date, is_first: Bool) {
   var typed = Typed.of(saved)
   var is_for_all = is_first
-  var from: Date? = local_time.today
+  var from: Date? = max(begins, local_time.today)
   var problem: Problem? = none
   live readable: Policy? = @typed.read() catch _ { none }
   live first_night: Date? = if @is_for_all { earliest_date } else { @from }
@@ -60,13 +65,12 @@ view PolicyForm(saved: Policy, is_first: Bool) {
     }
 
     first = @first_night else return
-    _ = store.set_policy(first, policy, store.diary.policies.discarded_by(first))
-    store.announce("The policy is saved.")
+    await ask_and_save(first, policy)
   }
 
   <form
     autocomplete="off"
-    on.submit={save()}
+    on.submit={await save()}
     on.input={@problem = none}
     on.change={if @readable is some(policy) { @typed = Typed.of(policy) }}
   >
@@ -119,6 +123,26 @@ view PolicyForm(saved: Policy, is_first: Bool) {
     <Preview policy={policy}/>
   } else {
     <p class="sky dark waiting">"The example comes back once the terms make sense."</p>
+  }
+}
+
+fn ask_and_save(from: Date, policy: Policy) {
+  (later, was_sample) = (store.diary.policies.discarded_by(from), store.diary.is_sample)
+  is_agreed = later.is_empty()
+    or await dialog.confirm(
+      "Discard the terms from {date_list(later)}?",
+      detail: "The terms that you're saving would take their place.",
+      accept: "Discard and save",
+      is_destructive: true,
+    )
+
+  if not is_agreed { return }
+
+  // The question can outlast the sample.
+  if store.diary.is_sample == was_sample and store.set_policy(from, policy, later) {
+    store.announce("The policy is saved.")
+  } else {
+    toasts.show("Another tab has just changed the terms, so these weren't saved.", kind: :error)
   }
 }
 

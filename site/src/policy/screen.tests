@@ -1,9 +1,12 @@
 import json
 import test_tabs { BrowserTab, css, role, wait }
 import ../pages { log, open_with, stored, table_rows, team, weekday_team }
+import ../rules/diary { Diary }
 import ../rules/fixtures { date, two_earnings, woken }
 
 with test_tabs
+
+const first_night_field = "First night under this policy"
 
 fn open_policy() -> BrowserTab {
   open_with(
@@ -48,7 +51,7 @@ test "the first policy is for every night, and a later one leaves earlier nights
   tab.type("Share of lost rest", "200")
   tab.click("Save for every night")
   tab.type("Share of lost rest", "50")
-  tab.type("First night under this policy", "2027-02-21")
+  tab.type(first_night_field, "2027-02-21")
   tab.click("Save from this night on")
   expect figures_on(tab, "2027-02-20")[3] == "2h"
   expect figures_on(tab, "2027-02-21")[3] == "30m"
@@ -58,14 +61,14 @@ test "a policy that would discard later ones says so first" {
   var diary = team()
   for from in ["2027-02-20", "2027-05-01"] { diary.set_policy(date(from), standard) }
   tab = open_with(diary, "/policy")
-  expect tab.texts(css(".alert")) == ["This discards the terms from May 1, 2027."]
-  tab.type("First night under this policy", "2027-05-01")
   expect tab.count(css(".alert")) == 0
+  tab.type(first_night_field, "2027-03-01")
+  expect tab.texts(css(".alert")) == ["This discards the terms from May 1, 2027."]
   tab.click("Apply it to every night, even those that have passed")
   expect tab.texts(css(".alert")) == ["This discards the terms from Feb 20, 2027 and May 1, 2027."]
+  tab.click("Save for every night")
+  expect tab.is_visible("Discard the terms from Feb 20, 2027 and May 1, 2027?")
 }
-
-const first_night_field = "First night under this policy"
 
 fn open_april_terms() -> BrowserTab {
   var diary = weekday_team([], policy: standard)
@@ -123,6 +126,28 @@ test "a policy that would discard later terms asks first, by Enter or by the but
   expect earned_tonight(tab) == "1h"
 }
 
+test "a yes doesn't discard terms that another tab has saved since the question" {
+  tab = open_april_terms()
+  tab.type(first_night_field, "2027-03-01")
+  tab.click("Save from this night on")
+  var other = stored(tab)
+  other.set_policy(date("2027-05-01"), standard)
+  tab.store(:unsent, "diary", json.encode(other), is_heard: each(false, true))
+  tab.click("Discard and save")
+  expect stored(tab) == other
+  expect tab.is_visible("Another tab has just changed the terms, so these weren't saved.")
+}
+
+test "a yes about the sample's terms doesn't reach a diary that has taken its place" {
+  real = stored(open_april_terms())
+  tab = open_with(Diary { ..real, is_sample: true }, "/policy")
+  tab.type(first_night_field, "2027-03-01")
+  tab.click("Save from this night on")
+  tab.store(:unsent, "diary", json.encode(real))
+  tab.click("Discard and save")
+  expect stored(tab) == real
+}
+
 test "a policy that makes no sense isn't saved, and the field says why" {
   tab = open_policy()
   mistakes = [
@@ -160,7 +185,7 @@ test "the working week is saved from its date, and the example still ends on a w
   tab.type("Lapses after", "730")
   expect figures(tab) == ["Start work at 11:00", "3h 10m", "1h 50m", "2h"]
   tab.click("Apply it to every night, even those that have passed")
-  tab.type("First night under this policy", "2027-02-20")
+  tab.type(first_night_field, "2027-02-20")
   tab.click("Save from this night on")
 
   tab.reload()
@@ -213,7 +238,7 @@ test "the most saved up is from 1h to 400h or has no limit, and is kept after a 
 test "a limit on what's saved up applies from its own night" {
   tab = open_with(two_earnings([]), "/policy")
   tab.type("Most saved up", "1h")
-  tab.type("First night under this policy", "2027-02-23")
+  tab.type(first_night_field, "2027-02-23")
   tab.click("Save from this night on")
   tab.visit("/time-off")
   expect table_rows(tab)[0] == "Ana | 3h | 0m | 1h | 2h | 0m | Nothing"

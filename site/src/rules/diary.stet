@@ -223,6 +223,13 @@ pub fn Diary.set_policy_as_agreed(edit self, from: Date, policy: Policy, agreed:
     terms.from == from or agreed.has(terms.from) or @policies.changes.has(terms)
   }
 
+  claim result == every terms in (old self).policies.changes {
+    terms.from <= from or agreed.has(terms.from)
+  }
+
+  claim result or identical(self, old self)
+
+  if not @policies.discarded_by(from).all(date => agreed.has(date)) { return false }
   @set_policy(from, policy)
   true
 }
