@@ -126,6 +126,15 @@ test "a policy that would discard later terms asks first, by Enter or by the but
   expect earned_tonight(tab) == "1h"
 }
 
+test "the date is as wide on any phone as it is on a desktop" {
+  tab = open_april_terms()
+  needed = tab.bounding_box(first_night_field).width
+  for width in 320..=720 by 20 {
+    tab.resize(width, 700)
+    expect tab.bounding_box(first_night_field).width >= needed
+  }
+}
+
 test "a yes doesn't discard terms that another tab has saved since the question" {
   tab = open_april_terms()
   tab.type(first_night_field, "2027-03-01")
