@@ -23,4 +23,4 @@ form { max-width: none; }
 
 .scope { align-items: center; padding-top: 0; border-top: 0; }
 .scope label { flex: 1 1 20rem; }
-.scope input[type=date] { width: auto; }
+.scope input[type=date] { flex: none; width: auto; }
