@@ -1,5 +1,7 @@
+import clock { FakeClock }
+import json
 import test_tabs { BrowserTab, css, open_blank_tab, wait }
-import ../pages { last_night, log, open_with, team }
+import ../pages { last_night, log, open_with, stored, team }
 import ../rules/diary { Diary }
 import ../rules/fixtures { date, woken }
 import ../rules/rota { Rota }
@@ -104,6 +106,42 @@ test "last night goes by the device's own date" {
   tab.set_time_zone("Pacific/Honolulu")
   tab.visit("/")
   expect tab.texts(css("hgroup > *")) == ["Tonight", "Sun, Feb 28 to Mon, Mar 1"]
+}
+
+// The device and the diary are both in the zone. Ana has March 13, and Ben has March 14.
+fn open_in(zone: Str) -> BrowserTab {
+  var diary = Diary { ..team(), zone }
+  diary.hand_over([date("2027-03-14")], "Ben")
+  tab = open_blank_tab()
+  tab.set_time_zone(zone)
+  tab.visit("/")
+  tab.store(:unsent, "diary", json.encode(diary))
+  tab
+}
+
+fn clock_at(moment: Str) -> FakeClock {
+  FakeClock { ms: (time.parse(moment) else panic("that isn't a moment")).ms() }
+}
+
+test "tonight opens at 20:00 on the day that the clocks go forward"
+    with Clock = clock_at("2027-03-14T19:59:00-04:00") {
+  tab = open_in("America/New_York")
+  expect tab.texts(css("h1, .cover b")) == ["Last night", "Ana"]
+  wait(61s)
+  expect tab.texts(css("h1, .cover b")) == ["Tonight", "Ben"]
+  wait(40m)
+  log(tab, "20:10", "25", "Disk full")
+  expect stored(tab).log.keys() == [date("2027-03-14")]
+}
+
+test "tonight opens at 20:00 on the day that the clocks go back"
+    with Clock = clock_at("2027-04-04T19:05:00+10:00") {
+  tab = open_in("Australia/Sydney")
+  expect tab.texts(css("h1")) == ["Last night"]
+  wait(54m + 1s)
+  expect tab.texts(css("h1")) == ["Last night"]
+  wait(1m)
+  expect tab.texts(css("h1")) == ["Tonight"]
 }
 
 test "rest is counted in real hours on the nights when the clocks change" {
