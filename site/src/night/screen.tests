@@ -144,6 +144,28 @@ test "tonight opens at 20:00 on the day that the clocks go back"
   expect tab.texts(css("h1")) == ["Tonight"]
 }
 
+// The clocks move either way, by half an hour to two hours, and at midnight or in the small hours.
+// Each offset is the one on that day's evening.
+test "the night that opens goes by the device's clock, however that has just changed" {
+  set_time_limit(120s)
+  (zone, day, offset) = each(
+    ("America/New_York", "2027-11-07", "-05:00"),
+    ("Europe/London", "2027-03-28", "+01:00"),
+    ("Australia/Lord_Howe", "2027-04-04", "+10:30"),
+    ("Australia/Lord_Howe", "2027-10-03", "+11:00"),
+    ("America/Santiago", "2027-04-03", "-03:00"),
+    ("America/Santiago", "2027-09-05", "-03:00"),
+    ("Antarctica/Troll", "2027-03-28", "+02:00"),
+    ("Asia/Kathmandu", "2027-12-31", "+05:45"),
+  )
+
+  for (shown, heading) in [("19:59:50", "Last night"), ("20:00:00", "Tonight")] {
+    with Clock = clock_at("{day}T{shown}{offset}") {
+      expect open_in(zone).texts(css("h1")) == [heading]
+    }
+  }
+}
+
 test "rest is counted in real hours on the nights when the clocks change" {
   london = Diary("Europe/London", date("2026-01-01"), Rota { order: ["Ana"], nights_each: 7 })
   tab = open_with(london, "/?night=2026-10-24")
