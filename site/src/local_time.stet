@@ -13,7 +13,7 @@ pub live today = wall_date(@now)
 pub live last_night = shifted(@today, -1)
 
 // The latest night that has begun, and so can have interruptions.
-pub live current_night = wall_date(@now - 1h * evening_hour)
+pub live current_night = if wall_hour(@now) >= evening_hour { @today } else { @last_night }
 
 // A page that's left open overnight has to be right in the morning.
 task keep_time {
@@ -50,6 +50,10 @@ fn read_clock() {
 }
 
 fn wall_date(moment: Moment) -> Date { locale.local_date(moment) else time.date(moment) }
+
+fn wall_hour(moment: Moment) -> Int {
+  time.time_of_day(moment + (locale.utc_offset(moment) else 0s)).hour
+}
 
 pub fn device_zone() -> Text { locale.zone_name() else "UTC" }
 

@@ -159,10 +159,9 @@ test "the night that opens goes by the device's clock, however that has just cha
     ("Asia/Kathmandu", "2027-12-31", "+05:45"),
   )
 
-  for (shown, heading) in [("19:59:50", "Last night"), ("20:00:00", "Tonight")] {
-    with Clock = clock_at("{day}T{shown}{offset}") {
-      expect open_in(zone).texts(css("h1")) == [heading]
-    }
+  (shown, heading) = each(("19:59:50", "Last night"), ("20:00:00", "Tonight"))
+  with Clock = clock_at("{day}T{shown}{offset}") {
+    expect open_in(zone).texts(css("h1")) == [heading]
   }
 }
 
