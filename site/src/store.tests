@@ -1,6 +1,6 @@
 import json
-import test_tabs { BrowserTab, css, role }
-import ./pages { begin_record, last_night, log, open_with, stored, team }
+import test_tabs { BrowserTab, css, open_tab, role }
+import ./pages { begin_record, last_night, log, open_with, stored, table_rows, team }
 import ./rules/diary { earliest_date }
 import ./rules/fixtures { date, woken }
 import ./rules/policy { standard }
@@ -105,6 +105,32 @@ test "the notice shows for each change that isn't saved, and they all go with th
   expect times_shown(tab) == ["02:00", "05:00", "06:00"]
   tab.click("Policy")
   expect tab.is_visible("Your team's terms, for every night.")
+}
+
+// Goes by links, since a visit would lose what isn't saved.
+fn expect_three_entries(tab: BrowserTab) {
+  tab.click("Night")
+  expect times_shown(tab) == ["02:00", "05:00"] and tab.texts(css(".figures dd"))[2] == "2h 30m"
+  tab.click("Previous night")
+  expect times_shown(tab) == ["03:00"] and tab.texts(css(".figures dd"))[2] == "30m"
+  tab.click("Time off")
+  expect table_rows(tab)[2] == "Cy | 3h | 0m | 0m | 3h | 0m | Nothing"
+  expect not has_notice(tab) and tab.count(css(".toast")) == 0
+}
+
+test "a tab that couldn't save takes in another tab's entry, and then saves its own" {
+  first = open_with(team())
+  second = open_tab("/?night=2027-02-27")
+  first.set_storage_full(true)
+  log(first, "02:00", "100", "Disk full")
+  first.set_storage_full(false)
+  log(second, "03:00", "10", "Disk full")
+  log(first, "05:00", "10", "Disk full")
+  for tab in [first, second] {
+    expect_three_entries(tab)
+    tab.reload()
+    expect_three_entries(tab)
+  }
 }
 
 fn go_to_screen_for(change: Change, tab: BrowserTab) {
