@@ -157,6 +157,64 @@ test "any change is either saved or has the notice in the window, whatever came 
   }
 }
 
+// The ids of new entries and records are random.
+fn without_ids(kept: Diary) -> Diary {
+  var plain = copy kept
+  for _, edit logged in plain.log { logged = logged.map(it => Interruption { ..it, id: "" }) }
+  Diary { ..plain, time_off: plain.time_off.map(it => TimeOff { ..it, id: "" }) }
+}
+
+fn saved_after(change: Change, is_full: Bool, is_heard: Bool) -> Diary {
+  tab = open_with(last_night([woken("05:00", 45)]), address_for(change))
+  tab.set_storage_full(is_full)
+  make(change, tab)
+  tab.set_storage_full(false)
+
+  var other = stored(tab)
+  other.add(date("2027-02-20"), woken("03:00", 5, "From the other tab"))
+  tab.store(:unsent, "diary", json.encode(other), is_heard: is_heard)
+  expect has_notice(tab) == is_full
+  tab.click("Night")
+  log(tab, "06:00", "5", "Later")
+  expect not has_notice(tab)
+  without_ids(stored(tab))
+}
+
+test "any unsaved change ends up as if it had been saved, beside another tab's entry" {
+  set_time_limit(240s)
+  (change, is_heard) = (each(Change.all), each(true, false))
+  expect saved_after(change, true, is_heard) == saved_after(change, false, is_heard)
+}
+
+type Tab = first | second
+type Attempt { by: Tab, is_full: Bool }
+type Attempts = List<Attempt> where it.size <= 7
+
+test "two tabs show what's saved and their own unsaved entries, however their saves fail" (
+  attempts: Attempts,
+) {
+  set_time_limit(240s)
+  tabs = [open_with(team()), open_tab("/")]
+  var in_storage = List<Text>(), unsaved = [List<Text>(), List<Text>()]
+  for hour, attempt in attempts {
+    (by, at) = (Int(attempt.by), "0{hour}:00")
+    tabs[by].set_storage_full(attempt.is_full)
+    log(tabs[by], at, "5", "Flap")
+    tabs[by].set_storage_full(false)
+    unsaved[by].push(at)
+    if not attempt.is_full {
+      in_storage.extend(unsaved[by])
+      unsaved[by].clear()
+    }
+
+    expect stored(tabs[by]).count_interruptions() == in_storage.size
+    for i, tab in tabs {
+      expect times_shown(tab) == (in_storage + unsaved[i]).sorted()
+      expect has_notice(tab) == not unsaved[i].is_empty()
+    }
+  }
+}
+
 fn toasts_after(change: Change, is_full: Bool) -> List<Text> {
   tab = open_with(last_night([woken("05:00", 45)]), address_for(change))
   tab.set_storage_full(is_full)

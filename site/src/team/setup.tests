@@ -67,6 +67,7 @@ test "a diary that another tab has just started isn't overwritten" {
   tab.store(:unsent, "diary", json.encode(team()), is_heard: false)
   tab.click("Start the diary")
   expect tab.texts(css(".cover b")) == ["Cy"]
+  expect tab.is_visible("Another tab has just started a diary, so this one wasn't saved.")
 }
 
 test "an edit that was begun on the sample can't be saved in a diary that another tab starts" {
