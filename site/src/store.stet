@@ -4,14 +4,13 @@ import time { Date }
 import widgets/toasts
 import ./local_time
 import ./rules/balance
+import ./rules/changes { Change, Refused }
 import ./rules/diary { Diary }
-import ./rules/differences { MergePlan, merge_as_shown }
-import ./rules/first_night
+import ./rules/differences { MergePlan }
 import ./rules/ledger { Statement }
 import ./rules/name { Name }
 import ./rules/night { Interruption, Night }
 import ./rules/policy { Policy }
-import ./rules/renaming
 import ./rules/rest { Sleep }
 import ./rules/rota { Rota }
 import ./rules/sample { sample_diary }
@@ -58,48 +57,46 @@ pub fn announce(change: Str) {
   if is_saved() { toasts.show(change, kind: :success) }
 }
 
-pub fn save_interruption(date: Date, interruption: Interruption) {
-  @saved.change(it => it.save(date, interruption))
+fn attempt(change: Change) -> Refused? {
+  @saved.change(it => change.apply(edit it)) catch refused { return refused }
+  none
 }
 
-pub fn remove_interruption(date: Date, id: Str) { @saved.change(it => it.remove(date, id)) }
+pub fn save_interruption(date: Date, interruption: Interruption) {
+  _ = attempt(:save_interruption(date, interruption))
+}
+
+pub fn remove_interruption(date: Date, id: Str) { _ = attempt(:remove_interruption(date, id)) }
 
 pub fn save_time_off(record: TimeOff) {
-  today = local_time.today
-  @saved.change(it => time_off.save_time_off(edit it, record, today))
+  if attempt(:save_time_off(record, local_time.today)) is some(:record(why)) { fail why }
 }
 
-pub fn remove_time_off(id: Str) { @saved.change(it => time_off.remove_time_off(edit it, id)) }
+pub fn remove_time_off(id: Str) { _ = attempt(:remove_time_off(id)) }
 
-pub fn swap(agreed: Swap) { @saved.change(it => agreed.apply(edit it)) }
+pub fn swap(agreed: Swap) { _ = attempt(:swap(agreed)) }
 
-// Another tab may have started a real diary meanwhile, and that one is kept.
-pub fn replace_sample(own: Diary) {
-  @saved.change(it => if it.is_sample { it = copy own })
-}
+// Returns false if another tab has started a real diary meanwhile, and that one is kept.
+pub fn replace_sample(own: Diary) -> Bool { attempt(:replace_sample(own)) is none }
 
 pub fn set_policy(from: Date, policy: Policy, agreed: List<Date>) -> Bool {
-  @saved.change(it => it.set_policy_as_agreed(from, policy, agreed))
+  attempt(:set_policy(from, policy, agreed)) is none
 }
 
-pub fn set_rota(from: Date, rota: Rota) { @saved.change(it => it.set_rota(from, rota)) }
+pub fn set_rota(from: Date, rota: Rota) { _ = attempt(:set_rota(from, rota)) }
 
 pub fn move_first_night(first: Date) {
-  @saved.change(it => first_night.move_first_night(edit it, first))
+  if attempt(:move_first_night(first)) is some(:first_night(why)) { fail why }
 }
 
-pub fn rename_person(from: Name, to: Name) -> Bool {
-  @saved.change(it => renaming.rename_person(edit it, from, to))
-}
+pub fn rename_person(from: Name, to: Name) -> Bool { attempt(:rename_person(from, to)) is none }
 
-pub fn rename_cause(from: Name, to: Name) {
-  @saved.change(it => renaming.rename_cause(edit it, from, to))
-}
+pub fn rename_cause(from: Name, to: Name) { _ = attempt(:rename_cause(from, to)) }
 
-pub fn merge(plan: MergePlan) -> Bool { @saved.change(it => merge_as_shown(edit it, plan)) }
+pub fn merge(plan: MergePlan) -> Bool { attempt(:merge(plan)) is none }
 
-pub fn replace(other: Diary) { @saved.set(other) }
+pub fn replace(other: Diary) { _ = attempt(:replace(other)) }
 
-pub fn erase() { @saved.set(@sample) }
+pub fn erase() { replace(@sample) }
 
 pub fn saved_text() -> Text { Storage.get(:unsent, storage_key) else "" }

@@ -9,7 +9,7 @@ with test_tabs
 
 const notice = "Your changes couldn't be saved on this device."
 
-type Change =
+type Kind =
   | log
   | remove
   | swap
@@ -21,7 +21,7 @@ type Change =
   | merge
   | time_off
 
-fn address_for(change: Change) -> Text {
+fn address_for(change: Kind) -> Text {
   match change {
     :log | :remove | :swap => "/"
     :policy => "/policy"
@@ -31,7 +31,7 @@ fn address_for(change: Change) -> Text {
   }
 }
 
-fn make(change: Change, tab: BrowserTab) {
+fn make(change: Kind, tab: BrowserTab) {
   match change {
     :log => log(tab, "01:00", "5", "Flap")
     :remove => tab.click("Remove Disk full at 05:00")
@@ -64,7 +64,7 @@ fn rename(tab: BrowserTab, name: Str) {
 
 test "no change loses an entry that another tab has saved, but this one hasn't yet heard of" {
   set_time_limit(120s)
-  change = each(Change.all)
+  change = each(Kind.all)
   var mine = last_night([woken("05:00", 45)])
   tab = open_with(mine, address_for(change))
   (night, unheard) = (date("2027-02-20"), woken("03:00", 5, "From the other tab"))
@@ -133,13 +133,13 @@ test "a tab that couldn't save takes in another tab's entry, and then saves its 
   }
 }
 
-fn go_to_screen_for(change: Change, tab: BrowserTab) {
+fn go_to_screen_for(change: Kind, tab: BrowserTab) {
   tab.click(css("nav a[href='{address_for(change)}']"))
 }
 
 test "any change is either saved or has the notice in the window, whatever came before it" {
   set_time_limit(240s)
-  (change, is_full) = (each(Change.all), each(false, true))
+  (change, is_full) = (each(Kind.all), each(false, true))
   before = last_night([woken("05:00", 45)])
   tab = open_with(before)
   tab.resize(390, 500)
@@ -164,7 +164,7 @@ fn without_ids(kept: Diary) -> Diary {
   Diary { ..plain, time_off: plain.time_off.map(it => TimeOff { ..it, id: "" }) }
 }
 
-fn saved_after(change: Change, is_full: Bool, is_heard: Bool) -> Diary {
+fn saved_after(change: Kind, is_full: Bool, is_heard: Bool) -> Diary {
   tab = open_with(last_night([woken("05:00", 45)]), address_for(change))
   tab.set_storage_full(is_full)
   make(change, tab)
@@ -182,27 +182,27 @@ fn saved_after(change: Change, is_full: Bool, is_heard: Bool) -> Diary {
 
 test "any unsaved change ends up as if it had been saved, beside another tab's entry" {
   set_time_limit(240s)
-  (change, is_heard) = (each(Change.all), each(true, false))
+  (change, is_heard) = (each(Kind.all), each(true, false))
   expect saved_after(change, true, is_heard) == saved_after(change, false, is_heard)
 }
 
 type Tab = first | second
-type Attempt { by: Tab, is_full: Bool }
-type Attempts = List<Attempt> where it.size <= 7
+type Try { by: Tab, is_full: Bool }
+type Tries = List<Try> where it.size <= 7
 
 test "two tabs show what's saved and their own unsaved entries, however their saves fail" (
-  attempts: Attempts,
+  tries: Tries,
 ) {
   set_time_limit(240s)
   tabs = [open_with(team()), open_tab("/")]
   var in_storage = List<Text>(), unsaved = [List<Text>(), List<Text>()]
-  for hour, attempt in attempts {
-    (by, at) = (Int(attempt.by), "0{hour}:00")
-    tabs[by].set_storage_full(attempt.is_full)
+  for hour, it in tries {
+    (by, at) = (Int(it.by), "0{hour}:00")
+    tabs[by].set_storage_full(it.is_full)
     log(tabs[by], at, "5", "Flap")
     tabs[by].set_storage_full(false)
     unsaved[by].push(at)
-    if not attempt.is_full {
+    if not it.is_full {
       in_storage.extend(unsaved[by])
       unsaved[by].clear()
     }
@@ -215,7 +215,7 @@ test "two tabs show what's saved and their own unsaved entries, however their sa
   }
 }
 
-fn toasts_after(change: Change, is_full: Bool) -> List<Text> {
+fn toasts_after(change: Kind, is_full: Bool) -> List<Text> {
   tab = open_with(last_night([woken("05:00", 45)]), address_for(change))
   tab.set_storage_full(is_full)
   make(change, tab)
@@ -225,7 +225,7 @@ fn toasts_after(change: Change, is_full: Bool) -> List<Text> {
 
 test "no change is announced as made unless it was saved" {
   set_time_limit(240s)
-  change = each(Change.all)
+  change = each(Kind.all)
   announced: List<Text> = match change {
     :log | :rename_person | :rename_cause => []
     :remove => ["Removed Disk full at 05:00. Undo"]
@@ -248,7 +248,7 @@ test "no change is announced as made unless it was saved" {
 }
 
 // Gets as far as the button that would save the change, which it returns.
-fn begin(change: Change, tab: BrowserTab) -> Text {
+fn begin(change: Kind, tab: BrowserTab) -> Text {
   match change {
     :log => {
       tab.click("Edit Disk full at 05:00")
@@ -294,7 +294,7 @@ fn begin(change: Change, tab: BrowserTab) -> Text {
 
 test "nothing that was begun on the sample can be finished on a diary that takes its place" {
   set_time_limit(240s)
-  change = each(Change.all)
+  change = each(Kind.all)
   var real = last_night([woken("04:00", 10)])
   real.set_policy(earliest_date, standard)
   made_up = Diary { ..real, log: last_night([woken("05:00", 45)]).log, is_sample: true }

@@ -223,9 +223,8 @@ pub fn Diary.set_policy_as_agreed(edit self, from: Date, policy: Policy, agreed:
     terms.from == from or agreed.has(terms.from) or @policies.changes.has(terms)
   }
 
-  claim result == every terms in (old self).policies.changes {
-    terms.from <= from or agreed.has(terms.from)
-  }
+  claim result
+    == every terms in (old self).policies.changes { terms.from <= from or agreed.has(terms.from) }
 
   claim result or identical(self, old self)
 

@@ -1,6 +1,7 @@
 // Leaving the sample for a diary of one's own.
 import router
 import widgets/dialog
+import widgets/toasts
 import ../local_time { HoldDates }
 import ../rules/diary { Diary }
 import ../rules/history { Dated }
@@ -23,7 +24,10 @@ pub view SampleNotice() {
 
 view SetupDialog(on.close) {
   fn begin(rota: Dated<Rota>) {
-    store.replace_sample(Diary(local_time.device_zone(), rota.from, rota.value))
+    if not store.replace_sample(Diary(local_time.device_zone(), rota.from, rota.value)) {
+      toasts.show("Another tab has just started a diary, so this one wasn't saved.", kind: :error)
+    }
+
     router.push("/")
   }
 
