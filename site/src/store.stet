@@ -1,8 +1,11 @@
 // The diary that's saved in this browser. Other files change it only through the functions here.
+import json
 import storage
 import time { Date }
 import widgets/toasts
+import ./dropped { report_dropped }
 import ./local_time
+import ./rules/backlog { Backlog }
 import ./rules/balance
 import ./rules/changes { Change, Refused }
 import ./rules/diary { Diary }
@@ -25,7 +28,12 @@ live sample = sample_diary(local_time.device_zone(), local_time.last_night)
 // once it was dismissed, so the layout draws one.
 live saved = storage.slot(storage_key, @sample, area: :unsent, shows_notice: false)
 
-pub live diary: Diary = @saved.value
+// Once a save has failed, the slot neither takes another tab's diary nor makes a change over it. So
+// this stands in for it, until a save works.
+var backlog: Backlog? = none
+live other_tabs = storage.watch(storage_key, on.outside_change: catch_up())
+
+pub live diary: Diary = @backlog?.shown else @saved.value
 pub live is_unreadable = @saved.is_unreadable
 pub live people = @diary.people()
 pub live causes = @diary.causes()
@@ -50,7 +58,7 @@ pub fn balance_with(record: TimeOff) -> Int {
 }
 
 // A change that couldn't be saved still shows, under a notice that says so.
-pub fn is_saved() -> Bool { not @saved.has_failed }
+pub fn is_saved() -> Bool { @backlog?.changes.is_empty() else true }
 
 // Call it just after the change that it's about.
 pub fn announce(change: Str) {
@@ -58,8 +66,42 @@ pub fn announce(change: Str) {
 }
 
 fn attempt(change: Change) -> Refused? {
-  @saved.change(it => change.apply(edit it)) catch refused { return refused }
+  (if @backlog is none { save(change) } else { save_with_backlog(change) }) catch refused {
+    return refused
+  }
+
   none
+}
+
+fn save(change: Change) {
+  before = @saved.change(it => {
+    found = copy it
+    change.apply(edit it)
+    found
+  })
+
+  if @saved.has_failed {
+    var unsaved = Backlog(before)
+    unsaved.add(change)
+    @backlog = unsaved
+  }
+}
+
+fn save_with_backlog(change: Change) {
+  catch_up()
+  if edit @backlog is some(unsaved) { unsaved.add(change) }
+  @saved.set(@diary)
+  if not @saved.has_failed { @backlog = none }
+}
+
+// This doesn't save, since two tabs that heard the same save would both write at once, and one's
+// changes would be lost.
+fn catch_up() {
+  var unsaved = @backlog else return
+  newest = json.try_decode<Diary>(saved_text()) else return
+  if newest == unsaved.saved { return }
+  report_dropped(unsaved.move_onto(newest))
+  @backlog = unsaved
 }
 
 pub fn save_interruption(date: Date, interruption: Interruption) {

@@ -1,5 +1,4 @@
-import json
-import test_tabs { BrowserTab, css, open_tab, role }
+import test_tabs { BrowserTab, css, open_tab, role, wait }
 import ./pages { begin_record, last_night, log, open_with, stored, table_rows, team }
 import ./rules/diary { earliest_date }
 import ./rules/fixtures { date, woken }
@@ -186,30 +185,69 @@ test "any unsaved change ends up as if it had been saved, beside another tab's e
   expect saved_after(change, true, is_heard) == saved_after(change, false, is_heard)
 }
 
+test "an unsaved change that clashes with another tab's is dropped, and the page names it" {
+  logged = woken("05:00", 45)
+  tab = open_with(last_night([logged]))
+  tab.set_storage_full(true)
+  tab.click("Edit Disk full at 05:00")
+  tab.type(css("#edit-length"), "10")
+  tab.click("Save")
+  tab.set_storage_full(false)
+
+  other = last_night([Interruption { ..logged, minutes: 90 }])
+  tab.store(:unsent, "diary", json.encode(other))
+  wait(1h)
+  expect tab.is_visible(
+    "1 unsaved change was dropped, to keep what another tab saved: Disk full at 05:00 on the night of Feb 28, 2027."
+  )
+  expect tab.texts(css(".when")) == ["05:00–06:30 · 1h 30m"] and not has_notice(tab)
+
+  // With nothing left to save, it still follows the other tab, and still saves.
+  tab.store(:unsent, "diary", json.encode(last_night([woken("01:00", 5)])))
+  expect times_shown(tab) == ["01:00"]
+  log(tab, "06:00", "5", "Flap")
+  tab.reload()
+  expect times_shown(tab) == ["01:00", "06:00"]
+}
+
+test "a tab with an unsaved change saves its whole diary, even if storage was cleared for room" {
+  tab = open_with(last_night([woken("01:00", 5)]))
+  tab.set_storage_full(true)
+  log(tab, "02:00", "5", "Flap")
+  tab.set_storage_full(false)
+  tab.store(:unsent, "diary", none)
+  log(tab, "03:00", "5", "Flap")
+  tab.reload()
+  expect times_shown(tab) == ["01:00", "02:00", "03:00"]
+}
+
 type Tab = first | second
 type Try { by: Tab, is_full: Bool }
 type Tries = List<Try> where it.size <= 7
 
-test "two tabs show what's saved and their own unsaved entries, however their saves fail" (
+// Each try removes an entry, since logging one needs Chromium, which is too slow for so many runs.
+test "two tabs show what's saved and their own unsaved changes, however their saves fail" (
   tries: Tries,
 ) {
   set_time_limit(240s)
-  tabs = [open_with(team()), open_tab("/")]
-  var in_storage = List<Text>(), unsaved = [List<Text>(), List<Text>()]
+  var in_storage = List.filled_by(tries.size, hour => "0{hour}:00")
+  var unsaved = [List<Text>(), List<Text>()]
+  tabs = [open_with(last_night(in_storage.map(at => woken(at, 5)))), open_tab("/")]
   for hour, it in tries {
     (by, at) = (Int(it.by), "0{hour}:00")
+    wait(11s)
     tabs[by].set_storage_full(it.is_full)
-    log(tabs[by], at, "5", "Flap")
+    tabs[by].click("Remove Disk full at {at}")
     tabs[by].set_storage_full(false)
     unsaved[by].push(at)
     if not it.is_full {
-      in_storage.extend(unsaved[by])
+      in_storage.retain(kept => not unsaved[by].has(kept))
       unsaved[by].clear()
     }
 
     expect stored(tabs[by]).count_interruptions() == in_storage.size
     for i, tab in tabs {
-      expect times_shown(tab) == (in_storage + unsaved[i]).sorted()
+      expect times_shown(tab) == in_storage.filter(kept => not unsaved[i].has(kept))
       expect has_notice(tab) == not unsaved[i].is_empty()
     }
   }
