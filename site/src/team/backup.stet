@@ -182,6 +182,10 @@ view OpenedDialog(theirs: Diary, on.close) {
         <small class="muted" role="status">
           "Taking theirs for {@handed_over + @versions} of {@choices}"
         </small>
+        // The list itself may be scrolled out of sight.
+        if @handed_over > 0 {
+          <small>"{@handed_over.with_noun("night", "nights")} will change hands."</small>
+        }
       </div>
     }
     <footer class="row">

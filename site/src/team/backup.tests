@@ -222,7 +222,7 @@ test "a night that I keep stays mine, and the same file asks about it again" {
   tab = open_with(last_night([woken("02:00", 100)]), "/team")
   open_file(tab, older_file())
   tab.click("Keep mine: Cy")
-  expect tab.is_visible("Taking theirs for 1 of 2")
+  expect tab.is_visible("Taking theirs for 1 of 2") and tab.is_visible("1 night will change hands.")
   tab.click("Merge into mine")
   expect tab.is_visible("Added 0 interruptions. 1 night changed hands.")
   expect covers(tab, ["2027-03-03"]) == ["Ana"] and balances(tab) == ["0m", "0m", "2h"]
