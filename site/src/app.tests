@@ -1,8 +1,8 @@
 import test_tabs { css, open_tab, wait }
-import ./pages { open_with, table_rows, team, weekday_team }
+import ./pages { figures, open_with, store_text, table_rows, weekday_team }
 import ./rules/diary { Diary }
 import ./rules/diary_file { read_diary_file }
-import ./rules/fixtures { date, off, two_earnings, woken }
+import ./rules/fixtures { date, off, team, two_earnings, woken }
 import ./rules/policy { Policy, standard }
 import ./rules/rota { Rota }
 
@@ -56,10 +56,9 @@ test "an older diary or file works all seven days, so its Friday night still has
   expect (standard.working_days.size, standard.day_length, standard.lapses_after) == (7, 480, none)
 
   tab = open_tab("/")
-  tab.store(:unsent, "diary", older_diary)
+  store_text(tab, older_diary)
   tab.visit("/?night=2027-02-26")
-  expect tab.texts(css(".start h2, .figures dd"))
-    == ["Start work at 11:00", "3h 5m", "1h 55m", "2h"]
+  expect figures(tab) == ["Start work at 11:00", "3h 5m", "1h 55m", "2h"]
 }
 
 // The page wrote this before a policy could limit what's saved up.
@@ -70,15 +69,14 @@ test "an older diary or file has no limit on what's saved up" {
   expect standard.most_saved is none
 
   tab = open_tab("/time-off")
-  tab.store(:unsent, "diary", unlimited_diary)
+  store_text(tab, unlimited_diary)
   tab.reload()
   expect table_rows(tab)[0] == "Ana | 3h | 0m | 0m | 3h | 0m | 2h, last day Mar 20, 2027"
 }
 
 test "Night and Burden both count a late start that became time off" {
   tab = open_with(weekday_team([("2027-02-26", woken("02:00", 100))]), "/?night=2027-02-26")
-  expect tab.texts(css(".start h2, .figures dd"))
-    == ["Saturday is not a working day", "3h 5m", "1h 55m", "4h"]
+  expect figures(tab) == ["Saturday is not a working day", "3h 5m", "1h 55m", "4h"]
   tab.click("Burden")
   expect table_rows(tab)[0] == "Ben | 25% | 1 | 4 | 0 | 29m | 4h"
 }

@@ -2,18 +2,12 @@
 import json
 import test_tabs { BrowserTab, css, open_blank_tab }
 import ./rules/diary { Diary, earliest_date }
-import ./rules/fixtures { date, weekdays }
+import ./rules/fixtures { team, weekdays }
 import ./rules/night { Interruption }
 import ./rules/policy { Policy }
-import ./rules/rota { Rota }
 
-// In February, Ana has the 17th, 18th, 23rd and 24th, Ben the 19th, 20th, 25th and 26th, and Cy the
-// 21st, 22nd, 27th and 28th, which is last night.
-pub fn team(logged: [(Str, Interruption)] = []) -> Diary {
-  var diary = Diary("UTC", date("2027-02-17"), Rota { order: ["Ana", "Ben", "Cy"], nights_each: 2 })
-  for (night, interruption) in logged { diary.add(date(night), interruption) }
-  diary
-}
+// It's typed again here, so that the tests notice if the page stops finding what people have saved.
+const storage_key = "diary"
 
 pub fn weekday_team(logged: [(Str, Interruption)], policy: Policy = weekdays) -> Diary {
   var diary = team(logged)
@@ -28,12 +22,37 @@ pub fn last_night(interruptions: [Interruption]) -> Diary {
 pub fn open_with(diary: Diary, address: Str = "/") -> BrowserTab {
   tab = open_blank_tab()
   tab.visit("/")
-  tab.store(:unsent, "diary", json.encode(diary))
+  store_text(tab, json.encode(diary))
   tab.visit(address)
   tab
 }
 
-pub fn stored(tab: BrowserTab) -> Diary { json.decode<Diary>(tab.stored(:unsent, "diary") else "") }
+pub fn stored(tab: BrowserTab) -> Diary {
+  json.decode<Diary>(tab.stored(:unsent, storage_key) else "")
+}
+
+pub fn store_text(tab: BrowserTab, text: Str?) { tab.store(:unsent, storage_key, text) }
+
+// A tab that's frozen doesn't hear of the save, and only finds it when it next makes a change.
+pub fn save_from_another_tab(tab: BrowserTab, diary: Diary, is_heard: Bool = true) {
+  tab.store(:unsent, storage_key, json.encode(diary), is_heard: is_heard)
+}
+
+// The tab has to be on Team.
+pub fn open_file(tab: BrowserTab, text: Str) {
+  tab.add_file("diary.json", "application/json", text.bytes)
+  tab.type(css("input[type=file]"), "diary.json")
+}
+
+// Goes to a night, and reads who has it, as in "Cy on call" or "Ben covering for Cy".
+pub fn cover_on(tab: BrowserTab, night: Str) -> Text {
+  tab.visit("/?night={night}")
+  shown = tab.texts(css(".cover b, .cover small"))
+  if shown.is_empty() { "nobody" } else { shown.join(" ") }
+}
+
+// The verdict, the longest rest, the rest lost and the time off earned.
+pub fn figures(tab: BrowserTab) -> List<Text> { tab.texts(css(".start h2, .figures dd")) }
 
 pub fn log(tab: BrowserTab, at: Str, minutes: Str, cause: Str) {
   tab.type("Woken at", at)

@@ -1,7 +1,10 @@
 import test_tabs { BrowserTab, css, open_tab, role, wait }
-import ./pages { begin_record, last_night, log, open_with, stored, table_rows, team }
+import ./pages {
+  begin_record, last_night, log, open_file, open_with, save_from_another_tab, store_text, stored,
+  table_rows,
+}
 import ./rules/diary { earliest_date }
-import ./rules/fixtures { date, woken }
+import ./rules/fixtures { date, team, woken }
 import ./rules/policy { standard }
 
 with test_tabs
@@ -47,9 +50,7 @@ fn make(change: Kind, tab: BrowserTab) {
     :rename_person => rename(tab, "Ben")
     :rename_cause => rename(tab, "Disk full")
     :merge => {
-      theirs = json.encode(last_night([woken("01:00", 5, "Flap")]))
-      tab.add_file("diary.json", "application/json", theirs.bytes)
-      tab.type(css("input[type=file]"), "diary.json")
+      open_file(tab, json.encode(last_night([woken("01:00", 5, "Flap")])))
       tab.click("Merge into mine")
     }
   }
@@ -68,7 +69,7 @@ test "no change loses an entry that another tab has saved, but this one hasn't y
   tab = open_with(mine, address_for(change))
   (night, unheard) = (date("2027-02-20"), woken("03:00", 5, "From the other tab"))
   mine.add(night, unheard)
-  tab.store(:unsent, "diary", json.encode(mine), is_heard: false)
+  save_from_another_tab(tab, mine, is_heard: false)
 
   make(change, tab)
   after = stored(tab)
@@ -171,7 +172,7 @@ fn saved_after(change: Kind, is_full: Bool, is_heard: Bool) -> Diary {
 
   var other = stored(tab)
   other.add(date("2027-02-20"), woken("03:00", 5, "From the other tab"))
-  tab.store(:unsent, "diary", json.encode(other), is_heard: is_heard)
+  save_from_another_tab(tab, other, is_heard: is_heard)
   expect has_notice(tab) == is_full
   tab.click("Night")
   log(tab, "06:00", "5", "Later")
@@ -195,7 +196,7 @@ test "an unsaved change that clashes with another tab's is dropped, and the page
   tab.set_storage_full(false)
 
   other = last_night([Interruption { ..logged, minutes: 90 }])
-  tab.store(:unsent, "diary", json.encode(other))
+  save_from_another_tab(tab, other)
   wait(1h)
   expect tab.is_visible(
     "1 unsaved change was dropped, to keep what another tab saved: Disk full at 05:00 on the night of Feb 28, 2027."
@@ -203,7 +204,7 @@ test "an unsaved change that clashes with another tab's is dropped, and the page
   expect tab.texts(css(".when")) == ["05:00–06:30 · 1h 30m"] and not has_notice(tab)
 
   // With nothing left to save, it still follows the other tab, and still saves.
-  tab.store(:unsent, "diary", json.encode(last_night([woken("01:00", 5)])))
+  save_from_another_tab(tab, last_night([woken("01:00", 5)]))
   expect times_shown(tab) == ["01:00"]
   log(tab, "06:00", "5", "Flap")
   tab.reload()
@@ -215,7 +216,7 @@ test "a tab with an unsaved change saves its whole diary, even if storage was cl
   tab.set_storage_full(true)
   log(tab, "02:00", "5", "Flap")
   tab.set_storage_full(false)
-  tab.store(:unsent, "diary", none)
+  store_text(tab, none)
   log(tab, "03:00", "5", "Flap")
   tab.reload()
   expect times_shown(tab) == ["01:00", "02:00", "03:00"]
@@ -319,8 +320,7 @@ fn begin(change: Kind, tab: BrowserTab) -> Text {
       "Save"
     }
     :merge => {
-      tab.add_file("diary.json", "application/json", json.encode(last_night([])).bytes)
-      tab.type(css("input[type=file]"), "diary.json")
+      open_file(tab, json.encode(last_night([])))
       "Replace mine"
     }
     :time_off => {
@@ -340,7 +340,7 @@ test "nothing that was begun on the sample can be finished on a diary that takes
   button = begin(change, tab)
   expect tab.is_visible(button)
 
-  tab.store(:unsent, "diary", json.encode(real))
+  save_from_another_tab(tab, real)
   if tab.is_visible(button) { tab.click(button) }
   after = stored(tab)
   expect Diary { ..after, policies: real.policies } == real

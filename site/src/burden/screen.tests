@@ -1,7 +1,7 @@
 import test_tabs { css }
-import ../pages { open_with, table_rows, team }
+import ../pages { open_with, table_rows }
 import ../rules/diary { Diary }
-import ../rules/fixtures { date, woken }
+import ../rules/fixtures { date, team, woken }
 import ../rules/rota { Rota }
 
 with test_tabs

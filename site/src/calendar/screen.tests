@@ -1,7 +1,7 @@
 import test_tabs { css }
-import ../pages { open_with, team }
+import ../pages { open_with }
 import ../rules/diary { Diary }
-import ../rules/fixtures { date, woken }
+import ../rules/fixtures { date, team, woken }
 
 with test_tabs
 

@@ -1,7 +1,7 @@
 import test_tabs { css }
-import ../pages { open_with, table_rows, team }
+import ../pages { open_with, table_rows }
 import ../rules/diary { Diary }
-import ../rules/fixtures { woken }
+import ../rules/fixtures { team, woken }
 
 with test_tabs
 

@@ -1,12 +1,8 @@
 import test_tabs { BrowserTab, css }
-import ../pages { open_with, team }
+import ../pages { cover_on, open_with }
+import ../rules/fixtures { team }
 
 with test_tabs
-
-fn cover_on(tab: BrowserTab, night: Str) -> Text {
-  tab.visit("/?night={night}")
-  tab.texts(css(".cover b, .cover small")).join(" ")
-}
 
 test "a swap moves the chosen nights, and those that are given in return" {
   tab = open_with(team(), "/?night=2027-02-27")

@@ -1,17 +1,14 @@
-import json
 import test_tabs { BrowserTab, css, role, wait }
-import ../pages { last_night, log, open_with, team }
+import ../pages { figures, last_night, log, open_with, stored }
 import ../rules/clock { at }
 import ../rules/diary { Diary }
-import ../rules/fixtures { date, woken }
+import ../rules/fixtures { date, team, woken }
 import ../rules/policy { Hours, Policy, standard }
 import ../rules/rota { Rota }
 
 with test_tabs
 
 fn rows(tab: BrowserTab) -> List<Text> { tab.texts(css(".interruptions b, .interruptions .when")) }
-
-fn figures(tab: BrowserTab) -> List<Text> { tab.texts(css(".start h2, .figures dd")) }
 
 test "logged interruptions are listed in order, counted, and kept" {
   tab = open_with(team())
@@ -88,7 +85,7 @@ test "an edit that changes nothing keeps the note, and the hour that was repeate
   tab.click("Edit Disk full at 01:30")
   tab.click("Save")
   expect not tab.is_visible("Edit the interruption")
-  expect json.decode<Diary>(tab.stored(:unsent, "diary") else "") == diary
+  expect stored(tab) == diary
 }
 
 test "a removal can be undone, even from another night" {

@@ -1,6 +1,6 @@
 import test_tabs { BrowserTab, css }
-import ../pages { open_with, team }
-import ../rules/fixtures { woken }
+import ../pages { open_with }
+import ../rules/fixtures { team, woken }
 
 with test_tabs
 

@@ -1,9 +1,8 @@
 import clock { FakeClock }
-import json
 import test_tabs { BrowserTab, css, open_blank_tab, wait }
-import ../pages { last_night, log, open_with, stored, team }
+import ../pages { last_night, log, open_with, save_from_another_tab, stored }
 import ../rules/diary { Diary }
-import ../rules/fixtures { date, woken }
+import ../rules/fixtures { date, team, woken }
 import ../rules/rota { Rota }
 
 with test_tabs
@@ -115,7 +114,7 @@ fn open_in(zone: Str) -> BrowserTab {
   tab = open_blank_tab()
   tab.set_time_zone(zone)
   tab.visit("/")
-  tab.store(:unsent, "diary", json.encode(diary))
+  save_from_another_tab(tab, diary)
   tab
 }
 

@@ -1,8 +1,7 @@
-import json
 import test_tabs { BrowserTab, css, role, wait }
-import ../pages { log, open_with, stored, table_rows, team, weekday_team }
+import ../pages { figures, log, open_with, save_from_another_tab, stored, table_rows, weekday_team }
 import ../rules/diary { Diary }
-import ../rules/fixtures { date, two_earnings, woken }
+import ../rules/fixtures { date, team, two_earnings, woken }
 
 with test_tabs
 
@@ -14,8 +13,6 @@ fn open_policy() -> BrowserTab {
     "/policy",
   )
 }
-
-fn figures(tab: BrowserTab) -> List<Text> { tab.texts(css(".start h2, .figures dd")) }
 
 fn figures_on(tab: BrowserTab, night: Str) -> List<Text> {
   tab.visit("/?night={night}")
@@ -141,7 +138,7 @@ test "a yes doesn't discard terms that another tab has saved since the question"
   tab.click("Save from this night on")
   var other = stored(tab)
   other.set_policy(date("2027-05-01"), standard)
-  tab.store(:unsent, "diary", json.encode(other), is_heard: each(false, true))
+  save_from_another_tab(tab, other, is_heard: each(false, true))
   tab.click("Discard and save")
   expect stored(tab) == other
   expect tab.is_visible("Another tab has just changed the terms, so these weren't saved.")
@@ -152,7 +149,7 @@ test "a yes about the sample's terms doesn't reach a diary that has taken its pl
   tab = open_with(Diary { ..real, is_sample: true }, "/policy")
   tab.type(first_night_field, "2027-03-01")
   tab.click("Save from this night on")
-  tab.store(:unsent, "diary", json.encode(real))
+  save_from_another_tab(tab, real)
   tab.click("Discard and save")
   expect stored(tab) == real
 }
@@ -256,6 +253,6 @@ test "a limit on what's saved up applies from its own night" {
 test "the form follows another tab that changed only the working days" {
   tab = open_with(weekday_team([], policy: standard), "/policy")
   expect tab.is_checked("Sat")
-  tab.store(:unsent, "diary", json.encode(weekday_team([])))
+  save_from_another_tab(tab, weekday_team([]))
   expect not tab.is_checked("Sat")
 }

@@ -1,4 +1,4 @@
-// Short ways for tests to write dates, interruptions and nights.
+// Short ways for tests to write dates, interruptions, nights and diaries.
 import time { Date }
 import ./clock { ClockChange, ClockTime }
 import ./diary { Diary, earliest_date }
@@ -21,16 +21,22 @@ pub fn off(on: Str, minutes: Length, person: Name = "Ana") -> TimeOff {
   TimeOff { id: "{on} {minutes} {person}", person, date: date(on), minutes }
 }
 
+// In February, Ana has the 17th, 18th, 23rd and 24th, Ben the 19th, 20th, 25th and 26th, and Cy the
+// 21st, 22nd, 27th and 28th, which is last night.
+pub fn team(logged: [(Str, Interruption)] = []) -> Diary {
+  var diary = Diary("UTC", date("2027-02-17"), Rota { order: ["Ana", "Ben", "Cy"], nights_each: 2 })
+  for (night, interruption) in logged { diary.add(date(night), interruption) }
+  diary
+}
+
 // Ana earns 2h on Thursday, February 18, 2027, and 1h on Wednesday the 24th.
 pub fn two_earnings(
   time_off: List<TimeOff>,
   lapses_after: LapseDays? = none,
   most_saved: MostSaved? = none,
 ) -> Diary {
-  var diary = Diary("UTC", date("2027-02-17"), Rota { order: ["Ana", "Ben", "Cy"], nights_each: 2 })
+  var diary = team([("2027-02-17", woken("02:00", 100)), ("2027-02-23", woken("02:00", 45))])
   diary.set_policy(earliest_date, Policy { ..weekdays, lapses_after, most_saved })
-  diary.add(date("2027-02-17"), woken("02:00", 100))
-  diary.add(date("2027-02-23"), woken("02:00", 45))
   Diary { ..diary, time_off }
 }
 

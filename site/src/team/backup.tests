@@ -1,6 +1,9 @@
 import test_tabs { BrowserTab, css, open_tab, role }
-import ../pages { last_night, open_with, table_rows, team, totals }
-import ../rules/fixtures { date, off, two_earnings, woken }
+import ../pages {
+  cover_on, last_night, open_file, open_with, save_from_another_tab, store_text, stored, table_rows,
+  totals,
+}
+import ../rules/fixtures { date, off, team, two_earnings, woken }
 import ../rules/history { History }
 import ../rules/night { Interruption }
 import ../rules/renaming { rename_cause, rename_person }
@@ -8,11 +11,6 @@ import ../rules/rota { Rota }
 import ../rules/time_off { TimeOff }
 
 with test_tabs
-
-fn open_file(tab: BrowserTab, text: Str) {
-  tab.add_file("diary.json", "application/json", text.bytes)
-  tab.type(css("input[type=file]"), "diary.json")
-}
 
 fn last_night_shown(tab: BrowserTab) -> List<Text> {
   tab.visit("/")
@@ -169,10 +167,10 @@ test "a difference that another tab has only just made is shown before the merge
   edited = team([("2027-02-27", Interruption { ..logged, minutes: 20 })])
   tab = open_with(team([("2027-02-27", logged)]), "/team")
   open_file(tab, json.encode(team([("2027-02-27", logged), ("2027-02-20", logged)])))
-  tab.store(:unsent, "diary", json.encode(edited), is_heard: false)
+  save_from_another_tab(tab, edited, is_heard: false)
   tab.click("Merge into mine")
   expect tab.has_text(css(".toast"), "so nothing was merged")
-  expect json.decode<Diary>(tab.stored(:unsent, "diary") else "") == edited
+  expect stored(tab) == edited
   expect versions(tab)[1..]
     == ["Keep mine: 02:00 for 20m, Disk full", "Take theirs: 02:00 for 10m, Disk full"]
   tab.click("Merge into mine")
@@ -196,16 +194,6 @@ fn balances(tab: BrowserTab) -> List<Text> {
   shown
 }
 
-fn covers(tab: BrowserTab, nights: [Str]) -> List<Text> {
-  shown = nights.map(night => {
-    tab.visit("/?night={night}")
-    tab.texts(css(".cover b")).first() else "nobody"
-  })
-
-  tab.visit("/team")
-  shown
-}
-
 test "a merge lists each night that it would give to someone else, and says how many it did" {
   tab = open_with(last_night([woken("02:00", 100)]), "/team")
   open_file(tab, older_file())
@@ -225,19 +213,21 @@ test "a night that I keep stays mine, and the same file asks about it again" {
   expect tab.is_visible("Taking theirs for 1 of 2") and tab.is_visible("1 night will change hands.")
   tab.click("Merge into mine")
   expect tab.is_visible("Added 0 interruptions. 1 night changed hands.")
-  expect covers(tab, ["2027-03-03"]) == ["Ana"] and balances(tab) == ["0m", "0m", "2h"]
+  expect cover_on(tab, "2027-03-03") == "Ana covering for Ben"
+    and balances(tab) == ["0m", "0m", "2h"]
 
   open_file(tab, older_file())
   expect versions(tab) == ["The night of Feb 28, 2027", "Keep mine: Cy", "Take theirs: Ben"]
   tab.click("Keep all of mine")
   tab.click("Merge into mine")
-  expect tab.is_visible("Added 0 interruptions.") and covers(tab, ["2027-02-28"]) == ["Cy"]
+  expect tab.is_visible("Added 0 interruptions.") and cover_on(tab, "2027-02-28") == "Cy on call"
 
+  tab.visit("/team")
   open_file(tab, older_file())
   tab.click("Keep all of mine")
   tab.click("Take all of theirs")
   tab.click("Merge into mine")
-  expect covers(tab, ["2027-02-28"]) == ["Ben"]
+  expect cover_on(tab, "2027-02-28") == "Ben covering for Cy"
 }
 
 test "a night that I keep still gets the file's entries, and one that I swapped is only warned of" {
@@ -255,7 +245,9 @@ test "a night that I keep still gets the file's entries, and one that I swapped 
   expect warnings(tab)[1..] == ["Feb 27, 2027: Ben in the file, Ana in yours"]
   tab.click("Merge into mine")
   expect tab.is_visible("Added 1 interruption.")
-  expect covers(tab, nights) == ["nobody", "Ana", "Cy"] and balances(tab) == ["0m", "0m", "2h"]
+  expect nights.map(night => cover_on(tab, night))
+    == ["nobody", "Ana covering for Cy", "Cy on call"]
+  expect balances(tab) == ["0m", "0m", "2h"]
 }
 
 test "a swap that another tab has only just called off is listed before the merge too" {
@@ -263,11 +255,11 @@ test "a swap that another tab has only just called off is listed before the merg
   swapped.hand_over([date("2027-02-28")], "Ben")
   tab = open_with(swapped, "/team")
   open_file(tab, json.encode(swapped))
-  tab.store(:unsent, "diary", json.encode(team()), is_heard: false)
+  save_from_another_tab(tab, team(), is_heard: false)
   tab.click("Merge into mine")
   expect tab.has_text(css(".toast"), "so nothing was merged")
   expect versions(tab) == ["The night of Feb 28, 2027", "Keep mine: Cy", "Take theirs: Ben"]
-  expect covers(tab, ["2027-02-28"]) == ["Cy"]
+  expect cover_on(tab, "2027-02-28") == "Cy on call"
 }
 
 fn anas_totals(tab: BrowserTab) -> Text {
@@ -348,7 +340,7 @@ test "all versions can be chosen at once, with the buttons in view" {
 
   tab.click("Merge into mine")
   theirs.save(date("2027-02-27"), long)
-  expect json.decode<Diary>(tab.stored(:unsent, "diary") else "") == theirs
+  expect stored(tab) == theirs
 }
 
 test "a file that isn't a diary, or breaks its limits, changes nothing" {
@@ -406,7 +398,7 @@ test "erasing asks first, and brings the sample back" {
 
 test "a saved diary that can't be read is reported, and can be downloaded" {
   tab = open_tab("/")
-  tab.store(:unsent, "diary", "\{damaged")
+  store_text(tab, "\{damaged")
   tab.reload()
   tab.click("Download what was saved")
   expect tab.downloads()[0].text() == "\{damaged"

@@ -1,8 +1,7 @@
-import json
 import test_tabs { BrowserTab, css, role }
-import ../pages { open_with, team }
+import ../pages { cover_on, open_with, save_from_another_tab, stored }
 import ../rules/diary { Diary }
-import ../rules/fixtures { date, woken }
+import ../rules/fixtures { date, team, woken }
 import ../rules/rota { Rota }
 
 with test_tabs
@@ -26,11 +25,6 @@ fn nights_covered(tab: BrowserTab) -> List<Text> {
   tab.texts(css("tbody :is(.named b, td:nth-child(4))")).chunks(2).map(it => it.join(" ")).sorted()
 }
 
-fn cover_on(tab: BrowserTab, night: Str) -> List<Text> {
-  tab.visit("/?night={night}")
-  tab.texts(css(".cover b"))
-}
-
 test "a first rota with the wrong year can be taken back, as far as the first interruption" {
   set_time_limit(120s)
   tab = open_with(a_year_early())
@@ -42,8 +36,9 @@ test "a first rota with the wrong year can be taken back, as far as the first in
 
   move_to(tab, "2027-02-17")
   expect nights_covered(tab) == ["Ana 4", "Ben 4", "Cy 4"]
-  expect cover_on(tab, "2027-02-16").is_empty()
-  expect cover_on(tab, "2027-02-17") == ["Cy"] and cover_on(tab, "2027-02-18") == ["Ana"]
+  expect cover_on(tab, "2027-02-16") == "nobody"
+  expect cover_on(tab, "2027-02-17") == "Cy on call"
+    and cover_on(tab, "2027-02-18") == "Ana on call"
 }
 
 test "the first night moves only later, and only as far as tonight" {
@@ -53,10 +48,10 @@ test "the first night moves only later, and only as far as tonight" {
     expect tab.is_visible("Move it")
   }
 
-  expect json.decode<Diary>(tab.stored(:unsent, "diary") else "") == team()
+  expect stored(tab) == team()
   move_to(tab, "2027-03-01")
   expect not tab.is_visible("Move the first night")
-  expect cover_on(tab, "2027-02-28").is_empty() and cover_on(tab, "2027-03-01") == ["Ana"]
+  expect cover_on(tab, "2027-02-28") == "nobody" and cover_on(tab, "2027-03-01") == "Ana on call"
 }
 
 test "Team shows the same turns after a move into mid-turn, and saving them changes no night" {
@@ -66,20 +61,17 @@ test "Team shows the same turns after a move into mid-turn, and saving them chan
   expect tab.texts(css(".turns b")) == ["Ana", "Ben", "Cy"]
   tab.click("Change the rota")
   tab.click("Save the rota")
-  expect cover_on(tab, "2027-02-20") == ["Ben"] and cover_on(tab, "2027-02-21") == ["Cy"]
-  expect cover_on(tab, "2027-03-02") == ["Ana"] and cover_on(tab, "2027-03-03") == ["Ben"]
+  expect cover_on(tab, "2027-02-20") == "Ben on call"
+    and cover_on(tab, "2027-02-21") == "Cy on call"
+  expect cover_on(tab, "2027-03-02") == "Ana on call"
+    and cover_on(tab, "2027-03-03") == "Ben on call"
 }
 
 test "an interruption that another tab has just logged holds the first night back too" {
   tab = open_with(team(), "/team")
   tab.click("Move the first night")
   tab.type("New first night", "2027-02-25")
-  tab.store(
-    :unsent,
-    "diary",
-    json.encode(team([("2027-02-24", woken("05:00", 45))])),
-    is_heard: false,
-  )
+  save_from_another_tab(tab, team([("2027-02-24", woken("05:00", 45))]), is_heard: false)
   tab.click("Move it")
   expect tab.has_text(role(:alert), "Feb 24, 2027")
 }

@@ -1,8 +1,7 @@
-import json
 import test_tabs { css, wait }
-import ../pages { open_with, table_rows, team }
+import ../pages { open_with, save_from_another_tab, stored, table_rows }
 import ../rules/diary { Diary }
-import ../rules/fixtures { date, woken }
+import ../rules/fixtures { date, team, woken }
 
 with test_tabs
 
@@ -169,8 +168,8 @@ test "two people aren't merged if another tab has just put them on one rota" {
   tab.click("Rename Eve")
   tab.type("New name", "Dee")
   diary.set_rota(date("2027-03-05"), Rota { order: ["Dee", "Eve"], nights_each: 1 })
-  tab.store(:unsent, "diary", json.encode(diary), is_heard: false)
+  save_from_another_tab(tab, diary, is_heard: false)
   tab.click("Merge")
   expect tab.is_visible("A rota now has both Eve and Dee, so they can't be merged.")
-  expect json.decode<Diary>(tab.stored(:unsent, "diary") else "") == diary
+  expect stored(tab) == diary
 }

@@ -1,6 +1,6 @@
-import json
 import test_tabs { BrowserTab, css, open_tab, role }
-import ../pages { log, team }
+import ../pages { log, save_from_another_tab }
+import ../rules/fixtures { team }
 
 with test_tabs
 
@@ -64,7 +64,7 @@ test "an Undo that's left over from the sample adds nothing to the new diary" {
 test "a diary that another tab has just started isn't overwritten" {
   tab = open_setup()
   tab.type("Add people", "Zoe")
-  tab.store(:unsent, "diary", json.encode(team()), is_heard: false)
+  save_from_another_tab(tab, team(), is_heard: false)
   tab.click("Start the diary")
   expect tab.texts(css(".cover b")) == ["Cy"]
   expect tab.is_visible("Another tab has just started a diary, so this one wasn't saved.")
@@ -74,7 +74,7 @@ test "an edit that was begun on the sample can't be saved in a diary that anothe
   tab = open_tab("/")
   tab.click("Edit Billing export stalls at 02:10")
   expect tab.is_visible("Edit the interruption")
-  tab.store(:unsent, "diary", json.encode(team()))
+  save_from_another_tab(tab, team())
   expect not tab.is_visible("Edit the interruption")
   expect tab.is_visible("Nothing is logged, so this counts as a quiet night.")
 }

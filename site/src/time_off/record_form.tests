@@ -1,7 +1,7 @@
-import json
 import test_tabs { BrowserTab, css, role }
-import ../pages { begin_record, open_statement, open_with, table_rows, totals }
-import ../rules/diary { Diary }
+import ../pages {
+  begin_record, open_statement, open_with, save_from_another_tab, stored, table_rows, totals,
+}
 import ../rules/fixtures { off, two_earnings }
 import ../rules/renaming { rename_person }
 
@@ -80,10 +80,10 @@ test "a record is refused if another tab has only just filled its date, or renam
 
   tab = open_statement(two_earnings([]))
   begin_record(tab, "Ana", "2027-02-25", "1h")
-  tab.store(:unsent, "diary", json.encode(other), is_heard: false)
+  save_from_another_tab(tab, other, is_heard: false)
   tab.click("Save")
   expect tab.texts(role(:alert)) == [message]
-  expect json.decode<Diary>(tab.stored(:unsent, "diary") else "") == other
+  expect stored(tab) == other
 }
 
 test "removing a record asks first, and leaves the others" {

@@ -1,7 +1,7 @@
 import test_tabs { css, open_tab, wait }
-import ../pages { open_with, table_rows, team }
+import ../pages { open_with, table_rows }
 import ../rules/diary { Diary }
-import ../rules/fixtures { date, off, two_earnings, woken }
+import ../rules/fixtures { date, off, team, two_earnings, woken }
 
 with test_tabs
 
