@@ -54,11 +54,19 @@ pub fn cover_on(tab: BrowserTab, night: Str) -> Text {
 // The verdict, the longest rest, the rest lost and the time off earned.
 pub fn figures(tab: BrowserTab) -> List<Text> { tab.texts(css(".start h2, .figures dd")) }
 
-pub fn log(tab: BrowserTab, at: Str, minutes: Str, cause: Str) {
+pub fn begin_entry(tab: BrowserTab, at: Str, minutes: Str, cause: Str) {
   tab.type("Woken at", at)
   tab.type("Minutes it took", minutes)
   tab.type("Woken by", cause)
+}
+
+pub fn log(tab: BrowserTab, at: Str, minutes: Str, cause: Str) {
+  begin_entry(tab, at, minutes, cause)
   tab.click("Log it")
+}
+
+pub fn has_notice(tab: BrowserTab) -> Bool {
+  tab.has_text(css("body"), "Your changes couldn't be saved on this device.")
 }
 
 // Reads each row of the screen's table, without its avatar, its badge or its button.

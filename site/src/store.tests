@@ -1,7 +1,7 @@
 import test_tabs { BrowserTab, css, open_tab, role, wait }
 import ./pages {
-  begin_record, last_night, log, open_file, open_with, save_from_another_tab, store_text, stored,
-  table_rows,
+  begin_entry, begin_record, has_notice, last_night, log, open_file, open_with,
+  save_from_another_tab, store_text, stored, table_rows,
 }
 import ./rules/diary { earliest_date }
 import ./rules/fixtures { date, team, woken }
@@ -9,77 +9,90 @@ import ./rules/policy { standard }
 
 with test_tabs
 
-const notice = "Your changes couldn't be saved on this device."
-
-type Kind =
-  | log
-  | remove
-  | swap
-  | policy
-  | rota
-  | first_night
-  | rename_person
-  | rename_cause
-  | merge
-  | time_off
-
-fn address_for(change: Kind) -> Text {
-  match change {
-    :log | :remove | :swap => "/"
-    :policy => "/policy"
-    :rota | :first_night | :rename_person | :merge => "/team"
-    :rename_cause => "/causes"
-    :time_off => "/time-off"
-  }
+// Each thing that someone can do to the diary, and the screen where it's done.
+table Kind      | address: Str {
+  log           | "/"
+  correct       | "/"
+  remove        | "/"
+  undo          | "/"
+  swap          | "/"
+  policy        | "/policy"
+  rota          | "/team"
+  first_night   | "/team"
+  rename_person | "/team"
+  rename_cause  | "/causes"
+  merge         | "/team"
+  replace       | "/team"
+  time_off      | "/time-off"
 }
 
-fn make(change: Kind, tab: BrowserTab) {
-  match change {
-    :log => log(tab, "01:00", "5", "Flap")
-    :remove => tab.click("Remove Disk full at 05:00")
+// An Undo leaves the diary as it was, and Replace is meant to discard it.
+const single_changes = Kind.all.filter(kind => kind is not :undo | :replace)
+
+// Gets as far as the button that would save the change, which it returns.
+fn begin(kind: Kind, tab: BrowserTab) -> Text {
+  match kind {
+    :log => {
+      begin_entry(tab, "01:00", "5", "Flap")
+      "Log it"
+    }
+    :correct => {
+      tab.click("Edit Disk full at 05:00")
+      tab.type(css("#edit-length"), "10")
+      "Save"
+    }
+    :remove => "Remove Disk full at 05:00"
+    :undo => {
+      tab.click("Remove Disk full at 05:00")
+      "Undo"
+    }
     :swap => {
       tab.click("Swap")
-      tab.click("Save the swap")
+      "Save the swap"
     }
-    :policy => tab.click("Save for every night")
+    :policy => {
+      tab.type("Share of lost rest", "500")
+      tab.texts(css(".scope button"))[0]
+    }
     :rota => {
       tab.click("Change the rota")
-      tab.click("Save the rota")
+      "Save the rota"
     }
-    :first_night | :time_off => tab.click(begin(change, tab))
-    :rename_person => rename(tab, "Ben")
-    :rename_cause => rename(tab, "Disk full")
-    :merge => {
+    :first_night => {
+      tab.click("Move the first night")
+      tab.type("New first night", "2027-02-18")
+      "Move it"
+    }
+    :rename_person | :rename_cause => {
+      tab.click(if kind == :rename_person { "Rename Ben" } else { "Rename Disk full" })
+      tab.type("New name", "Renamed")
+      "Save"
+    }
+    :merge | :replace => {
       open_file(tab, json.encode(last_night([woken("01:00", 5, "Flap")])))
-      tab.click("Merge into mine")
+      if kind == :merge { "Merge into mine" } else { "Replace mine" }
+    }
+    :time_off => {
+      begin_record(tab, "Ben", "2027-03-01", "1h")
+      "Save"
     }
   }
 }
 
-fn rename(tab: BrowserTab, name: Str) {
-  tab.click("Rename {name}")
-  tab.type("New name", "Renamed")
-  tab.click("Save")
-}
+fn make(kind: Kind, tab: BrowserTab) { tab.click(begin(kind, tab)) }
 
 test "no change loses an entry that another tab has saved, but this one hasn't yet heard of" {
   set_time_limit(120s)
-  change = each(Kind.all)
+  kind = each(single_changes)
   var mine = last_night([woken("05:00", 45)])
-  tab = open_with(mine, address_for(change))
+  tab = open_with(mine, kind.address)
   (night, unheard) = (date("2027-02-20"), woken("03:00", 5, "From the other tab"))
   mine.add(night, unheard)
   save_from_another_tab(tab, mine, is_heard: false)
 
-  make(change, tab)
+  make(kind, tab)
   after = stored(tab)
   expect after != mine and after.interruptions_on(night) == [unheard]
-}
-
-fn has_notice(tab: BrowserTab) -> Bool { tab.has_text(css("body"), notice) }
-
-fn dismiss_notice(tab: BrowserTab) {
-  if tab.is_visible("Dismiss") { tab.click("Dismiss") }
 }
 
 fn times_shown(tab: BrowserTab) -> List<Text> { tab.texts(css(".when")).map(it => it[..5]) }
@@ -88,11 +101,10 @@ test "the notice shows for each change that isn't saved, and they all go with th
   tab = open_with(team())
   tab.set_storage_full(true)
   log(tab, "02:00", "100", "Disk full")
-  dismiss_notice(tab)
+  expect has_notice(tab) and tab.count(css(".unsaved button")) == 0
   log(tab, "05:00", "10", "Disk full")
   expect has_notice(tab)
 
-  dismiss_notice(tab)
   tab.click("Policy")
   tab.click("Save for every night")
   expect has_notice(tab) and not tab.is_visible("The policy is saved.")
@@ -133,23 +145,20 @@ test "a tab that couldn't save takes in another tab's entry, and then saves its 
   }
 }
 
-fn go_to_screen_for(change: Kind, tab: BrowserTab) {
-  tab.click(css("nav a[href='{address_for(change)}']"))
-}
+fn go_to_screen_for(kind: Kind, tab: BrowserTab) { tab.click(css("nav a[href='{kind.address}']")) }
 
 test "any change is either saved or has the notice in the window, whatever came before it" {
   set_time_limit(240s)
-  (change, is_full) = (each(Kind.all), each(false, true))
+  (kind, is_full) = (each(single_changes), each(false, true))
   before = last_night([woken("05:00", 45)])
   tab = open_with(before)
   tab.resize(390, 500)
   tab.set_storage_full(true)
   log(tab, "00:30", "5", "Earlier")
-  dismiss_notice(tab)
 
   tab.set_storage_full(is_full)
-  go_to_screen_for(change, tab)
-  make(change, tab)
+  go_to_screen_for(kind, tab)
+  make(kind, tab)
   expect (stored(tab) == before) == is_full and has_notice(tab) == is_full
   if is_full {
     box = tab.bounding_box(role(:alert))
@@ -164,10 +173,10 @@ fn without_ids(kept: Diary) -> Diary {
   Diary { ..plain, time_off: plain.time_off.map(it => TimeOff { ..it, id: "" }) }
 }
 
-fn saved_after(change: Kind, is_full: Bool, is_heard: Bool) -> Diary {
-  tab = open_with(last_night([woken("05:00", 45)]), address_for(change))
+fn saved_after(kind: Kind, is_full: Bool, is_heard: Bool) -> Diary {
+  tab = open_with(last_night([woken("05:00", 45)]), kind.address)
   tab.set_storage_full(is_full)
-  make(change, tab)
+  make(kind, tab)
   tab.set_storage_full(false)
 
   var other = stored(tab)
@@ -182,17 +191,15 @@ fn saved_after(change: Kind, is_full: Bool, is_heard: Bool) -> Diary {
 
 test "any unsaved change ends up as if it had been saved, beside another tab's entry" {
   set_time_limit(240s)
-  (change, is_heard) = (each(Kind.all), each(true, false))
-  expect saved_after(change, true, is_heard) == saved_after(change, false, is_heard)
+  (kind, is_heard) = (each(single_changes), each(true, false))
+  expect saved_after(kind, true, is_heard) == saved_after(kind, false, is_heard)
 }
 
 test "an unsaved change that clashes with another tab's is dropped, and the page names it" {
   logged = woken("05:00", 45)
   tab = open_with(last_night([logged]))
   tab.set_storage_full(true)
-  tab.click("Edit Disk full at 05:00")
-  tab.type(css("#edit-length"), "10")
-  tab.click("Save")
+  make(:correct, tab)
   tab.set_storage_full(false)
 
   other = last_night([Interruption { ..logged, minutes: 90 }])
@@ -254,19 +261,20 @@ test "two tabs show what's saved and their own unsaved changes, however their sa
   }
 }
 
-fn toasts_after(change: Kind, is_full: Bool) -> List<Text> {
-  tab = open_with(last_night([woken("05:00", 45)]), address_for(change))
+fn toasts_after(kind: Kind, is_full: Bool) -> List<Text> {
+  tab = open_with(last_night([woken("05:00", 45)]), kind.address)
   tab.set_storage_full(is_full)
-  make(change, tab)
+  make(kind, tab)
   expect has_notice(tab) == is_full
   tab.texts(css(".toast")).map(text => text.replace(" ×", ""))
 }
 
 test "no change is announced as made unless it was saved" {
   set_time_limit(240s)
-  change = each(Kind.all)
-  announced: List<Text> = match change {
-    :log | :rename_person | :rename_cause => []
+  kind = each(single_changes)
+  announced: List<Text> = match kind {
+    :log | :correct | :rename_person | :rename_cause => []
+    :undo | :replace => panic("these aren't single changes")
     :remove => ["Removed Disk full at 05:00. Undo"]
     :swap => ["Ana has Sun, Feb 28."]
     :policy => ["The policy is saved."]
@@ -276,68 +284,26 @@ test "no change is announced as made unless it was saved" {
     :time_off => ["Ben has 1h off on Mar 1, 2027."]
   }
 
-  unsaved: List<Text> = if change == :remove {
+  unsaved: List<Text> = if kind == :remove {
     ["Removing Disk full at 05:00 couldn't be saved. Undo"]
   } else {
     []
   }
 
   is_full = each(false, true)
-  expect toasts_after(change, is_full) == if is_full { unsaved } else { announced }
-}
-
-// Gets as far as the button that would save the change, which it returns.
-fn begin(change: Kind, tab: BrowserTab) -> Text {
-  match change {
-    :log => {
-      tab.click("Edit Disk full at 05:00")
-      "Save"
-    }
-    :remove => {
-      tab.click("Remove Disk full at 05:00")
-      "Undo"
-    }
-    :swap => {
-      tab.click("Swap")
-      "Save the swap"
-    }
-    :policy => {
-      tab.type("Share of lost rest", "500")
-      "Save from this night on"
-    }
-    :rota => {
-      tab.click("Change the rota")
-      "Save the rota"
-    }
-    :first_night => {
-      tab.click("Move the first night")
-      tab.type("New first night", "2027-02-18")
-      "Move it"
-    }
-    :rename_person | :rename_cause => {
-      tab.click(if change == :rename_person { "Rename Ben" } else { "Rename Disk full" })
-      tab.type("New name", "Renamed")
-      "Save"
-    }
-    :merge => {
-      open_file(tab, json.encode(last_night([])))
-      "Replace mine"
-    }
-    :time_off => {
-      begin_record(tab, "Ben", "2027-03-01", "1h")
-      "Save"
-    }
-  }
+  expect toasts_after(kind, is_full) == if is_full { unsaved } else { announced }
 }
 
 test "nothing that was begun on the sample can be finished on a diary that takes its place" {
   set_time_limit(240s)
-  change = each(Kind.all)
+
+  // Logging and removing have no dialog to leave open, and nothing can be merged into the sample.
+  kind = each(Kind.all.filter(it => it is not :log | :remove | :merge))
   var real = last_night([woken("04:00", 10)])
   real.set_policy(earliest_date, standard)
   made_up = Diary { ..real, log: last_night([woken("05:00", 45)]).log, is_sample: true }
-  tab = open_with(made_up, address_for(change))
-  button = begin(change, tab)
+  tab = open_with(made_up, kind.address)
+  button = begin(kind, tab)
   expect tab.is_visible(button)
 
   save_from_another_tab(tab, real)

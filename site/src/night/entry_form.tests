@@ -188,10 +188,3 @@ test "a double click on Remove takes only one interruption" {
   tab.double_click("Remove Disk full at 01:00")
   expect rows(tab) == ["Disk full", "05:00–05:05 · 5m"]
 }
-
-test "the page says so when a save fails" {
-  tab = open_with(team())
-  tab.set_storage_full(true)
-  log(tab, "05:00", "5", "Disk full")
-  expect tab.has_text(css("body"), "Your changes couldn't be saved on this device.")
-}

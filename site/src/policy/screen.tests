@@ -1,5 +1,7 @@
 import test_tabs { BrowserTab, css, role, wait }
-import ../pages { figures, log, open_with, save_from_another_tab, stored, table_rows, weekday_team }
+import ../pages {
+  figures, has_notice, log, open_with, save_from_another_tab, stored, table_rows, weekday_team,
+}
 import ../rules/diary { Diary }
 import ../rules/fixtures { date, team, two_earnings, woken }
 
@@ -176,7 +178,7 @@ test "the policy is only said to be saved when it is" {
   tab = open_policy()
   tab.set_storage_full(true)
   tab.click("Save for every night")
-  expect tab.has_text(css("body"), "Your changes couldn't be saved on this device.")
+  expect has_notice(tab)
   expect not tab.is_visible("The policy is saved.")
 
   tab.set_storage_full(false)
