@@ -77,6 +77,12 @@ pub fn table_rows(tab: BrowserTab) -> List<Text> {
   })
 }
 
+// Goes to Time off, and reads each person's balance, in alphabetical order.
+pub fn balances(tab: BrowserTab) -> List<Text> {
+  tab.visit("/time-off")
+  table_rows(tab).map(row => "{row.split_text(" | ").list()[4]}")
+}
+
 pub fn open_statement(diary: Diary) -> BrowserTab {
   open_with(diary, "/time-off/statement?person=Ana")
 }

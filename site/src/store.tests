@@ -1,6 +1,6 @@
 import test_tabs { BrowserTab, css, open_tab, role, wait }
 import ./pages {
-  begin_entry, begin_record, has_notice, last_night, log, open_file, open_with,
+  balances, begin_entry, begin_record, has_notice, last_night, log, open_file, open_with,
   save_from_another_tab, store_text, stored, table_rows,
 }
 import ./rules/diary { earliest_date }
@@ -216,6 +216,65 @@ test "an unsaved change that clashes with another tab's is dropped, and the page
   log(tab, "06:00", "5", "Flap")
   tab.reload()
   expect times_shown(tab) == ["01:00", "06:00"]
+}
+
+test "another tab's erasing drops every unsaved change, and the message names the first five" {
+  set_time_limit(120s)
+  first = open_with(team())
+  second = open_tab("/team")
+  first.set_storage_full(true)
+  for hour in 1..=6 { log(first, "0{hour}:00", "5", "Disk full") }
+  first.set_storage_full(false)
+  second.click("Erase this diary")
+  second.click("Erase it")
+
+  expect first.is_visible("Start your own diary") and not has_notice(first)
+  named = [1, 2, 3, 4, 5].map(hour => "Disk full at 0{hour}:00 on the night of Feb 28, 2027")
+  expect first.is_visible(
+    "6 unsaved changes were dropped, to keep what another tab saved: {named.join("; ")}; and 1 more."
+  )
+}
+
+fn swap_to(tab: BrowserTab, person: Str) {
+  tab.click("Swap")
+  tab.type("Covered by", person)
+  tab.click("Save the swap")
+}
+
+test "an unsaved swap loses to another tab's, and an unsaved entry on that night is kept" {
+  first = open_with(team())
+  second = open_tab("/")
+  first.set_storage_full(true)
+  swap_to(first, "Ben")
+  log(first, "02:00", "100", "Disk full")
+  first.set_storage_full(false)
+  swap_to(second, "Ana")
+
+  expect first.is_visible(
+    "1 unsaved change was dropped, to keep what another tab saved: giving Sun, Feb 28 to Ben."
+  )
+  expect first.texts(css(".cover b")) == ["Ana"] and times_shown(first) == ["02:00"]
+  expect has_notice(first)
+  log(first, "05:00", "10", "Disk full")
+  expect not has_notice(first) and balances(first) == ["2h 30m", "0m", "0m"]
+}
+
+test "a download has the unsaved changes, so merging it brings them back after a reload" {
+  tab = open_with(team())
+  tab.set_storage_full(true)
+  log(tab, "02:00", "100", "Disk full")
+  tab.click("Team")
+  tab.click("Download the diary")
+  file = tab.downloads()[0].text()
+  tab.reload()
+  tab.click("Night")
+  expect tab.is_visible("Nothing is logged, so this counts as a quiet night.")
+
+  tab.set_storage_full(false)
+  tab.click("Team")
+  open_file(tab, file)
+  tab.click("Merge into mine")
+  expect tab.is_visible("Added 1 interruption.") and balances(tab) == ["0m", "0m", "2h"]
 }
 
 test "a tab with an unsaved change saves its whole diary, even if storage was cleared for room" {

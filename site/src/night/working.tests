@@ -74,6 +74,16 @@ test "the note for the team has the verdict and each interruption" {
     """
 }
 
+test "the note for the team says when the day is off" {
+  tab = open_with(last_night([woken("01:00", 260)]))
+  tab.click("Copy a note for the team")
+  expect tab.copied() == """
+    On call Sun, Feb 28: Cy. Taking the day off.
+    - 01:00, 4h 20m: Disk full
+    Longest rest 2h, time off earned 4h 45m.
+    """
+}
+
 test "the verdict and the working say what became of a late start that isn't on a working day" {
   (logged, reason, start, time_off) = each(
     (

@@ -174,6 +174,24 @@ test "a policy that makes no sense isn't saved, and the field says why" {
   expect tab.value("Unbroken rest needed") == "5h"
 }
 
+test "hours that can't go together aren't saved, and the field says why" {
+  (label, text, message) = each(
+    ("Getting up", "12:01", "A night has to end by 12:00."),
+    (
+      "Bedtime",
+      "11:00",
+      "This has to be at least 4h before getting up. Is it on the 24-hour clock?",
+    ),
+    ("Latest start", "08:59", "This can't be before the usual start."),
+  )
+
+  tab = open_policy()
+  tab.type(label, text)
+  tab.click("Save for every night")
+  expect tab.texts(role(:alert)) == [message] and tab.is_focused(label)
+  expect saved_terms(tab).is_empty()
+}
+
 test "the policy is only said to be saved when it is" {
   tab = open_policy()
   tab.set_storage_full(true)

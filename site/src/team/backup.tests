@@ -1,6 +1,6 @@
 import test_tabs { BrowserTab, css, open_tab, role }
 import ../pages {
-  cover_on, last_night, open_file, open_with, save_from_another_tab, store_text, stored, table_rows,
+  balances, cover_on, last_night, open_file, open_with, save_from_another_tab, store_text, stored,
   totals,
 }
 import ../rules/fixtures { date, off, team, two_earnings, woken }
@@ -186,14 +186,6 @@ fn older_file() -> Text {
   json.encode(theirs)
 }
 
-// Ana's, Ben's and Cy's.
-fn balances(tab: BrowserTab) -> List<Text> {
-  tab.visit("/time-off")
-  shown = table_rows(tab).map(row => "{row.split_text(" | ").list()[4]}")
-  tab.visit("/team")
-  shown
-}
-
 test "a merge lists each night that it would give to someone else, and says how many it did" {
   tab = open_with(last_night([woken("02:00", 100)]), "/team")
   open_file(tab, older_file())
@@ -216,6 +208,7 @@ test "a night that I keep stays mine, and the same file asks about it again" {
   expect cover_on(tab, "2027-03-03") == "Ana covering for Ben"
     and balances(tab) == ["0m", "0m", "2h"]
 
+  tab.visit("/team")
   open_file(tab, older_file())
   expect versions(tab) == ["The night of Feb 28, 2027", "Keep mine: Cy", "Take theirs: Ben"]
   tab.click("Keep all of mine")
@@ -310,6 +303,52 @@ test "a merge first says when a record, or their version of one, would add a per
   expect tab.has_text(css("dialog .warning"), "Merging adds time off for someone new: Dee.")
   tab.click(css(take_theirs))
   expect tab.has_text(css("dialog .warning"), "Merging adds time off for someone new: Anna, Dee.")
+}
+
+// The file differs on a night, an entry and a record, and has one more entry and one more record.
+fn open_file_of_every_kind() -> BrowserTab {
+  (logged, record) = (woken("02:00", 10), off("2027-02-25", 90))
+  var theirs = last_night([Interruption { ..logged, minutes: 100 }, woken("05:00", 10)])
+  theirs.time_off = [TimeOff { ..record, minutes: 60 }, off("2027-02-26", 30, "Ben")]
+  theirs.hand_over([date("2027-02-28")], "Ben")
+  tab = open_with(Diary { ..last_night([logged]), time_off: [record] }, "/team")
+  open_file(tab, json.encode(theirs))
+  tab
+}
+
+test "one merge can take their night, their entry and their record" {
+  tab = open_file_of_every_kind()
+  expect versions(tab) == [
+    "The night of Feb 28, 2027",
+    "Keep mine: Cy",
+    "Take theirs: Ben",
+    "The night of Feb 28, 2027",
+    "Keep mine: 02:00 for 10m, Disk full",
+    "Take theirs: 02:00 for 1h 40m, Disk full",
+    "Time off on Feb 25, 2027",
+    "Keep mine: Ana, 1h 30m on Feb 25, 2027",
+    "Take theirs: Ana, 1h on Feb 25, 2027",
+  ]
+  expect tab.is_visible("Taking theirs for 1 of 3")
+  tab.click("Take all of theirs")
+  tab.click("Merge into mine")
+  expect tab.is_visible(
+    "Added 1 interruption and 1 record of time off, and took their version of 2. 1 night changed hands."
+  )
+  expect balances(tab) == ["1h overdrawn", "2h", "0m"]
+}
+
+test "a night can be kept after taking all of theirs" {
+  tab = open_file_of_every_kind()
+  tab.click("Take all of theirs")
+  tab.click("Keep mine: Cy")
+  expect tab.is_visible("Taking theirs for 2 of 3")
+  expect not tab.has_text(css("dialog[open]"), "change hands")
+  tab.click("Merge into mine")
+  expect tab.is_visible(
+    "Added 1 interruption and 1 record of time off, and took their version of 2."
+  )
+  expect balances(tab) == ["1h overdrawn", "30m overdrawn", "2h 30m"]
 }
 
 test "all versions can be chosen at once, with the buttons in view" {

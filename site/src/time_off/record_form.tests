@@ -2,7 +2,8 @@ import test_tabs { BrowserTab, css, role }
 import ../pages {
   begin_record, open_statement, open_with, save_from_another_tab, stored, table_rows, totals,
 }
-import ../rules/fixtures { off, two_earnings }
+import ../rules/diary { Diary }
+import ../rules/fixtures { off, team, two_earnings }
 import ../rules/renaming { rename_person }
 
 with test_tabs
@@ -93,4 +94,14 @@ test "removing a record asks first, and leaves the others" {
     tab.click(answer)
     expect tab.texts(css(".totals dd"))[1] == taken
   }
+}
+
+test "a yes to removing the sample's record doesn't reach a diary that has taken its place" {
+  real = Diary { ..team(), time_off: [off("2027-03-05", 60)] }
+  tab = open_statement(Diary { ..real, is_sample: true })
+  tab.click("Remove 1h on Mar 5, 2027")
+  save_from_another_tab(tab, real)
+  tab.click("Remove it")
+  expect tab.count(css(".toast")) == 0 and stored(tab) == real
+  expect totals(tab) == "0m | 0m | 0m | 0m | 1h | Nothing"
 }
