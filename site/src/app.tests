@@ -1,3 +1,4 @@
+import json
 import test_tabs { css, open_tab, wait }
 import ./pages { figures, open_with, store_text, table_rows, weekday_team }
 import ./rules/diary { Diary }
@@ -72,6 +73,12 @@ test "an older diary or file has no limit on what's saved up" {
   store_text(tab, unlimited_diary)
   tab.reload()
   expect table_rows(tab)[0] == "Ana | 3h | 0m | 0m | 3h | 0m | 2h, last day Mar 20, 2027"
+}
+
+test "a diary is written under the names that earlier versions of the page read" {
+  written = json.encode(two_earnings([], lapses_after: 30))
+  expect written.starts_with(`{"zone":"UTC","rotas":{"changes":[{"from":"2027-02-17","value":{`)
+  expect written.contains(`"policies":{"changes":[{"from":"2000-01-01","value":{`)
 }
 
 test "Night and Burden both count a late start that became time off" {

@@ -154,6 +154,7 @@ test "a yes about the sample's terms doesn't reach a diary that has taken its pl
   save_from_another_tab(tab, real)
   tab.click("Discard and save")
   expect stored(tab) == real
+  expect tab.is_visible("Another tab has just changed the terms, so these weren't saved.")
 }
 
 test "a policy that makes no sense isn't saved, and the field says why" {

@@ -351,6 +351,37 @@ test "a night can be kept after taking all of theirs" {
   expect balances(tab) == ["1h overdrawn", "30m overdrawn", "2h 30m"]
 }
 
+test "what another tab adds to the list starts at its default, whatever was chosen for the rest" {
+  (button, taken) = each(("Keep all of mine", 1), ("Take all of theirs", 2))
+  logged = woken("02:00", 10)
+  var theirs = last_night([logged])
+  theirs.hand_over([date("2027-02-27"), date("2027-02-28")], "Ben")
+  var mine = last_night([logged])
+  mine.hand_over([date("2027-02-28")], "Ben")
+  tab = open_with(mine, "/team")
+  open_file(tab, json.encode(theirs))
+  tab.click(button)
+
+  save_from_another_tab(tab, last_night([Interruption { ..logged, minutes: 20 }]))
+  expect tab.texts(css(".differences label:has(:checked)"))[1..]
+    == ["Take theirs: Ben", "Keep mine: 02:00 for 20m, Disk full"]
+  expect tab.is_visible("Taking theirs for {taken} of 3")
+}
+
+test "a choice no longer counts once another tab has taken its night off the list" {
+  var mine = team(), theirs = team()
+  theirs.hand_over([date("2027-02-28")], "Ben")
+  tab = open_with(mine, "/team")
+  open_file(tab, json.encode(theirs))
+  tab.click("Keep mine: Cy")
+
+  mine.set_rota(date("2027-02-28"), Rota { order: ["Ben"], nights_each: 1 })
+  save_from_another_tab(tab, mine)
+  expect versions(tab).is_empty()
+  tab.click("Merge into mine")
+  expect stored(tab).swaps == theirs.swaps
+}
+
 test "all versions can be chosen at once, with the buttons in view" {
   set_time_limit(120s)
   (long, record) = (woken("11:50", 60), off("2027-02-25", 90))
@@ -433,6 +464,14 @@ test "erasing asks first, and brings the sample back" {
   tab.click("Erase this diary")
   tab.click("Erase it")
   expect tab.is_visible("Start your own diary")
+}
+
+test "a yes to erasing still counts if another tab has erased the diary since the question" {
+  tab = open_with(last_night([]), "/team")
+  tab.click("Erase this diary")
+  save_from_another_tab(tab, Diary { ..team(), is_sample: true })
+  tab.click("Erase it")
+  expect stored(tab).is_sample and stored(tab).people().has("Priya")
 }
 
 test "a saved diary that can't be read is reported, and can be downloaded" {
