@@ -7,12 +7,12 @@ pub view Verdict(night: Night, outcome: Outcome) {
   <div class="verdict">
     <div class="start" role="status">
       <h2>
-        if outcome.recovery.start is some(start) {
-          "Start work at " <strong>"{start}"</strong>
-        } else if not night.ends_on_working_day() {
-          "{morning_name(night.date)} is " <strong>"not a working day"</strong>
-        } else {
-          "Take " <strong>"the day off"</strong>
+        match outcome.recovery.morning {
+          :start(time) => { "Start work at " <strong>"{time}"</strong> }
+          :day_off => { "Take " <strong>"the day off"</strong> }
+          :no_work => {
+            "{morning_name(night.date)} is " <strong>"not a working day"</strong>
+          }
         }
       </h2>
       <p>{reason(night, outcome)}</p>
@@ -27,7 +27,7 @@ pub view Verdict(night: Night, outcome: Outcome) {
 
 // It names whatever decided the start.
 fn reason(night: Night, outcome: Outcome) -> Text {
-  if not night.ends_on_working_day() { return reason_without_start(night, outcome.recovery) }
+  if outcome.recovery.morning == :no_work { return reason_without_work(night, outcome.recovery) }
   toll = outcome.toll
   if outcome.recovery.delay == 0 { return "No rest was lost, so it's the usual start." }
   if outcome.recovery.waited > 0 {
@@ -45,7 +45,7 @@ fn reason(night: Night, outcome: Outcome) -> Text {
   "That makes up for {duration(toll.lost)} of lost rest."
 }
 
-pub fn reason_without_start(night: Night, recovery: Recovery) -> Text {
+pub fn reason_without_work(night: Night, recovery: Recovery) -> Text {
   if recovery.delay == 0 { return "No rest was lost, so there's nothing to make up." }
   missed = if recovery.is_past_latest_start(night.policy) { "a day off" } else { "a late start" }
   "In place of {missed}, {duration(recovery.in_lieu)} is added to the time off."

@@ -4,7 +4,7 @@ import widgets/toasts
 import ../rules/night { Night, Outcome }
 import ../rules/recovery { Toll }
 import ../words { duration, morning_name, short_date }
-import ./verdict { reason_without_start }
+import ./verdict { reason_without_work }
 
 pub view Working(night: Night, outcome: Outcome) {
   <dl class="working">
@@ -44,50 +44,34 @@ fn rest_step(night: Night, outcome: Outcome) -> Text {
   "{outcome.grade.label} night. The longest stretch was {duration(outcome.rest.longest)}, {comparison} the {duration(night.needed_rest())} that's needed.{clocks}"
 }
 
+// A morning with no work goes through the same steps, to say what its start would have been.
 fn start_step(night: Night, outcome: Outcome) -> Text {
-  if not night.ends_on_working_day() { return no_start_step(night, outcome) }
-  (hours, recovery) = (night.policy.hours, outcome.recovery)
-  if recovery.delay == 0 { return "Nothing puts off the usual {hours.usual_start}." }
+  (policy, recovery) = (night.policy, outcome.recovery)
+  (usual, waited) = (policy.hours.usual_start, duration(recovery.waited))
   owed = recovery.delay - recovery.waited
-  opening = if owed == 0 {
-    "Nothing is owed beyond the usual {hours.usual_start}."
-  } else {
-    "{hours.usual_start} plus {duration(owed)}, which is {rivals(outcome.toll)}, rounded up."
-  }
-
-  moved = if recovery.waited == 0 {
-    ""
-  } else {
-    " That falls inside an incident, so it moves {duration(recovery.waited)} later, in steps of {duration(night.policy.step)}."
-  }
-
-  ending = if recovery.start is none {
-    " That's after {hours.latest_start}, so the day is off."
-  } else {
-    ""
-  }
-
-  "{opening}{moved}{ending}"
-}
-
-fn no_start_step(night: Night, outcome: Outcome) -> Text {
-  recovery = outcome.recovery
-  var text = "There's none, since {morning_name(night.date)} isn't a working day."
-  owed = recovery.delay - recovery.waited
-  if owed > 0 {
-    text.add(
-      " It would have been {duration(owed)} late, which is {rivals(outcome.toll)}, rounded up."
+  why = "which is {rivals(outcome.toll)}, rounded up."
+  (opening, moved, too_late): (Text, Text, Text) = match recovery.morning {
+    :start(_) | :day_off => (
+      match (owed, recovery.waited) {
+        (0, 0) => "Nothing puts off the usual {usual}."
+        (0, _) => "Nothing is owed beyond the usual {usual}."
+        else => "{usual} plus {duration(owed)}, {why}"
+      },
+      "That falls inside an incident, so it moves {waited} later, in steps of {duration(policy.step)}.",
+      "That's after {policy.hours.latest_start}, so the day is off.",
+    )
+    :no_work => (
+      "There's none, since {morning_name(night.date)} isn't a working day."
+        + if owed == 0 { "" } else { " It would have been {duration(owed)} late, {why}" },
+      "It would have fallen inside an incident, and moved {waited} later.",
+      "That's past the latest start.",
     )
   }
 
-  if recovery.waited > 0 {
-    text.add(
-      " It would have fallen inside an incident, and moved {duration(recovery.waited)} later."
-    )
-  }
-
-  if recovery.is_past_latest_start(night.policy) { text.add(" That's past the latest start.") }
-  text
+  var sentences: List<Text> = [opening]
+  if recovery.waited > 0 { sentences.push(moved) }
+  if recovery.is_past_latest_start(policy) { sentences.push(too_late) }
+  sentences.join(" ")
 }
 
 fn rivals(toll: Toll) -> Text {
@@ -118,19 +102,17 @@ fn time_off_step(night: Night, outcome: Outcome) -> Text {
 }
 
 fn message(night: Night, outcome: Outcome) -> Text {
-  plan = if outcome.recovery.start is some(start) {
-    "Starting at {start}"
-  } else if not night.ends_on_working_day() {
-    "{morning_name(night.date)} isn't a working day"
-  } else {
-    "Taking the day off"
+  plan = match outcome.recovery.morning {
+    :start(time) => "Starting at {time}"
+    :day_off => "Taking the day off"
+    :no_work => "{morning_name(night.date)} isn't a working day"
   }
 
   var lines: List<Text> = [
     "On call {short_date(night.date)}: {night.covered_by else "nobody"}. {plan}.",
   ]
   for it in night.in_order() { lines.push("- {it.at}, {duration(it.minutes)}: {it.cause}") }
-  if outcome.recovery.in_lieu > 0 { lines.push(reason_without_start(night, outcome.recovery)) }
+  if outcome.recovery.in_lieu > 0 { lines.push(reason_without_work(night, outcome.recovery)) }
   lines.push(
     "Longest rest {duration(outcome.rest.longest)}, time off earned {duration(outcome.recovery.time_off)}."
   )

@@ -4,7 +4,7 @@ import ./clock { ClockChange, ClockTime }
 import ./name { Name }
 import ./policy { Policy, standard }
 import ./recovery {
-  Recovery, Toll, heavier_toll_owes_no_less, owes_no_less, recover, wait_out, without_start,
+  Recovery, Toll, heavier_toll_owes_no_less, owes_no_less, recover, wait_out, without_work,
 }
 import ./rest {
   Rest, Sleep, is_covered_by, measure, more_incidents_never_add_rest, overlap_counts_once,
@@ -106,16 +106,17 @@ pub fn Night.assess(self) -> Outcome {
 
   // That holds of the time that they're given too, whatever the clocks do in between.
   claim every incident in @incidents() {
-    if incident.from < @usual_start() and result.recovery.start is some(start) {
+    if incident.from < @usual_start() and result.recovery.morning is :start(start) {
       incident.to <= @clocks.minute_of(start.next_day())
     }
   }
 
   // Nor is that time ever inside an incident, whenever it began and however it was logged.
-  claim if result.recovery.start is some(start) {
+  claim if result.recovery.morning is :start(start) {
     not is_inside(@clocks.minute_of(start.next_day()), @incidents())
   }
 
+  claim (result.recovery.morning == :no_work) == not @ends_on_working_day()
   claim result.rest == measure(@sleep(), @incidents())
   claim result.toll.lost == result.rest.lost
   claim result.toll.shortfall == max(0, @needed_rest() - result.rest.longest)
@@ -124,7 +125,7 @@ pub fn Night.assess(self) -> Outcome {
     == if @ends_on_working_day() {
       @owed_on_working_day(result.toll)
     } else {
-      without_start(@policy, @owed_on_working_day(result.toll))
+      without_work(@policy, @owed_on_working_day(result.toll))
     }
 
   claim (result.grade == :bad) == (result.rest.longest < @needed_rest())
@@ -140,7 +141,7 @@ pub fn Night.assess(self) -> Outcome {
   }
 
   owed = wait_out(@policy, recover(@policy, toll), @clocks, incidents)
-  recovery = if @ends_on_working_day() { owed } else { without_start(@policy, owed) }
+  recovery = if @ends_on_working_day() { owed } else { without_work(@policy, owed) }
   Outcome { rest, toll, recovery, grade: grade_of(toll) }
 }
 
@@ -218,8 +219,8 @@ pub proof fn quiet_night_owes_nothing(night: Night) {
   require night.interruptions.is_empty()
   claim night.assess().grade == :quiet
   claim night.assess().recovery.time_off == 0
-  claim night.assess().recovery.start
-    == if night.ends_on_working_day() { some(night.policy.hours.usual_start) } else { none }
+  claim night.assess().recovery.morning
+    == if night.ends_on_working_day() { :start(night.policy.hours.usual_start) } else { :no_work }
 
   quiet_night_is_whole(night.sleep(), night.incidents())
 }

@@ -1,11 +1,13 @@
 import ./clock { at }
 import ./fixtures { night_of, weekdays, woken }
 import ./policy { Hours }
+import ./recovery { Morning }
 
 test "five minutes at 03:00 make a bad night, since no stretch is long enough" {
   outcome = night_of([woken("03:00", 5)]).assess()
   expect outcome.toll == Toll { lost: 20, shortfall: 60, overrun: 0 }
-  expect (outcome.grade, outcome.recovery.start, outcome.recovery.time_off) == (:bad, at(10), 30)
+  expect (outcome.grade, outcome.recovery.morning, outcome.recovery.time_off)
+    == (:bad, :start(at(10)), 30)
 }
 
 test "a night with exactly the rest that's needed is only disturbed" {
@@ -19,31 +21,32 @@ test "an incident can run through midnight" {
 }
 
 test "work doesn't start until the morning's incident is over" {
-  expect night_of([woken("06:50", 200)]).assess().recovery.start == at(10, 15)
-  expect night_of([woken("09:00", 200)]).assess().recovery.start == at(9)
+  expect night_of([woken("06:50", 200)]).assess().recovery.morning == :start(at(10, 15))
+  expect night_of([woken("09:00", 200)]).assess().recovery.morning == :start(at(9))
 }
 
-fn start_and_time_off(interruptions: List<Interruption>) -> (ClockTime?, Int) {
+fn start_and_time_off(interruptions: List<Interruption>) -> (Morning, Int) {
   recovery = night_of(interruptions).assess().recovery
-  (recovery.start, recovery.time_off)
+  (recovery.morning, recovery.time_off)
 }
 
 test "work doesn't start in an incident that's logged as two, even if they only touch" {
-  expect start_and_time_off([woken("06:30", 335)]) == (at(12, 15), 30)
-  expect start_and_time_off([woken("06:30", 165), woken("09:05", 180)]) == (at(12, 15), 30)
-  expect start_and_time_off([woken("06:30", 180), woken("09:30", 155)]) == (at(12, 15), 30)
-  expect start_and_time_off([woken("09:00", 30)]) == (at(9), 0)
+  expect start_and_time_off([woken("06:30", 335)]) == (:start(at(12, 15)), 30)
+  expect start_and_time_off([woken("06:30", 165), woken("09:05", 180)]) == (:start(at(12, 15)), 30)
+  expect start_and_time_off([woken("06:30", 180), woken("09:30", 155)]) == (:start(at(12, 15)), 30)
+  expect start_and_time_off([woken("09:00", 30)]) == (:start(at(9)), 0)
 }
 
 test "a late start that falls in a later incident moves on, and the time off stays" {
   first = woken("02:00", 100)
-  expect start_and_time_off([first]) == (at(11), 120)
-  expect start_and_time_off([first, woken("11:00", 60)]) == (at(11), 120)
-  expect start_and_time_off([first, woken("10:30", 30)]) == (at(11), 120)
-  expect start_and_time_off([first, woken("10:30", 80)]) == (at(12), 120)
-  expect start_and_time_off([first, woken("10:30", 80), woken("11:55", 20)]) == (at(12, 15), 120)
-  expect start_and_time_off([first, woken("10:30", 150)]) == (at(13), 120)
-  expect start_and_time_off([first, woken("10:30", 160)]) == (none, 120)
+  expect start_and_time_off([first]) == (:start(at(11)), 120)
+  expect start_and_time_off([first, woken("11:00", 60)]) == (:start(at(11)), 120)
+  expect start_and_time_off([first, woken("10:30", 30)]) == (:start(at(11)), 120)
+  expect start_and_time_off([first, woken("10:30", 80)]) == (:start(at(12)), 120)
+  expect start_and_time_off([first, woken("10:30", 80), woken("11:55", 20)])
+    == (:start(at(12, 15)), 120)
+  expect start_and_time_off([first, woken("10:30", 150)]) == (:start(at(13)), 120)
+  expect start_and_time_off([first, woken("10:30", 160)]) == (:day_off, 120)
 }
 
 test "a quiet night isn't bad just because the clocks went forward" {
@@ -79,7 +82,7 @@ test "work doesn't start during an incident that the clocks jumped forward in" {
     clocks: ClockChange { at: at(1).in_night(), shift: 60 },
   }
 
-  expect night.assess().recovery.start == at(2, 30)
+  expect night.assess().recovery.morning == :start(at(2, 30))
 }
 
 // The clocks show 03:00 after 14 real hours, and the incident runs from 02:50 to 03:20 by them.
@@ -92,29 +95,30 @@ test "a start is placed in real time to see if it's inside an incident" {
     clocks: ClockChange { at: at(1).in_night(), shift: 60 },
   }
 
-  expect night.assess().recovery.start == at(3, 30)
+  expect night.assess().recovery.morning == :start(at(3, 30))
 }
 
-fn owed_on(night: Str, logged: List<Interruption>, policy: Policy = weekdays) -> (ClockTime?, Int) {
+fn owed_on(night: Str, logged: List<Interruption>, policy: Policy = weekdays) -> (Morning, Int) {
   recovery = Night { ..night_of(logged, on: night), policy }.assess().recovery
-  (recovery.start, recovery.time_off)
+  (recovery.morning, recovery.time_off)
 }
 
 test "it's the morning that has to be a working day, and not the evening" {
   thursday_to_sunday = [25, 26, 27, 28].map(day => owed_on("2027-02-{day}", [woken("02:00", 100)]))
-  expect thursday_to_sunday == [(some(at(11)), 120), (none, 240), (none, 240), (some(at(11)), 120)]
+  expect thursday_to_sunday
+    == [(:start(at(11)), 120), (:no_work, 240), (:no_work, 240), (:start(at(11)), 120)]
 }
 
 test "a late start becomes time off, up to a working day, and a day off becomes a whole one" {
   friday = "2027-02-26"
-  expect owed_on(friday, []) == (none, 0)
-  expect owed_on(friday, [woken("00:30", 225)]) == (none, 8 * 60)
-  expect owed_on(friday, [woken("00:30", 300)]) == (none, 13 * 60 + 15)
+  expect owed_on(friday, []) == (:no_work, 0)
+  expect owed_on(friday, [woken("00:30", 225)]) == (:no_work, 8 * 60)
+  expect owed_on(friday, [woken("00:30", 300)]) == (:no_work, 13 * 60 + 15)
   short_days = Policy { ..weekdays, day_length: 3 * 60 }
-  expect owed_on(friday, [woken("02:00", 200)], policy: short_days) == (none, 6 * 60 + 45)
+  expect owed_on(friday, [woken("02:00", 200)], policy: short_days) == (:no_work, 6 * 60 + 45)
 }
 
 test "the late start that becomes time off includes the wait for an incident to end" {
-  expect owed_on("2027-02-26", [woken("02:00", 100), woken("10:30", 80)]) == (none, 5 * 60)
-  expect owed_on("2027-02-26", [woken("08:00", 90)]) == (none, 30)
+  expect owed_on("2027-02-26", [woken("02:00", 100), woken("10:30", 80)]) == (:no_work, 5 * 60)
+  expect owed_on("2027-02-26", [woken("08:00", 90)]) == (:no_work, 30)
 }

@@ -13,10 +13,15 @@ pub data Toll {
 
 pub type Owed = Int where 0 <= it <= 20_000
 
+pub type Morning =
+  | start(ClockTime)
+  | day_off  // The start would be past the latest one.
+  | no_work  // It isn't a working day.
+
 pub data Recovery {
   delay: Owed,
-  waited: Owed = 0,   // The part of the delay that's only there to get clear of an incident.
-  start: ClockTime?,  // It's none if it would be so late that the day is off, or there's no work.
+  waited: Owed = 0,  // The part of the delay that's only there to get clear of an incident.
+  morning: Morning,
   time_off: Owed,
   in_lieu: Owed = 0,  // The part of the time off that stands in for a late start.
 }
@@ -30,9 +35,10 @@ pub fn round_up(minutes: Int, step: Step) -> Int {
 
 pub spec fn starts_after_delay(policy: Policy, recovery: Recovery) -> Bool {
   start = policy.hours.usual_start.next_day() + recovery.delay
-  match recovery.start {
-    some(time) => time.next_day() == start and start <= policy.hours.latest_start.next_day()
-    none => start > policy.hours.latest_start.next_day()
+  match recovery.morning {
+    :start(time) => time.next_day() == start and start <= policy.hours.latest_start.next_day()
+    :day_off => start > policy.hours.latest_start.next_day()
+    :no_work => false
   }
 }
 
@@ -52,17 +58,21 @@ pub fn recover(policy: Policy, toll: Toll) -> Recovery {
     < max(toll.lost * policy.time_off_percent, policy.least_time_off * 100)
 
   delay = round_up(max(toll.lost, max(toll.shortfall, toll.overrun)), policy.step)
-  Recovery { delay, start: start_after(policy, delay), time_off: time_off_for(policy, toll.lost) }
+  Recovery {
+    delay,
+    morning: morning_after(policy, delay),
+    time_off: time_off_for(policy, toll.lost),
+  }
 }
 
-fn start_after(policy: Policy, delay: Owed) -> ClockTime? {
+fn morning_after(policy: Policy, delay: Owed) -> Morning {
   reading = policy.hours.usual_start.next_day() + delay
   is_day_off = reading > policy.hours.latest_start.next_day()
-  if is_day_off { none } else { ClockTime.from_reading(reading) }
+  if is_day_off { :day_off } else { :start(ClockTime.from_reading(reading)) }
 }
 
 spec fn starts_inside(policy: Policy, delay: Owed, clocks: ClockChange, incidents: [Span]) -> Bool {
-  start_after(policy, delay) is some(start)
+  morning_after(policy, delay) is :start(start)
     and is_inside(clocks.minute_of(start.next_day()), incidents)
 }
 
@@ -86,31 +96,37 @@ pub fn wait_out(
   }
 
   var delay = owed.delay
-  while start_after(policy, delay) is some(start)
+  while morning_after(policy, delay) is :start(start)
       and goes_on_through(incidents, clocks.minute_of(start.next_day())) {
     delay += policy.step
   }
 
-  Recovery { ..owed, delay, waited: delay - owed.delay, start: start_after(policy, delay) }
+  Recovery { ..owed, delay, waited: delay - owed.delay, morning: morning_after(policy, delay) }
 }
 
+// With no work, it says whether the day would have been off.
 pub fn Recovery.is_past_latest_start(self, policy: Policy) -> Bool {
-  start_after(policy, @delay) is none
+  morning_after(policy, @delay) == :day_off
 }
 
 // A morning that isn't a working day has no start, so its late start is owed as time off.
-pub fn without_start(policy: Policy, owed: Recovery) -> Recovery {
-  claim result.start is none and result.delay == owed.delay and result.waited == owed.waited
+pub fn without_work(policy: Policy, owed: Recovery) -> Recovery {
+  claim result.morning == :no_work and result.delay == owed.delay and result.waited == owed.waited
   claim result.time_off == owed.time_off + result.in_lieu
   claim result.in_lieu
-    == if owed.start is none or owed.delay > policy.day_length {
+    == if owed.morning == :day_off or owed.delay > policy.day_length {
       policy.day_length
     } else {
       owed.delay
     }
 
-  in_lieu = if owed.start is none { policy.day_length } else { min(owed.delay, policy.day_length) }
-  Recovery { ..owed, start: none, time_off: owed.time_off + in_lieu, in_lieu }
+  in_lieu = if owed.morning == :day_off {
+    policy.day_length
+  } else {
+    min(owed.delay, policy.day_length)
+  }
+
+  Recovery { ..owed, morning: :no_work, time_off: owed.time_off + in_lieu, in_lieu }
 }
 
 fn time_off_for(policy: Policy, lost: Minute) -> Owed {
@@ -120,11 +136,12 @@ fn time_off_for(policy: Policy, lost: Minute) -> Owed {
 }
 
 pub spec fn owes_no_less(after: Recovery, before: Recovery) -> Bool {
-  after.time_off >= before.time_off
-    and after.delay >= before.delay
-    and if after.start is some(later) {
-      before.start is some(earlier) and later.since_midnight >= earlier.since_midnight
-    }
+  after.time_off >= before.time_off and after.delay >= before.delay and match after.morning {
+    :start(later) =>
+      before.morning is :start(earlier) and later.since_midnight >= earlier.since_midnight
+    :day_off => before.morning != :no_work
+    :no_work => before.morning == :no_work
+  }
 }
 
 pub proof fn heavier_toll_owes_no_less(policy: Policy, light: Toll, heavy: Toll) {

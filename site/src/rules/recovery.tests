@@ -6,18 +6,18 @@ fn toll(lost: Minute = 0, shortfall: Minute = 0, overrun: Minute = 0) -> Toll {
 }
 
 test "no toll means the usual start and no time off" {
-  expect recover(standard, toll()) == Recovery { delay: 0, start: at(9), time_off: 0 }
+  expect recover(standard, toll()) == Recovery { delay: 0, morning: :start(at(9)), time_off: 0 }
 }
 
 test "the start is put off by the largest toll, and not by their sum" {
-  expect recover(standard, toll(lost: 50, shortfall: 20)).start == at(10)
-  expect recover(standard, toll(lost: 20, shortfall: 61)).start == at(10, 15)
-  expect recover(standard, toll(lost: 20, shortfall: 30, overrun: 90)).start == at(10, 30)
+  expect recover(standard, toll(lost: 50, shortfall: 20)).morning == :start(at(10))
+  expect recover(standard, toll(lost: 20, shortfall: 61)).morning == :start(at(10, 15))
+  expect recover(standard, toll(lost: 20, shortfall: 30, overrun: 90)).morning == :start(at(10, 30))
 }
 
 test "a start after the latest one is a day off" {
-  expect recover(standard, toll(lost: 240)).start == at(13)
-  expect recover(standard, toll(lost: 241)).start is none
+  expect recover(standard, toll(lost: 240)).morning == :start(at(13))
+  expect recover(standard, toll(lost: 241)).morning == :day_off
 }
 
 test "time off is a share of the lost rest, with a floor, rounded up" {
