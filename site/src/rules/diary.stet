@@ -4,7 +4,7 @@ import time { Date }
 import ./clock { ClockChange }
 import ./history { History }
 import ./name { Name }
-import ./night { Interruption, Night, adding_never_helps, is_no_better }
+import ./night { Interruption, Night }
 import ./policy { Policy, standard }
 import ./rota { Rota }
 import ./time_off { TimeOff }
@@ -155,24 +155,6 @@ pub fn Diary.save(edit self, date: Date, interruption: Interruption) {
   @add(date, interruption)
 }
 
-// Saving a new interruption makes no night any better, on that date or on another.
-pub fn adding_to_diary_never_helps(
-  diary: Diary,
-  date: Date,
-  interruption: Interruption,
-  any_date: Date,
-  clocks: ClockChange,
-) -> ProofOnly<Bool> {
-  require diary.interruptions_on(date).all(logged => logged.id != interruption.id)
-  claim result
-
-  var changed = copy diary
-  changed.save(date, interruption)
-  (before, after) = (diary.night(any_date, clocks), changed.night(any_date, clocks))
-  proof adding_never_helps(before, after)
-  proof_only(is_no_better(after.assess(), before.assess()))
-}
-
 pub fn Diary.hand_over(edit self, dates: [Date], person: Name) {
   claim every date: Date {
     @covered_by(date) == if dates.has(date) { some(person) } else { (old self).covered_by(date) }
@@ -231,25 +213,4 @@ pub fn Diary.set_policy_as_agreed(edit self, from: Date, policy: Policy, agreed:
   if not @policies.discarded_by(from).all(date => agreed.has(date)) { return false }
   @set_policy(from, policy)
   true
-}
-
-// A new policy reaches every night from its date on, and leaves each earlier one just as it was.
-pub fn new_policy_spares_earlier_nights(
-  diary: Diary,
-  from: Date,
-  policy: Policy,
-  dates: [Date],
-  changes: Map<Date, ClockChange>,
-) -> ProofOnly<Bool> {
-  claim result
-
-  var changed = copy diary
-  changed.set_policy(from, policy)
-  (before, after) = (diary.nights(dates, changes), changed.nights(dates, changes))
-  proof_only(
-    every i,
-    night in before {
-      after[i] == if night.date < from { night } else { Night { ..night, policy } }
-    },
-  )
 }

@@ -2,7 +2,6 @@
 // right, so these are shown before the merge.
 import time { Date }
 import ./diary { Diary }
-import ./merging { merge }
 import ./name { Name, is_among }
 
 pub data Dispute { key date: Date, theirs: Name, mine: Name? }
@@ -22,7 +21,7 @@ pub fn disputes(diary: Diary, theirs: Diary) -> List<Dispute> {
   dates.filter_map(date => dispute_on(date, diary, theirs))
 }
 
-fn dispute_on(date: Date, diary: Diary, theirs: Diary) -> Dispute? {
+pub fn dispute_on(date: Date, diary: Diary, theirs: Diary) -> Dispute? {
   (person, mine) = (try theirs.covered_by(date), diary.covered_by(date))
   if mine is some(name) and is_among(person, [name]) { return none }
 
@@ -36,24 +35,9 @@ fn dispute_on(date: Date, diary: Diary, theirs: Diary) -> Dispute? {
   if is_overruled { Dispute { date, theirs: person, mine } } else { none }
 }
 
-fn adds_interruption(date: Date, diary: Diary, theirs: Diary) -> Bool {
+pub fn adds_interruption(date: Date, diary: Diary, theirs: Diary) -> Bool {
   logged = diary.interruptions_on(date)
   theirs.interruptions_on(date).any(it => logged.all(other => other.id != it.id))
-}
-
-// A night that the file adds to either counts for the person in the file, or is disputed, so long
-// as no night is kept.
-pub fn no_night_changes_hands_unannounced(diary: Diary, theirs: Diary, date: Date) -> Bool {
-  claim result
-
-  var merged = copy diary
-  merge(edit merged, theirs)
-  has_grown = merged.interruptions_on(date).size > diary.interruptions_on(date).size
-  prove has_grown == adds_interruption(date, diary, theirs)
-  changes_hands = (has_grown or theirs.swaps.has(date))
-    and theirs.covered_by(date) is some(person)
-    and not (merged.covered_by(date) is some(name) and is_among(person, [name]))
-  changes_hands == (dispute_on(date, diary, theirs) is not none)
 }
 
 // Lists the people that a merge would add. Any of them may be a teammate who has been renamed.

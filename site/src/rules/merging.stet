@@ -1,10 +1,9 @@
 // Takes in what a teammate has logged in their own copy of the diary.
 import time { Date }
-import ./clock { ClockChange }
 import ./diary { Diary }
 import ./merging_records { are_records_merged, merge_records }
 import ./name { Name, is_among, is_spelling_of, read_name }
-import ./night { Interruption, adding_never_helps, is_no_better }
+import ./night { Interruption }
 
 // The entries for which their version was chosen, each by its night and its id.
 pub type Chosen = Set<(Date, Text)>
@@ -174,22 +173,4 @@ fn merge_swaps(edit diary: Diary, theirs: Diary, kept_nights: Set<Date>) {
       read_name(person, diary.people()) else person
     }
   }
-}
-
-// A merge adds interruptions too, so it makes no night any better unless theirs is chosen there.
-pub fn merging_never_helps(
-  diary: Diary,
-  theirs: Diary,
-  chosen: Chosen,
-  date: Date,
-  clocks: ClockChange,
-) -> ProofOnly<Bool> {
-  require diary.interruptions_on(date).all(it => not chosen.has((date, it.id)))
-  claim result
-
-  var merged = copy diary
-  merge(edit merged, theirs, chosen: chosen)
-  (before, after) = (diary.night(date, clocks), merged.night(date, clocks))
-  proof adding_never_helps(before, after)
-  proof_only(is_no_better(after.assess(), before.assess()))
 }

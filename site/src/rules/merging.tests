@@ -1,4 +1,4 @@
-import ./clock { at }
+import ./clock { ClockChange, at }
 import ./fixtures { date, woken }
 import ./rota { Rota }
 

@@ -2,14 +2,9 @@
 import time { Date }
 import ./clock { ClockChange, ClockTime }
 import ./name { Name }
-import ./policy { Policy, standard }
-import ./recovery {
-  Recovery, Toll, heavier_toll_owes_no_less, owes_no_less, recover, wait_out, without_work,
-}
-import ./rest {
-  Rest, Sleep, is_covered_by, measure, more_incidents_never_add_rest, overlap_counts_once,
-  quiet_night_is_whole,
-}
+import ./policy { Policy }
+import ./recovery { Recovery, Toll, recover, wait_out, without_work }
+import ./rest { Rest, Sleep, measure }
 import ./span { Minute, Span, is_inside }
 
 pub type Length = Int where 1 <= it <= 720, "must be from 1 to 720 minutes"
@@ -94,7 +89,7 @@ fn Night.usual_start(self) -> Minute {
   @clocks.minute_of(@policy.hours.usual_start.next_day())
 }
 
-spec fn Night.owed_on_working_day(self, toll: Toll) -> Recovery {
+pub spec fn Night.owed_on_working_day(self, toll: Toll) -> Recovery {
   wait_out(@policy, recover(@policy, toll), @clocks, @incidents())
 }
 
@@ -178,55 +173,4 @@ fn overrun_past(start: Minute, incidents: [Span]) -> Minute {
 
 fn grade_of(toll: Toll) -> Grade {
   if toll.shortfall > 0 { :bad } else if toll.lost > 0 { :disturbed } else { :quiet }
-}
-
-pub spec fn is_no_better(after: Outcome, before: Outcome) -> Bool {
-  after.rest.longest <= before.rest.longest
-    and after.rest.lost >= before.rest.lost
-    and owes_no_less(after.recovery, before.recovery)
-    and Int(after.grade) >= Int(before.grade)
-}
-
-// Adding interruptions never lengthens the rest that's recorded, or reduces the recovery that's
-// owed.
-pub proof fn adding_never_helps(night: Night, more: Night) {
-  require more.date == night.date, more.policy == night.policy, more.clocks == night.clocks
-  require every interruption in night.interruptions { more.interruptions.has(interruption) }
-  claim is_no_better(more.assess(), night.assess())
-
-  more_incidents_never_add_rest(night.sleep(), night.incidents(), more.incidents())
-  heavier_toll_owes_no_less(night.policy, night.assess().toll, more.assess().toll)
-  prove owes_no_less(
-    more.owed_on_working_day(more.assess().toll),
-    night.owed_on_working_day(night.assess().toll),
-  )
-}
-
-// Nobody earns anything from an interruption that repeats another, or falls within it.
-pub proof fn repeats_earn_nothing(night: Night, more: Night) {
-  require more.date == night.date, more.policy == night.policy, more.clocks == night.clocks
-  require is_covered_by(night.incidents(), more.incidents())
-  require is_covered_by(more.incidents(), night.incidents())
-  claim more.assess().recovery == night.assess().recovery
-
-  overlap_counts_once(night.sleep(), night.incidents(), more.incidents())
-  toll = night.assess().toll
-  prove more.assess().toll == toll
-  prove more.owed_on_working_day(toll) == night.owed_on_working_day(toll)
-}
-
-pub proof fn quiet_night_owes_nothing(night: Night) {
-  require night.interruptions.is_empty()
-  claim night.assess().grade == :quiet
-  claim night.assess().recovery.time_off == 0
-  claim night.assess().recovery.morning
-    == if night.ends_on_working_day() { :start(night.policy.hours.usual_start) } else { :no_work }
-
-  quiet_night_is_whole(night.sleep(), night.incidents())
-}
-
-// An older policy has the suggested working days, so each of its nights is owed what it always was.
-pub proof fn older_policies_owe_the_same(night: Night) {
-  require night.policy.working_days == standard.working_days
-  claim night.assess().recovery == night.owed_on_working_day(night.assess().toll)
 }

@@ -134,19 +134,3 @@ fn time_off_for(policy: Policy, lost: Minute) -> Owed {
   earned = (lost * policy.time_off_percent).ceil_div(100)
   round_up(max(earned, policy.least_time_off), policy.step)
 }
-
-pub spec fn owes_no_less(after: Recovery, before: Recovery) -> Bool {
-  after.time_off >= before.time_off and after.delay >= before.delay and match after.morning {
-    :start(later) =>
-      before.morning is :start(earlier) and later.since_midnight >= earlier.since_midnight
-    :day_off => before.morning != :no_work
-    :no_work => before.morning == :no_work
-  }
-}
-
-pub proof fn heavier_toll_owes_no_less(policy: Policy, light: Toll, heavy: Toll) {
-  require heavy.lost >= light.lost,
-    heavy.shortfall >= light.shortfall,
-    heavy.overrun >= light.overrun
-  claim owes_no_less(recover(policy, heavy), recover(policy, light))
-}

@@ -1,6 +1,5 @@
 // Corrects a name everywhere that the diary has it.
 import time { Date }
-import ./clock { ClockChange }
 import ./diary { Diary }
 import ./history { Dated, History }
 import ./name { Name }
@@ -103,33 +102,4 @@ fn with_cause_renamed(logged: [Interruption], from: Name, to: Name) -> List<Inte
   }
 
   logged.map(it => Interruption { ..it, cause: if it.cause == from { to } else { it.cause } })
-}
-
-pub fn renaming_a_person_keeps_the_figures(
-  diary: Diary,
-  from: Name,
-  to: Name,
-  date: Date,
-  clocks: ClockChange,
-) -> Bool {
-  claim result
-
-  var changed = copy diary
-  _ = rename_person(edit changed, from, to)
-  changed.night(date, clocks).assess() == diary.night(date, clocks).assess()
-}
-
-pub fn renaming_a_cause_keeps_the_figures(
-  diary: Diary,
-  from: Name,
-  to: Name,
-  date: Date,
-  clocks: ClockChange,
-) -> Bool {
-  claim result
-
-  var changed = copy diary
-  rename_cause(edit changed, from, to)
-  prove changed.night(date, clocks).incidents() == diary.night(date, clocks).incidents()
-  changed.night(date, clocks).assess() == diary.night(date, clocks).assess()
 }

@@ -40,11 +40,6 @@ pub fn Span.minutes_in(self, spans: [Span]) -> Minute {
   count
 }
 
-pub proof fn covering_more_counts_more(whole: Span, fewer: [Span], more: [Span]) {
-  require every span in fewer { more.any(other => other.contains(span)) }
-  claim whole.minutes_in(fewer) <= whole.minutes_in(more)
-}
-
 test "a minute that's in two spans counts once, and one that's outside doesn't count" {
   spans = [Span { from: 5, to: 20 }, Span { from: 15, to: 30 }, Span { from: 95, to: 110 }]
   expect Span { from: 10, to: 100 }.minutes_in(spans) == 25

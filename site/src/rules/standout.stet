@@ -1,7 +1,5 @@
 // Finds who keeps getting the bad nights.
-import ./burden { Burden, burdens, is_bad }
-import ./name { Name }
-import ./night { Night }
+import ./burden { Burden }
 
 // With fewer nights than this, one unlucky one would decide the comparison.
 const fewest_to_compare = 5
@@ -9,14 +7,14 @@ const fewest_to_compare = 5
 pub data Standout { burden: Burden, others_bad: Int, others_nights: Int }
 
 // This is README.md's rule, with its own numbers, which the claims hold the code to.
-spec fn is_clear_margin(bad: Int, nights: Int, others_bad: Int, others_nights: Int) -> Bool {
+pub spec fn is_clear_margin(bad: Int, nights: Int, others_bad: Int, others_nights: Int) -> Bool {
   bad >= 2
     and nights >= 5
     and others_nights >= 5
     and 2 * bad * others_nights >= 3 * others_bad * nights
 }
 
-spec fn stands_out(burden: Burden, all: [Burden]) -> Bool {
+pub spec fn stands_out(burden: Burden, all: [Burden]) -> Bool {
   is_clear_margin(
     burden.bad,
     burden.nights,
@@ -46,52 +44,4 @@ pub fn find_standout(ranked: [Burden]) -> Standout? {
 fn Standout.is_clear(self) -> Bool {
   if @burden.bad <= 1 or min(@burden.nights, @others_nights) < fewest_to_compare { return false }
   @burden.bad * @others_nights * 2 >= @others_bad * @burden.nights * 3
-}
-
-spec fn count_bad(nights: [Night]) -> Int { nights.count(night => is_bad(night)) }
-
-spec fn own_nights(person: Name, nights: [Night]) -> [Night] {
-  nights.filter(night => night.covered_by == person)
-}
-
-spec fn others_nights(person: Name, nights: [Night]) -> [Night] {
-  nights.filter(night => night.covered_by is not none and night.covered_by != person)
-}
-
-spec fn keeps_getting_bad_nights(person: Name, nights: [Night]) -> Bool {
-  (own, others) = (own_nights(person, nights), others_nights(person, nights))
-  is_clear_margin(count_bad(own), own.size, count_bad(others), others.size)
-}
-
-// This follows the headline all the way from the nights that were covered.
-pub fn headline_follows_the_rule(nights: [Night], anyone: Name) -> ProofOnly<Bool> {
-  claim result
-
-  ranked = burdens(nights)
-  standout = find_standout(ranked)
-  prove every burden in ranked {
-    own_nights(burden.person, nights).size == burden.nights
-      and count_bad(own_nights(burden.person, nights)) == burden.bad
-  }
-
-  prove every burden in ranked {
-    others_nights(burden.person, nights).size == ranked.sum(it => it.nights) - burden.nights
-  }
-
-  prove every burden in ranked {
-    count_bad(others_nights(burden.person, nights)) == ranked.sum(it => it.bad) - burden.bad
-  }
-
-  prove every burden in ranked {
-    stands_out(burden, ranked) == keeps_getting_bad_nights(burden.person, nights)
-  }
-
-  proof_only(
-    match standout {
-      some(found) => keeps_getting_bad_nights(found.burden.person, nights)
-        and found.others_nights == others_nights(found.burden.person, nights).size
-        and found.others_bad == count_bad(others_nights(found.burden.person, nights))
-      none => not keeps_getting_bad_nights(anyone, nights)
-    }
-  )
 }

@@ -1,26 +1,29 @@
-// Proves that adding an interruption never lowers anyone's balance, whatever the limits and lapses.
+// Adding an interruption never lowers anyone's balance, whatever the limits and lapses.
 import time { Date }
-import ./balance { are_earnings_of, earning_of, ledger_of }
-import ./clock { ClockChange }
-import ./diary { Diary }
-import ./ledger { Ledger, is_in_order }
-import ./name { Name }
-import ./night { Interruption, adding_never_helps, quiet_night_owes_nothing }
+import ../balance { are_earnings_of, earning_of, ledger_of }
+import ../clock { ClockChange }
+import ../diary { Diary }
+import ../ledger { Ledger, is_in_order }
+import ../name { Name }
+import ../night { Interruption }
+import ./changing_a_diary { after_saving }
+import ./owing_recovery { adding_never_helps, quiet_night_owes_nothing }
 
-pub fn adding_never_lowers_a_balance(
+pub proof fn adding_never_lowers_a_balance(
   diary: Diary,
   date: Date,
   interruption: Interruption,
   person: Name,
   today: Date,
   changes: Map<Date, ClockChange>,
-) -> ProofOnly<Bool> {
+) {
   require diary.interruptions_on(date).all(logged => logged.id != interruption.id)
-  claim result
 
-  var changed = copy diary
-  changed.save(date, interruption)
-  (less, more) = (ledger_of(diary, person, changes), ledger_of(changed, person, changes))
+  spec changed = after_saving(diary, date, interruption)
+  spec less = ledger_of(diary, person, changes)
+  spec more = ledger_of(changed, person, changes)
+  claim more.statement(today).balance >= less.statement(today).balance
+
   prove every day: Date { earns_as_much_on(less, more, day) } by {
     fuller_log_earns_as_much(diary, changed, less, more, person, changes, day)
   }
@@ -62,15 +65,12 @@ proof fn fuller_log_earns_as_much(
   }
 }
 
-fn earning_more_never_lowers_a_balance(less: Ledger, more: Ledger, today: Date) -> ProofOnly<Bool> {
-  proved require every day: Date { earns_as_much_on(less, more, day) }
-  proved require identical(less.records, more.records)
-  claim result
+pub proof fn earning_more_never_lowers_a_balance(less: Ledger, more: Ledger, today: Date) {
+  require every day: Date { earns_as_much_on(less, more, day) }
+  require identical(less.records, more.records)
+  claim more.statement(today).balance >= less.statement(today).balance
 
-  (less_days, more_days) = (less.dates_before(today), more.dates_before(today))
-  proof earning_more_leaves_more(less, more, less_days, more_days, today)
-  (before, after) = (less.statement(today), more.statement(today))
-  proof_only(after.balance >= before.balance)
+  earning_more_leaves_more(less, more, less.dates_before(today), more.dates_before(today), today)
 }
 
 spec fn earns_as_much_on(less: Ledger, more: Ledger, day: Date) -> Bool {
