@@ -9,7 +9,7 @@ import ./rules/backlog { Backlog }
 import ./rules/balance
 import ./rules/changes { Change, Refused }
 import ./rules/diary { Diary }
-import ./rules/differences { MergePlan }
+import ./rules/merge/merge { MergePlan }
 import ./rules/ledger { Statement }
 import ./rules/name { Name }
 import ./rules/night { Interruption, Night }

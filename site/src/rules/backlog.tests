@@ -1,7 +1,7 @@
 import ./name { Name }
-import ./differences { MergePlan }
+import ./merge/merge { MergePlan }
 import ./fixtures { date, off, two_earnings, weekdays, woken }
-import ./handovers { handovers }
+import ./merge/nights { handovers }
 import ./night { Interruption }
 import ./policy { Policy }
 import ./rota { Rota }

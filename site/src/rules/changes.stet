@@ -1,7 +1,7 @@
 // Each change to the diary as a value, so that one that couldn't be saved can be made again.
 import time { Date }
 import ./diary { Diary }
-import ./differences { MergePlan, merge_as_shown }
+import ./merge/merge { MergePlan, merge_as_shown }
 import ./first_night { Interrupted, move_first_night }
 import ./name { Name }
 import ./night { Interruption }

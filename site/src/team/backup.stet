@@ -10,11 +10,11 @@ import widgets/toasts
 import ../local_time
 import ../rules/diary { Diary }
 import ../rules/diary_file { read_diary_file }
-import ../rules/differences { MergePlan, differences }
-import ../rules/disputes { disputes, newcomers }
-import ../rules/handovers { handovers }
-import ../rules/merging { Chosen }
-import ../rules/merging_records { newcomers_by_record, record_differences }
+import ../rules/merge/entries { Chosen, entry_differences }
+import ../rules/merge/merge { MergePlan }
+import ../rules/merge/newcomers { newcomers_by_record, newcomers_by_swap }
+import ../rules/merge/nights { disputes, handovers }
+import ../rules/merge/records { record_differences }
 import ../rules/name { Name }
 import ../store
 import ../words { record_count }
@@ -85,7 +85,7 @@ fn erase() {
 view OpenedDialog(theirs: Diary, on.close) {
   // Made-up nights must never be mixed with real ones.
   live can_merge = not store.diary.is_sample and not theirs.is_sample
-  live differing = differences(store.diary, theirs)
+  live differing = entry_differences(store.diary, theirs)
   live differing_records = record_differences(store.diary.time_off, theirs.time_off)
   live nights = handovers(store.diary, theirs)
   var chosen: Chosen = Set()
@@ -208,7 +208,7 @@ view OpenedDialog(theirs: Diary, on.close) {
 
 view MergeWarnings(theirs: Diary, chosen_records: Set<Text>, kept_nights: Set<Date>) {
   live disputed = disputes(store.diary, theirs)
-  live added = newcomers(store.diary, theirs, kept_nights)
+  live added = newcomers_by_swap(store.diary, theirs, kept_nights)
 
   if not @disputed.is_empty() {
     <div class="alert warning">

@@ -1,18 +1,17 @@
 // The nights, entries and records on which two diaries differ, with a choice for each.
 import locale
 import time { Date }
-import ../rules/differences { Difference }
+import ../rules/merge/entries { Chosen, EntryDifference }
 import ../rules/entry { Entry, Mistake }
-import ../rules/handovers { Handover }
-import ../rules/merging { Chosen }
-import ../rules/merging_records { RecordDifference }
+import ../rules/merge/nights { Handover }
+import ../rules/merge/records { RecordDifference }
 import ../rules/night { Interruption }
 import ../rules/time_off { TimeOff }
 import ../store
 import ../words { duration, record_count }
 
 // Taking theirs counts as editing mine, so it's refused if the Edit form couldn't read it.
-pub fn find_mistake(it: Difference) -> Mistake? {
+pub fn find_mistake(it: EntryDifference) -> Mistake? {
   (clocks, next) = (store.night_on(it.date).clocks, store.sleep_after(it.date))
   _ = Entry.of(it.theirs).read(it.theirs.id, clocks, next, []) catch found { return found }
   none
@@ -39,7 +38,7 @@ pub view Handovers(listed: List<Handover>, edit kept: Set<Date>) {
   }
 }
 
-pub view Differences(listed: List<Difference>, edit chosen: Chosen) {
+pub view Differences(listed: List<EntryDifference>, edit chosen: Chosen) {
   if not listed.is_empty() {
     <div class="differences stack">
       <p>
@@ -53,7 +52,7 @@ pub view Differences(listed: List<Difference>, edit chosen: Chosen) {
   }
 }
 
-view EntryChoice(place: Int, difference: Difference, edit chosen: Chosen) {
+view EntryChoice(place: Int, difference: EntryDifference, edit chosen: Chosen) {
   live entry = (difference.date, difference.mine.id)
   live mistake = find_mistake(difference)
 

@@ -2,8 +2,9 @@
 import time { Date }
 import ../clock { ClockChange }
 import ../diary { Diary }
-import ../disputes { adds_interruption, dispute_on, disputes }
-import ../merging { Chosen, merge }
+import ../merge/nights { adds_interruption, dispute_on, disputes }
+import ../merge/entries { Chosen }
+import ../merge/merge { merge }
 import ../name { is_among }
 import ./owing_recovery { adding_never_helps, is_no_better }
 

@@ -1,6 +1,7 @@
-import ./clock { ClockChange, at }
-import ./fixtures { date, woken }
-import ./rota { Rota }
+import ../clock { ClockChange, at }
+import ../fixtures { date, woken }
+import ../night { Interruption }
+import ../rota { Rota }
 
 fn empty_diary() -> Diary {
   Diary("Europe/London", date("2026-10-01"), Rota { order: ["Ana", "Ben"], nights_each: 7 })

@@ -1,5 +1,5 @@
-import ./differences { MergePlan, merge_as_shown }
-import ./fixtures { date, off, two_earnings }
+import ../fixtures { date, off, two_earnings }
+import ./merge { MergePlan, merge_as_shown }
 
 test "records arrive in this diary's spelling, even if they're outside the limits of a date" {
   (first, second) = (off("2027-02-25", 480), off("2027-02-26", 30))

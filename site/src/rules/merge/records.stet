@@ -1,7 +1,7 @@
-// Takes in the records of time off from a teammate's copy of the diary.
-import ./diary { Diary }
-import ./name { Name, is_among, is_spelling_of, read_name }
-import ./time_off { TimeOff }
+// Lists the records of time off that two diaries have in different versions, and takes in the
+// file's records.
+import ../name { Name, is_among, is_spelling_of, read_name }
+import ../time_off { TimeOff }
 
 pub data RecordDifference { mine: TimeOff, theirs: TimeOff }
 
@@ -94,19 +94,4 @@ fn differs(mine: TimeOff, theirs: TimeOff) -> Bool {
 
   mine != TimeOff { ..theirs, person: mine.person }
     or not (is_among(mine.person, [theirs.person]) or is_among(theirs.person, [mine.person]))
-}
-
-// Lists the people that their records would add. Any of them may be a teammate who has been
-// renamed.
-pub fn newcomers_by_record(diary: Diary, theirs: [TimeOff], chosen: Set<Text>) -> List<Name> {
-  claim every person: Name {
-    result.has(person)
-      == (not is_among(person, diary.people()) and any it in theirs {
-        it.person == person and (chosen.has(it.id) or diary.time_off.all(own => own.id != it.id))
-      })
-  }
-
-  (people, ids) = (diary.people(), Set.of(diary.time_off.map(it => it.id)))
-  arriving = theirs.filter(it => chosen.has(it.id) or not ids.has(it.id))
-  Set.of(arriving.map(it => it.person)).keys().filter(person => not is_among(person, people))
 }

@@ -1,6 +1,7 @@
-import ./clock { at }
-import ./fixtures { date, woken }
-import ./rota { Rota }
+import ../clock { at }
+import ../fixtures { date, woken }
+import ../rota { Rota }
+import ./merge { MergePlan, merge_as_shown }
 
 fn diary_of(logged: [(Str, Interruption)]) -> Diary {
   var diary = Diary("UTC", date("2026-10-01"), Rota { order: ["Ana"], nights_each: 7 })
@@ -22,8 +23,8 @@ test "differences in time or length come first, and two spellings of a cause are
   ]
 
   (mine, theirs) = (diary_of(corrected.map(it => (it.0, logged))), diary_of(corrected))
-  expect differences(mine, theirs).map(it => it.date.day) == [5, 6, 7, 2, 3]
-  expect differences(theirs, mine).map(it => it.date.day) == [5, 6, 7, 2, 3]
+  expect entry_differences(mine, theirs).map(it => it.date.day) == [5, 6, 7, 2, 3]
+  expect entry_differences(theirs, mine).map(it => it.date.day) == [5, 6, 7, 2, 3]
 }
 
 test "what still differs after a merge is just what wasn't chosen" (
@@ -38,10 +39,10 @@ test "what still differs after a merge is just what wasn't chosen" (
     diary_of([(night, Interruption { ..a, id: "1" }), (night, Interruption { ..b, id: "2" })])
   theirs =
     diary_of([(night, Interruption { ..b, id: "1" }), (night, Interruption { ..c, id: "2" })])
-  shown = differences(mine, theirs)
+  shown = entry_differences(mine, theirs)
   taken = shown.filter(it => if it.mine.id == "1" { takes_first } else { takes_second })
   chosen = Set.of(taken.map(it => (it.date, it.mine.id)))
   expect merge_as_shown(edit mine, MergePlan { theirs, shown, chosen })
-  expect differences(mine, theirs) == shown.filter(it => not taken.has(it))
+  expect entry_differences(mine, theirs) == shown.filter(it => not taken.has(it))
   expect mine.count_interruptions() == 2
 }
