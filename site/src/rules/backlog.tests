@@ -1,7 +1,6 @@
 import ./name { Name }
-import ./merge/merge { MergePlan }
+import ./merge/merge { MergePlan, differences }
 import ./fixtures { date, off, two_earnings, weekdays, woken }
-import ./merge/nights { handovers }
 import ./night { Interruption }
 import ./policy { Policy }
 import ./rota { Rota }
@@ -38,7 +37,7 @@ fn log(on: Str) -> Change { :save_interruption(date(on), woken("05:00", 5)) }
 // The file gives February 28 to Ben.
 fn merge() -> Change {
   theirs = after([swap("2027-02-28", "Ben")])
-  :merge(MergePlan { theirs, shown_nights: handovers(start, theirs) })
+  :merge(MergePlan { theirs, shown: differences(start, theirs) })
 }
 
 fn after(changes: [Change], from: Diary = start) -> Diary {

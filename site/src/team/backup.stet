@@ -3,22 +3,22 @@ import browser
 import icons { Icon }
 import json
 import locale
-import time { Date }
 import uploads
 import widgets/dialog
 import widgets/toasts
 import ../local_time
 import ../rules/diary { Diary }
 import ../rules/diary_file { read_diary_file }
-import ../rules/merge/entries { Chosen, entry_differences }
-import ../rules/merge/merge { MergePlan }
+import ../rules/entry { Entry, Mistake }
+import ../rules/merge/choices { Choices, Item }
+import ../rules/merge/entries { EntryDifference }
+import ../rules/merge/merge { MergePlan, differences }
 import ../rules/merge/newcomers { newcomers_by_record, newcomers_by_swap }
-import ../rules/merge/nights { disputes, handovers }
-import ../rules/merge/records { record_differences }
+import ../rules/merge/nights { disputes }
 import ../rules/name { Name }
 import ../store
 import ../words { record_count }
-import ./versions { Differences, Handovers, RecordDifferences, find_mistake }
+import ./versions { Versions }
 
 const most_disputes_listed = 5
 
@@ -85,120 +85,48 @@ fn erase() {
 view OpenedDialog(theirs: Diary, on.close) {
   // Made-up nights must never be mixed with real ones.
   live can_merge = not store.diary.is_sample and not theirs.is_sample
-  live differing = entry_differences(store.diary, theirs)
-  live differing_records = record_differences(store.diary.time_off, theirs.time_off)
-  live nights = handovers(store.diary, theirs)
-  var chosen: Chosen = Set()
-  var chosen_records = Set<Text>()
-  var kept = Set<Date>()
+  live listed = differences(store.diary, theirs)
+  live items = @listed.items()
+  live mistakes = find_mistakes(@listed.entries)
+  var asked_for = Choices {}
 
-  // An entry whose other version is refused stays mine, even if it's among those chosen.
-  live entries = Set.of(
-    @differing
-      .filter(it => @chosen.has((it.date, it.mine.id)) and find_mistake(it) is none)
-      .map(it => (it.date, it.mine.id))
-  )
-  live records =
-    Set.of(@differing_records.map(it => it.mine.id).filter(id => @chosen_records.has(id)))
-  live kept_nights = Set.of(@nights.map(it => it.date).filter(date => @kept.has(date)))
-  live versions = @entries.size + @records.size
-  live handed_over = @nights.size - @kept_nights.size
-  live choices = @nights.size + @differing.size + @differing_records.size
-
-  fn keep_all() {
-    (@chosen, @chosen_records) = (Set(), Set())
-    @kept = Set.of(@nights.map(it => it.date))
-  }
-
-  fn take_all() {
-    @chosen = Set.of(@differing.map(it => (it.date, it.mine.id)))
-    @chosen_records = Set.of(@differing_records.map(it => it.mine.id))
-    @kept = Set()
-  }
+  // Another tab can change the list under the dialog, so only what's still on it and allowed
+  // counts.
+  live choices = Choices.of(@items, item => @asked_for.takes(item) and not @mistakes.has(item))
 
   fn merge() {
-    took = if @versions == 0 { "" } else { ", and took their version of {@versions}" }
-    moved = if @handed_over == 0 {
-      ""
-    } else {
-      " {@handed_over.with_noun("night", "nights")} changed hands."
-    }
+    if merge_and_announce(MergePlan { theirs, shown: @listed, choices: @choices }) { on.close() }
+  }
 
-    plan = MergePlan {
-      theirs,
-      shown: @differing,
-      chosen: @entries,
-      shown_records: @differing_records,
-      chosen_records: @records,
-      shown_nights: @nights,
-      kept_nights: @kept_nights,
-    }
-
-    (before, records_before) = (store.diary.count_interruptions(), store.diary.time_off.size)
-    if not store.merge(plan) {
-      toasts.show(
-        "Another tab has just changed a night, an entry or a record, so nothing was merged. Check the list again.",
-        kind: :warning,
-      )
-      return
-    }
-
-    added = store.diary.count_interruptions() - before
-    also = if theirs.time_off.is_empty() {
-      ""
-    } else {
-      " and {record_count(store.diary.time_off.size - records_before)}"
-    }
-
-    store.announce("Added {added.with_noun("interruption", "interruptions")}{also}{took}.{moved}")
+  fn replace() {
+    store.replace(theirs)
     on.close()
   }
 
   <dialog.AlertDialog class="opened" aria-label="Open this diary" on.close={on.close()}>
     <h2>"Open this diary"</h2>
     <div class="findings">
-      <p class="contents">
-        "It has {theirs.count_interruptions().with_noun("interruption", "interruptions")} and "
-        "{theirs.swaps.size.with_noun("swapped night", "swapped nights")}, for {theirs.people().join(", ")}."
-        if not theirs.time_off.is_empty() { " It also has {record_count(theirs.time_off.size)}." }
-      </p>
-      <p class="muted">
-        if @can_merge {
-          "Merging adds the interruptions, swaps and time off that yours lacks, even any that you removed, and keeps your rota and policy. "
-        }
-        "Replacing discards all that's here."
-      </p>
+      <Contents theirs={theirs} can_merge={@can_merge}/>
       if @can_merge {
-        <MergeWarnings theirs={theirs} chosen_records={@chosen_records} kept_nights={@kept_nights}/>
-        <Handovers listed={@nights} kept={edit @kept}/>
-        <Differences listed={@differing} chosen={edit @chosen}/>
-        <RecordDifferences listed={@differing_records} chosen={edit @chosen_records}/>
+        <MergeWarnings theirs={theirs} choices={@choices}/>
+        <Versions
+          listed={@listed}
+          mistakes={@mistakes}
+          choices={@choices}
+          on.choose={@asked_for.is_taken[value.0] = value.1}
+        />
       }
     </div>
-    if @can_merge and @choices > 0 {
-      <div class="row all-at-once">
-        <button class="small" on.click={keep_all()}>"Keep all of mine"</button>
-        <button class="small" on.click={take_all()}>"Take all of theirs"</button>
-        <small class="muted" role="status">
-          "Taking theirs for {@handed_over + @versions} of {@choices}"
-        </small>
-        // The list itself may be scrolled out of sight.
-        if @handed_over > 0 {
-          <small>"{@handed_over.with_noun("night", "nights")} will change hands."</small>
-        }
-      </div>
+    if @can_merge and not @items.is_empty() {
+      <AllAtOnce
+        choices={@choices}
+        total={@items.size}
+        on.choose={@asked_for = Choices.of(@items, _ => value)}
+      />
     }
     <footer class="row">
       <button on.click={on.close()}>"Cancel"</button>
-      <button
-        class="danger"
-        on.click={
-          store.replace(theirs)
-          on.close()
-        }
-      >
-        "Replace mine"
-      </button>
+      <button class="danger" on.click={replace()}>"Replace mine"</button>
       if @can_merge {
         <button class="primary" on.click={merge()}>"Merge into mine"</button>
       }
@@ -206,9 +134,84 @@ view OpenedDialog(theirs: Diary, on.close) {
   </dialog.AlertDialog>
 }
 
-view MergeWarnings(theirs: Diary, chosen_records: Set<Text>, kept_nights: Set<Date>) {
+// Taking their version of an entry counts as editing mine, so it's ruled out if the Edit form
+// couldn't read it.
+fn find_mistakes(listed: [EntryDifference]) -> Map<Item, Mistake> {
+  var mistakes = Map<Item, Mistake>()
+  for it in listed {
+    (clocks, next) = (store.night_on(it.date).clocks, store.sleep_after(it.date))
+    _ = Entry.of(it.theirs).read(it.theirs.id, clocks, next, []) catch found {
+      mistakes[it.item()] = found
+    }
+  }
+
+  mistakes
+}
+
+view Contents(theirs: Diary, can_merge: Bool) {
+  <p class="contents">
+    "It has {theirs.count_interruptions().with_noun("interruption", "interruptions")} and "
+    "{theirs.swaps.size.with_noun("swapped night", "swapped nights")}, for {theirs.people().join(", ")}."
+    if not theirs.time_off.is_empty() { " It also has {record_count(theirs.time_off.size)}." }
+  </p>
+  <p class="muted">
+    if can_merge {
+      "Merging adds the interruptions, swaps and time off that yours lacks, even any that you removed, and keeps your rota and policy. "
+    }
+    "Replacing discards all that's here."
+  </p>
+}
+
+// `on.choose` says whether theirs are to be taken.
+view AllAtOnce(choices: Choices, total: Int, on.choose: Bool) {
+  live nights = choices.count_nights_taken()
+
+  <div class="row all-at-once">
+    <button class="small" on.click={on.choose(false)}>"Keep all of mine"</button>
+    <button class="small" on.click={on.choose(true)}>"Take all of theirs"</button>
+    <small class="muted" role="status">
+      "Taking theirs for {choices.count_taken()} of {total}"
+    </small>
+    // The list itself may be scrolled out of sight.
+    if @nights > 0 {
+      <small>"{@nights.with_noun("night", "nights")} will change hands."</small>
+    }
+  </div>
+}
+
+// Returns whether the merge went ahead.
+fn merge_and_announce(plan: MergePlan) -> Bool {
+  (entries, records) = (store.diary.count_interruptions(), store.diary.time_off.size)
+  if not store.merge(plan) {
+    toasts.show(
+      "Another tab has just changed a night, an entry or a record, so nothing was merged. Check the list again.",
+      kind: :warning,
+    )
+    return false
+  }
+
+  store.announce(
+    summary(plan, store.diary.count_interruptions() - entries, store.diary.time_off.size - records)
+  )
+  true
+}
+
+fn summary(plan: MergePlan, entries_added: Int, records_added: Int) -> Text {
+  nights = plan.choices.count_nights_taken()
+  versions = plan.choices.count_taken() - nights
+  var text = "Added {entries_added.with_noun("interruption", "interruptions")}"
+  if not plan.theirs.time_off.is_empty() { text.add(" and {record_count(records_added)}") }
+  if versions > 0 { text.add(", and took their version of {versions}") }
+  if nights > 0 {
+    text.add(". {nights.with_noun("night", "nights")} changed hands")
+  }
+
+  "{text}."
+}
+
+view MergeWarnings(theirs: Diary, choices: Choices) {
   live disputed = disputes(store.diary, theirs)
-  live added = newcomers_by_swap(store.diary, theirs, kept_nights)
+  live added = newcomers_by_swap(store.diary, theirs, choices)
 
   if not @disputed.is_empty() {
     <div class="alert warning">
@@ -231,10 +234,7 @@ view MergeWarnings(theirs: Diary, chosen_records: Set<Text>, kept_nights: Set<Da
     </div>
   }
   <Newcomers what="swaps" added={@added}/>
-  <Newcomers
-    what="time off"
-    added={newcomers_by_record(store.diary, theirs.time_off, chosen_records)}
-  />
+  <Newcomers what="time off" added={newcomers_by_record(store.diary, theirs.time_off, choices)}/>
 }
 
 view Newcomers(what: Str, added: List<Name>) {

@@ -1,93 +1,73 @@
 // The nights, entries and records on which two diaries differ, with a choice for each.
 import locale
-import time { Date }
-import ../rules/merge/entries { Chosen, EntryDifference }
-import ../rules/entry { Entry, Mistake }
-import ../rules/merge/nights { Handover }
-import ../rules/merge/records { RecordDifference }
+import ../rules/entry { Mistake }
+import ../rules/merge/choices { Choices, Item }
+import ../rules/merge/merge { Differences }
 import ../rules/night { Interruption }
 import ../rules/time_off { TimeOff }
-import ../store
 import ../words { duration, record_count }
 
-// Taking theirs counts as editing mine, so it's refused if the Edit form couldn't read it.
-pub fn find_mistake(it: EntryDifference) -> Mistake? {
-  (clocks, next) = (store.night_on(it.date).clocks, store.sleep_after(it.date))
-  _ = Entry.of(it.theirs).read(it.theirs.id, clocks, next, []) catch found { return found }
-  none
-}
-
-pub view Handovers(listed: List<Handover>, edit kept: Set<Date>) {
-  if not listed.is_empty() {
+// `on.choose` gives an item, and whether theirs is to be taken.
+pub view Versions(
+  listed: Differences,
+  mistakes: Map<Item, Mistake>,
+  choices: Choices,
+  on.choose: (Item, Bool),
+) {
+  if not listed.nights.is_empty() {
     <div class="differences stack">
       <p>
-        "The file's swaps would give {listed.size.with_noun("night", "nights")} to someone else. "
+        "The file's swaps would give {listed.nights.size.with_noun("night", "nights")} to someone else. "
         "Keep yours if a swap was called off."
       </p>
-      for it in listed {
+      for it in listed.nights {
         <Choice
           group="night-{it.date}"
           title="The night of {locale.date(it.date)}"
           mine={it.mine else "nobody"}
           theirs={it.theirs}
-          is_taken={not @kept.has(it.date)}
-          on.choose={if value { _ = @kept.swap_remove(it.date) } else { @kept.add(it.date) }}
+          is_taken={choices.takes(it.item())}
+          on.choose={on.choose((it.item(), value))}
         />
       }
     </div>
   }
-}
-
-pub view Differences(listed: List<EntryDifference>, edit chosen: Chosen) {
-  if not listed.is_empty() {
+  if not listed.entries.is_empty() {
     <div class="differences stack">
       <p>
-        "The two diaries have different versions of {listed.size.with_noun("entry", "entries")}. "
+        "The two diaries have different versions of {listed.entries.size.with_noun("entry", "entries")}. "
         "Taking theirs counts as editing yours."
       </p>
-      for place, it in listed key place {
-        <EntryChoice place={place} difference={it} chosen={edit @chosen}/>
+      for place, it in listed.entries key place {
+        <Choice
+          group="entry-{place}"
+          title="The night of {locale.date(it.date)}"
+          mine={describe_entry(it.mine)}
+          theirs={describe_entry(it.theirs)}
+          is_taken={choices.takes(it.item())}
+          mistake={mistakes.get(it.item())}
+          on.choose={on.choose((it.item(), value))}
+        />
       }
     </div>
   }
-}
-
-view EntryChoice(place: Int, difference: EntryDifference, edit chosen: Chosen) {
-  live entry = (difference.date, difference.mine.id)
-  live mistake = find_mistake(difference)
-
-  <Choice
-    group="{place}"
-    title="The night of {locale.date(difference.date)}"
-    mine={describe(difference.mine)}
-    theirs={describe(difference.theirs)}
-    is_taken={@chosen.has(@entry) and @mistake is none}
-    mistake={@mistake}
-    on.choose={if value { @chosen.add(@entry) } else { _ = @chosen.swap_remove(@entry) }}
-  />
-}
-
-pub view RecordDifferences(listed: List<RecordDifference>, edit chosen: Set<Text>) {
-  if not listed.is_empty() {
+  if not listed.records.is_empty() {
     <div class="differences stack">
-      <p>"The two diaries have different versions of {record_count(listed.size)}."</p>
-      for place, it in listed key place {
+      <p>"The two diaries have different versions of {record_count(listed.records.size)}."</p>
+      for place, it in listed.records key place {
         <Choice
           group="record-{place}"
           title="Time off on {locale.date(it.mine.date)}"
           mine={describe_record(it.mine)}
           theirs={describe_record(it.theirs)}
-          is_taken={@chosen.has(it.mine.id)}
-          on.choose={
-            if value { @chosen.add(it.mine.id) } else { _ = @chosen.swap_remove(it.mine.id) }
-          }
+          is_taken={choices.takes(it.item())}
+          on.choose={on.choose((it.item(), value))}
         />
       }
     </div>
   }
 }
 
-// `on.choose` says whether theirs is to be taken.
 view Choice(
   group: Str,
   title: Str,
@@ -124,7 +104,7 @@ view Choice(
   </fieldset>
 }
 
-fn describe(it: Interruption) -> Text {
+fn describe_entry(it: Interruption) -> Text {
   hour = if it.is_second_time { " (after the clocks went back)" } else { "" }
   "{it.at}{hour} for {duration(it.minutes)}, {it.cause}{quoted(it.note)}"
 }

@@ -3,11 +3,11 @@ import time { Date }
 import ../diary { Diary }
 import ../name { Name, is_among, is_spelling_of, read_name }
 import ../night { Interruption }
-
-// The entries for which their version was chosen, each by its night and its id.
-pub type Chosen = Set<(Date, Text)>
+import ./choices { Choices, Item }
 
 pub data EntryDifference { date: Date, mine: Interruption, theirs: Interruption }
+
+pub fn EntryDifference.item(self) -> Item { :entry(@date, @mine.id) }
 
 // This names no other field, so that one that's added later counts as a difference too.
 spec fn is_same_version(mine: Interruption, theirs: Interruption) -> Bool {
@@ -105,23 +105,23 @@ pub spec fn is_night_merged(
   merged: Diary,
   mine: Diary,
   theirs: Diary,
-  chosen: Chosen,
+  choices: Choices,
   date: Date,
 ) -> Bool {
   offered = theirs.interruptions_on(date)
-  kept = kept_of(mine.interruptions_on(date), offered, chosen, date)
+  kept = kept_of(mine.interruptions_on(date), offered, choices, date)
   is_merge_of(merged.interruptions_on(date), kept, offered)
 }
 
-pub fn merge_log(edit diary: Diary, theirs: Diary, chosen: Chosen) {
-  claim every date: Date { is_night_merged(diary, old diary, theirs, chosen, date) }
+pub fn merge_log(edit diary: Diary, theirs: Diary, choices: Choices) {
+  claim every date: Date { is_night_merged(diary, old diary, theirs, choices, date) }
   claim identical(diary, Diary { ..old diary, log: diary.log })
 
   var causes = Set.of(diary.causes())
   for date, logged in theirs.log {
     invariant every night: Date {
       if theirs.log.has(night) and not _rest.has(night) {
-        is_night_merged(diary, old diary, theirs, chosen, night)
+        is_night_merged(diary, old diary, theirs, choices, night)
       } else {
         diary.interruptions_on(night) == (old diary).interruptions_on(night)
       }
@@ -130,7 +130,7 @@ pub fn merge_log(edit diary: Diary, theirs: Diary, chosen: Chosen) {
     if logged.is_empty() { continue }
 
     // With mine out of the way, theirs comes in as any entry that this diary lacks.
-    kept = kept_of(diary.interruptions_on(date), logged, chosen, date)
+    kept = kept_of(diary.interruptions_on(date), logged, choices, date)
     diary.log[date] = merge_night(kept, logged, edit causes)
   }
 }
@@ -138,12 +138,16 @@ pub fn merge_log(edit diary: Diary, theirs: Diary, chosen: Chosen) {
 fn kept_of(
   mine: [Interruption],
   theirs: [Interruption],
-  chosen: Chosen,
+  choices: Choices,
   date: Date,
 ) -> List<Interruption> {
-  claim if mine.all(it => not chosen.has((date, it.id))) or theirs.is_empty() { result == mine }
+  claim if mine.all(it => not choices.takes(:entry(date, it.id))) or theirs.is_empty() {
+    result == mine
+  }
 
-  mine.filter(it => not (chosen.has((date, it.id)) and theirs.any(other => other.id == it.id)))
+  mine.filter(
+    it => not (choices.takes(:entry(date, it.id)) and theirs.any(other => other.id == it.id))
+  )
 }
 
 fn merge_night(

@@ -1,7 +1,7 @@
 import ../clock { at }
 import ../fixtures { date, woken }
 import ../rota { Rota }
-import ./merge { MergePlan, merge_as_shown }
+import ./merge { Differences, MergePlan, merge_as_shown }
 
 fn diary_of(logged: [(Str, Interruption)]) -> Diary {
   var diary = Diary("UTC", date("2026-10-01"), Rota { order: ["Ana"], nights_each: 7 })
@@ -41,8 +41,13 @@ test "what still differs after a merge is just what wasn't chosen" (
     diary_of([(night, Interruption { ..b, id: "1" }), (night, Interruption { ..c, id: "2" })])
   shown = entry_differences(mine, theirs)
   taken = shown.filter(it => if it.mine.id == "1" { takes_first } else { takes_second })
-  chosen = Set.of(taken.map(it => (it.date, it.mine.id)))
-  expect merge_as_shown(edit mine, MergePlan { theirs, shown, chosen })
+  choices = Choices.of(taken.map(it => it.item()), _ => true)
+  expect merge_as_shown(edit mine, MergePlan {
+    theirs,
+    shown: Differences { entries: shown },
+    choices,
+  })
+
   expect entry_differences(mine, theirs) == shown.filter(it => not taken.has(it))
   expect mine.count_interruptions() == 2
 }

@@ -40,7 +40,7 @@ test "their version is taken just where it's chosen, with this diary's spelling"
     Interruption { ..second, minutes: 5 },
   ]
   theirs.log[next] = [corrected]
-  merge(edit mine, theirs, chosen: Set.of([(night, first.id)]))
+  merge(edit mine, theirs, choices: Choices.of([:entry(night, first.id)], _ => true))
   expect mine.interruptions_on(night) == [second, corrected]
   expect mine.interruptions_on(next) == [Interruption { ..first, cause: "Flap" }]
 }

@@ -6,8 +6,11 @@
 import time { Date }
 import ../diary { Diary }
 import ../name { Name, is_among, is_spelling_of, read_name }
+import ./choices { Choices, Item }
 
 pub data Handover { key date: Date, mine: Name?, theirs: Name }
+
+pub fn Handover.item(self) -> Item { :night(@date) }
 
 pub data Dispute { key date: Date, mine: Name?, theirs: Name }
 
@@ -69,10 +72,12 @@ pub spec fn is_cover_merged(
   merged: Diary,
   mine: Diary,
   theirs: Diary,
-  kept: Set<Date>,
+  choices: Choices,
   date: Date,
 ) -> Bool {
-  if theirs.swaps.get(date) is some(person) and not mine.swaps.has(date) and not kept.has(date) {
+  if theirs.swaps.get(date) is some(person)
+      and not mine.swaps.has(date)
+      and choices.takes(:night(date)) {
     merged.swaps.get(date) is some(name)
       and is_spelling_of(name, person)
       and (if mine.covered_by(date) is some(own) and is_spelling_of(own, person) { name == own })
@@ -81,8 +86,8 @@ pub spec fn is_cover_merged(
   }
 }
 
-pub fn merge_swaps(edit diary: Diary, theirs: Diary, kept_nights: Set<Date>) {
-  claim every date: Date { is_cover_merged(diary, old diary, theirs, kept_nights, date) }
+pub fn merge_swaps(edit diary: Diary, theirs: Diary, choices: Choices) {
+  claim every date: Date { is_cover_merged(diary, old diary, theirs, choices, date) }
   claim every date, person in (old diary).swaps { diary.swaps.get(date) == person }
   claim identical(diary, Diary { ..old diary, swaps: diary.swaps })
 
@@ -90,13 +95,13 @@ pub fn merge_swaps(edit diary: Diary, theirs: Diary, kept_nights: Set<Date>) {
     invariant identical(diary, Diary { ..old diary, swaps: diary.swaps })
     invariant every night: Date {
       if theirs.swaps.has(night) and not _rest.has(night) {
-        is_cover_merged(diary, old diary, theirs, kept_nights, night)
+        is_cover_merged(diary, old diary, theirs, choices, night)
       } else {
         diary.swaps.get(night) == (old diary).swaps.get(night)
       }
     }
 
-    if diary.swaps.has(date) or kept_nights.has(date) { continue }
+    if diary.swaps.has(date) or not choices.takes(:night(date)) { continue }
 
     // Even a diary that has two spellings of a name must leave the night with the one that has it.
     diary.swaps[date] = if diary.covered_by(date) is some(own) and is_among(person, [own]) {

@@ -2,8 +2,11 @@
 // file's records.
 import ../name { Name, is_among, is_spelling_of, read_name }
 import ../time_off { TimeOff }
+import ./choices { Choices, Item }
 
 pub data RecordDifference { mine: TimeOff, theirs: TimeOff }
+
+pub fn RecordDifference.item(self) -> Item { :record(@mine.id) }
 
 // A record arrives whole. Only its person may take this diary's spelling.
 spec fn is_copy_of(taken: TimeOff, theirs: TimeOff) -> Bool {
@@ -29,23 +32,27 @@ pub spec fn are_records_merged(
   merged: [TimeOff],
   mine: [TimeOff],
   theirs: [TimeOff],
-  chosen: Set<Text>,
+  choices: Choices,
 ) -> Bool {
-  kept = mine.filter(it => not (chosen.has(it.id) and theirs.any(other => other.id == it.id)))
+  kept = mine.filter(
+    it => not (choices.takes(:record(it.id)) and theirs.any(other => other.id == it.id))
+  )
   is_merge_of(merged, kept, theirs)
 }
 
-// `chosen` has the ids for which their version is taken. No limit on a date applies here.
+// No limit on a date applies here.
 pub fn merge_records(
   mine: [TimeOff],
   theirs: [TimeOff],
-  chosen: Set<Text>,
+  choices: Choices,
   people: [Name],
 ) -> List<TimeOff> {
-  claim are_records_merged(result, mine, theirs, chosen)
+  claim are_records_merged(result, mine, theirs, choices)
 
   // With mine out of the way, theirs comes in as any record that this diary lacks.
-  var merged = mine.filter(it => not (chosen.has(it.id) and theirs.any(other => other.id == it.id)))
+  var merged = mine.filter(
+    it => not (choices.takes(:record(it.id)) and theirs.any(other => other.id == it.id))
+  )
   var known = Set.of(people)
   for record in theirs {
     if merged.any(it => it.id == record.id) { continue }

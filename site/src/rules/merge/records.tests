@@ -7,7 +7,8 @@ test "records arrive in this diary's spelling, even if they're outside the limit
   theirs = [TimeOff { ..first, person: "ANA" }, on_saturday, off("2027-02-25", 60, "ana")]
   expect record_differences([first, second], theirs)
     == [RecordDifference { mine: second, theirs: on_saturday }]
-  expect merge_records([first, second], theirs, Set.of([second.id]), ["Ana"])
+  choices = Choices.of([:record(second.id)], _ => true)
+  expect merge_records([first, second], theirs, choices, ["Ana"])
     == [first, on_saturday, TimeOff { ..theirs[2], person: "Ana" }]
 }
 
