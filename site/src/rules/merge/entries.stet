@@ -1,9 +1,10 @@
 // Lists the entries that two diaries have in different versions, and takes in the file's entries.
 import time { Date }
 import ../diary { Diary }
-import ../name { Name, is_among, is_spelling_of, read_name }
+import ../name { Name, is_among, is_spelling_of }
 import ../night { Interruption }
 import ./choices { Choices, Item }
+import ./lists { is_merge_of, merge_lists }
 
 pub data EntryDifference { date: Date, mine: Interruption, theirs: Interruption }
 
@@ -87,18 +88,19 @@ pub spec fn is_copy_of(taken: Interruption, theirs: Interruption) -> Bool {
     and is_spelling_of(taken.cause, theirs.cause)
 }
 
-spec fn is_merge_of(merged: [Interruption], mine: [Interruption], theirs: [Interruption]) -> Bool {
-  // All of mine stay as they were, and none of theirs is missed.
-  merged.size >= mine.size
-    and (every i, it in mine { merged[i] == it })
-    and (every it in theirs { merged.any(other => other.id == it.id) })
-    // The rest are theirs, and none comes twice.
-    and (every i in mine.size..merged.size {
-      any it in theirs { is_copy_of(merged[i], it) }
-    })
-    and (every i in mine.size..merged.size {
-      every j in 0..i { merged[j].id != merged[i].id }
-    })
+spec fn kept_of(
+  mine: [Interruption],
+  theirs: [Interruption],
+  choices: Choices,
+  date: Date,
+) -> List<Interruption> {
+  claim if mine.all(it => not choices.takes(:entry(date, it.id))) or theirs.is_empty() {
+    result == mine
+  }
+
+  mine.filter(
+    it => not (choices.takes(:entry(date, it.id)) and theirs.any(other => other.id == it.id))
+  )
 }
 
 pub spec fn is_night_merged(
@@ -110,7 +112,13 @@ pub spec fn is_night_merged(
 ) -> Bool {
   offered = theirs.interruptions_on(date)
   kept = kept_of(mine.interruptions_on(date), offered, choices, date)
-  is_merge_of(merged.interruptions_on(date), kept, offered)
+  is_merge_of(
+    merged.interruptions_on(date),
+    kept,
+    offered,
+    (a, b) => a.id == b.id,
+    (a, b) => is_copy_of(a, b),
+  )
 }
 
 pub fn merge_log(edit diary: Diary, theirs: Diary, choices: Choices) {
@@ -128,42 +136,11 @@ pub fn merge_log(edit diary: Diary, theirs: Diary, choices: Choices) {
     }
 
     if logged.is_empty() { continue }
-
-    // With mine out of the way, theirs comes in as any entry that this diary lacks.
-    kept = kept_of(diary.interruptions_on(date), logged, choices, date)
-    diary.log[date] = merge_night(kept, logged, edit causes)
+    diary.log[date] = merge_lists(
+      diary.interruptions_on(date),
+      logged,
+      it => choices.takes(:entry(date, it.id)),
+      edit causes,
+    )
   }
-}
-
-fn kept_of(
-  mine: [Interruption],
-  theirs: [Interruption],
-  choices: Choices,
-  date: Date,
-) -> List<Interruption> {
-  claim if mine.all(it => not choices.takes(:entry(date, it.id))) or theirs.is_empty() {
-    result == mine
-  }
-
-  mine.filter(
-    it => not (choices.takes(:entry(date, it.id)) and theirs.any(other => other.id == it.id))
-  )
-}
-
-fn merge_night(
-  mine: [Interruption],
-  theirs: [Interruption],
-  edit causes: Set<Name>,
-) -> List<Interruption> {
-  claim is_merge_of(result, mine, theirs)
-
-  var merged: List<Interruption> = mine
-  for interruption in theirs {
-    if merged.any(it => it.id == interruption.id) { continue }
-    cause = read_name(interruption.cause, causes.keys()) else interruption.cause
-    causes.add(cause)
-    merged.push(Interruption { ..interruption, cause })
-  }
-
-  merged
 }

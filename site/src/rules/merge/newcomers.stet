@@ -41,5 +41,9 @@ pub fn newcomers_by_record(diary: Diary, theirs: [TimeOff], choices: Choices) ->
 
   (people, ids) = (diary.people(), Set.of(diary.time_off.map(it => it.id)))
   arriving = theirs.filter(it => choices.takes(:record(it.id)) or not ids.has(it.id))
+  prove every it in arriving {
+    theirs.has(it) and (choices.takes(:record(it.id)) or diary.time_off.all(own => own.id != it.id))
+  }
+
   Set.of(arriving.map(it => it.person)).keys().filter(person => not is_among(person, people))
 }

@@ -1,8 +1,9 @@
 // Lists the records of time off that two diaries have in different versions, and takes in the
 // file's records.
-import ../name { Name, is_among, is_spelling_of, read_name }
+import ../name { Name, is_among, is_spelling_of }
 import ../time_off { TimeOff }
 import ./choices { Choices, Item }
+import ./lists { is_merge_of, merge_lists }
 
 pub data RecordDifference { mine: TimeOff, theirs: TimeOff }
 
@@ -14,20 +15,6 @@ spec fn is_copy_of(taken: TimeOff, theirs: TimeOff) -> Bool {
     and is_spelling_of(taken.person, theirs.person)
 }
 
-spec fn is_merge_of(merged: [TimeOff], mine: [TimeOff], theirs: [TimeOff]) -> Bool {
-  // All of mine stay as they were, and none of theirs is missed.
-  merged.size >= mine.size
-    and (every i, it in mine { merged[i] == it })
-    and (every it in theirs { merged.any(other => other.id == it.id) })
-    // The rest are theirs, and none comes twice.
-    and (every i in mine.size..merged.size {
-      any it in theirs { is_copy_of(merged[i], it) }
-    })
-    and (every i in mine.size..merged.size {
-      every j in 0..i { merged[j].id != merged[i].id }
-    })
-}
-
 pub spec fn are_records_merged(
   merged: [TimeOff],
   mine: [TimeOff],
@@ -37,7 +24,7 @@ pub spec fn are_records_merged(
   kept = mine.filter(
     it => not (choices.takes(:record(it.id)) and theirs.any(other => other.id == it.id))
   )
-  is_merge_of(merged, kept, theirs)
+  is_merge_of(merged, kept, theirs, (a, b) => a.id == b.id, (a, b) => is_copy_of(a, b))
 }
 
 // No limit on a date applies here.
@@ -49,19 +36,8 @@ pub fn merge_records(
 ) -> List<TimeOff> {
   claim are_records_merged(result, mine, theirs, choices)
 
-  // With mine out of the way, theirs comes in as any record that this diary lacks.
-  var merged = mine.filter(
-    it => not (choices.takes(:record(it.id)) and theirs.any(other => other.id == it.id))
-  )
   var known = Set.of(people)
-  for record in theirs {
-    if merged.any(it => it.id == record.id) { continue }
-    person = read_name(record.person, known.keys()) else record.person
-    known.add(person)
-    merged.push(TimeOff { ..record, person })
-  }
-
-  merged
+  merge_lists(mine, theirs, it => choices.takes(:record(it.id)), edit known)
 }
 
 pub spec fn is_record_difference(it: RecordDifference, mine: [TimeOff], theirs: [TimeOff]) -> Bool {
