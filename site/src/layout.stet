@@ -1,11 +1,11 @@
 // The frame around every screen.
+import browser
 import icons { Icon }
 import router
 import widgets/dialog
 import widgets/toasts
 import widgets/tooltips
 import ./store
-import ./team/backup { UnreadableNotice }
 import ./team/setup { SampleNotice }
 
 pub view Layout(children: view()) {
@@ -49,6 +49,18 @@ view UnsavedNotice() {
       " They go with the next save that works, and are lost if you reload or close this tab first."
     </p>
   </div>
+}
+
+view UnreadableNotice() {
+  <p class="alert danger" role="alert">
+    "The diary that's saved in this browser can't be read, so this is the sample. Before you change anything: "
+    <button
+      class="link"
+      on.click={Files.download(File([store.saved_text()], "broken-nights-unreadable.json"))}
+    >
+      "Download what was saved"
+    </button>
+  </p>
 }
 
 fn current(section: Str) -> Literal? {

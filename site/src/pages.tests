@@ -83,6 +83,12 @@ pub fn balances(tab: BrowserTab) -> List<Text> {
   table_rows(tab).map(row => "{row.split_text(" | ").list()[4]}")
 }
 
+// Goes to last night, and reads its person, its verdict and the cause of each interruption.
+pub fn last_night_shown(tab: BrowserTab) -> List<Text> {
+  tab.visit("/")
+  tab.texts(css(".cover b, .interruptions b, .start h2"))
+}
+
 pub fn open_statement(diary: Diary) -> BrowserTab {
   open_with(diary, "/time-off/statement?person=Ana")
 }

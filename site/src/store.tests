@@ -371,3 +371,11 @@ test "nothing that was begun on the sample can be finished on a diary that takes
   expect Diary { ..after, policies: real.policies } == real
   expect after.policy_on(date("2027-03-01")) == standard
 }
+
+test "a saved diary that can't be read is reported, and can be downloaded" {
+  tab = open_tab("/")
+  store_text(tab, "\{damaged")
+  tab.reload()
+  tab.click("Download what was saved")
+  expect tab.downloads()[0].text() == "\{damaged"
+}
