@@ -24,7 +24,7 @@ task keep_time {
 }
 
 // That timer stands still while a laptop is shut, and can wake up a whole night behind.
-task catch_up {
+task read_clock_on_return {
   loop {
     await Window.wait_for(["visibilitychange", "focus", "pointerdown", "keydown"])
     read_clock()

@@ -31,7 +31,7 @@ live saved = storage.slot(storage_key, @sample, area: :unsent, shows_notice: fal
 // Once a save has failed, the slot neither takes another tab's diary nor makes a change over it. So
 // this stands in for it, until a save works.
 var backlog: Backlog? = none
-live other_tabs = storage.watch(storage_key, on.outside_change: catch_up())
+live other_tabs = storage.watch(storage_key, on.outside_change: follow_other_tab())
 
 pub live diary: Diary = @backlog?.shown else @saved.value
 pub live is_unreadable = @saved.is_unreadable
@@ -61,8 +61,8 @@ pub fn balance_with(record: TimeOff) -> Int {
 pub fn is_saved() -> Bool { @backlog?.changes.is_empty() else true }
 
 // Call it just after the change that it's about.
-pub fn announce(change: Str) {
-  if is_saved() { toasts.show(change, kind: :success) }
+pub fn announce(message: Str) {
+  if is_saved() { toasts.show(message, kind: :success) }
 }
 
 fn attempt(change: Change) -> Refused? {
@@ -88,7 +88,7 @@ fn save(change: Change) {
 }
 
 fn save_with_backlog(change: Change) {
-  catch_up()
+  follow_other_tab()
   if edit @backlog is some(unsaved) { unsaved.add(change) }
   @saved.set(@diary)
   if not @saved.has_failed { @backlog = none }
@@ -96,7 +96,7 @@ fn save_with_backlog(change: Change) {
 
 // This doesn't save, since two tabs that heard the same save would both write at once, and one's
 // changes would be lost.
-fn catch_up() {
+fn follow_other_tab() {
   var unsaved = @backlog else return
   newest = json.try_decode<Diary>(saved_text()) else return
   if newest == unsaved.saved { return }

@@ -16,9 +16,9 @@ import ../words { date_list }
 import ./typed { Field, Problem, Typed }
 
 view PolicyScreen() at "/policy" in Layout {
-  live changes = store.diary.policies.changes
-  live latest = @changes.last()?.value else standard
-  live begins = @changes.last()?.from else earliest_date
+  live policies = store.diary.policies.by_date
+  live latest = @policies.last()?.value else standard
+  live begins = @policies.last()?.from else earliest_date
   live days = @latest.working_days.map(day => day.label)
 
   <title>"Policy · Broken Nights Log"</title>
@@ -26,11 +26,11 @@ view PolicyScreen() at "/policy" in Layout {
     <hgroup>
       <h1>"Policy"</h1>
       <p>
-        if @changes.last() is some(change) {
-          if change.from <= earliest_date {
+        if @policies.last() is some(terms) {
+          if terms.from <= earliest_date {
             "Your team's terms, for every night."
           } else {
-            "Your team's terms from {locale.date(change.from)}. Earlier nights keep the terms that they had."
+            "Your team's terms from {locale.date(terms.from)}. Earlier nights keep the terms that they had."
           }
         } else {
           "These are only suggestions, so put in your team's own terms."
@@ -39,10 +39,10 @@ view PolicyScreen() at "/policy" in Layout {
     </hgroup>
   </header>
   <PolicyForm
-    key="{@changes.size} {@begins} {Typed.of(@latest).texts.join(" ")} {@days.join(" ")}"
+    key="{@policies.size} {@begins} {Typed.of(@latest).texts.join(" ")} {@days.join(" ")}"
     saved={@latest}
     begins={@begins}
-    is_first={@changes.is_empty()}
+    is_first={@policies.is_empty()}
   />
 }
 

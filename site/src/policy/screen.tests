@@ -79,7 +79,7 @@ fn open_april_terms() -> BrowserTab {
 
 // The first date, the bedtime and the share of each policy that's saved.
 fn saved_terms(tab: BrowserTab) -> List<Text> {
-  stored(tab).policies.changes.map(it => {
+  stored(tab).policies.by_date.map(it => {
     "{it.from} {it.value.hours.bedtime} {it.value.time_off_percent}%"
   })
 }

@@ -80,7 +80,7 @@ fn is_record_changed(id: Str, seen: Diary, now: Diary) -> Bool {
 }
 
 fn begun_from<T: Copy + Owned>(date: Date, history: History<T>) -> List<Dated<T>> {
-  history.changes.filter(it => it.from >= date)
+  history.by_date.filter(it => it.from >= date)
 }
 
 fn is_any_gone(needed: [Text], seen: [Text], now: [Text]) -> Bool {

@@ -12,7 +12,7 @@ pub spec fn are_earnings_of(
   earnings: Map<Date, Earning>,
   diary: Diary,
   person: Name,
-  changes: Map<Date, ClockChange>,
+  clock_changes: Map<Date, ClockChange>,
 ) -> Bool {
   has_all = every date, _ in diary.log {
     if diary.covered_by(date) == person and date.plus_days(1) is some(morning) {
@@ -23,12 +23,12 @@ pub spec fn are_earnings_of(
   has_all and every morning, it in earnings {
     diary.covered_by(it.night) == person
       and it.night.plus_days(1) == morning
-      and it == earning_of(diary.night(it.night, changes.get(it.night) else ClockChange {}))
+      and it == earning_of(diary.night(it.night, clock_changes.get(it.night) else ClockChange {}))
   }
 }
 
-pub fn ledger_of(diary: Diary, person: Name, changes: Map<Date, ClockChange>) -> Ledger {
-  claim are_earnings_of(result.earnings, diary, person, changes)
+pub fn ledger_of(diary: Diary, person: Name, clock_changes: Map<Date, ClockChange>) -> Ledger {
+  claim are_earnings_of(result.earnings, diary, person, clock_changes)
   claim identical(result.records, records_of(diary.time_off, person))
 
   var earnings = Map<Date, Earning>()
@@ -36,12 +36,12 @@ pub fn ledger_of(diary: Diary, person: Name, changes: Map<Date, ClockChange>) ->
     invariant every day, it in earnings {
       diary.covered_by(it.night) == person
         and it.night.plus_days(1) == day
-        and it == earning_of(diary.night(it.night, changes.get(it.night) else ClockChange {}))
+        and it == earning_of(diary.night(it.night, clock_changes.get(it.night) else ClockChange {}))
     }
 
     if diary.covered_by(date) != person { continue }
     morning = date.plus_days(1) else continue
-    earnings[morning] = earning_of(diary.night(date, changes.get(date) else ClockChange {}))
+    earnings[morning] = earning_of(diary.night(date, clock_changes.get(date) else ClockChange {}))
   }
 
   Ledger { earnings, records: records_of(diary.time_off, person) }
@@ -74,9 +74,9 @@ pub fn balance_with(
   diary: Diary,
   record: TimeOff,
   today: Date,
-  changes: Map<Date, ClockChange>,
+  clock_changes: Map<Date, ClockChange>,
 ) -> Int {
   var changed = copy diary
   save_time_off(edit changed, record, today)
-  ledger_of(changed, record.person, changes).statement(record.date).balance
+  ledger_of(changed, record.person, clock_changes).statement(record.date).balance
 }

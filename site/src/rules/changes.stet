@@ -9,7 +9,7 @@ import ./policy { Policy }
 import ./renaming { rename_cause, rename_person }
 import ./rota { Rota }
 import ./swap { Swap }
-import ./time_off { Refusal, TimeOff, remove_time_off, save_time_off }
+import ./time_off { RecordMistake, TimeOff, remove_time_off, save_time_off }
 
 pub type Change =
   | save_interruption(Date, Interruption)
@@ -26,7 +26,7 @@ pub type Change =
   | replace_sample(Diary)
   | replace(Diary)
 
-pub type Refused = record(Refusal) | first_night(Interrupted) | out_of_date
+pub type Refused = record(RecordMistake) | first_night(Interrupted) | out_of_date
 
 pub fn Change.apply(self, edit diary: Diary) {
   claim if fails { identical(diary, old diary) }

@@ -66,12 +66,12 @@ pub fn Diary.night(self, date: Date, clocks: ClockChange) -> Night {
   }
 }
 
-pub fn Diary.nights(self, dates: [Date], changes: Map<Date, ClockChange>) -> List<Night> {
+pub fn Diary.nights(self, dates: [Date], clock_changes: Map<Date, ClockChange>) -> List<Night> {
   claim result.map(night => night.date) == dates
 
   // Each is the very night that the Night screen shows, so no two screens can disagree.
   claim every night in result {
-    night == @night(night.date, changes.get(night.date) else ClockChange {})
+    night == @night(night.date, clock_changes.get(night.date) else ClockChange {})
   }
 
   // A swap overrides the rota.
@@ -82,7 +82,7 @@ pub fn Diary.nights(self, dates: [Date], changes: Map<Date, ClockChange>) -> Lis
 
   claim every night in result { night.interruptions == (@log.get(night.date) else []) }
 
-  dates.map(date => @night(date, changes.get(date) else ClockChange {}))
+  dates.map(date => @night(date, clock_changes.get(date) else ClockChange {}))
 }
 
 pub spec fn Diary.has_record_of(self, date: Date) -> Bool {
@@ -94,7 +94,7 @@ pub fn Diary.first_date(self) -> Date? {
     if date >= earliest_date and @has_record_of(date) { result is some(first) and first <= date }
   }
 
-  dates = @rotas.changes.map(change => change.from) + @swaps.keys() + @log.keys()
+  dates = @rotas.by_date.map(rota => rota.from) + @swaps.keys() + @log.keys()
   max(earliest_date, try dates.min())
 }
 
@@ -106,7 +106,7 @@ pub fn Diary.people(self) -> List<Name> {
 
   claim every record in @time_off { result.has(record.person) }
 
-  names = @rotas.changes.flat_map(change => change.value.order)
+  names = @rotas.by_date.flat_map(rota => rota.value.order)
     + @swaps.values()
     + @time_off.map(record => record.person)
   Set.of(names).keys().sorted()
@@ -201,12 +201,12 @@ pub fn Diary.set_policy(edit self, from: Date, policy: Policy) {
 // be, as when another tab has just saved some.
 pub fn Diary.set_policy_as_agreed(edit self, from: Date, policy: Policy, agreed: [Date]) -> Bool {
   // Terms from any other date stay, unless they were agreed to.
-  claim every terms in (old self).policies.changes {
-    terms.from == from or agreed.has(terms.from) or @policies.changes.has(terms)
+  claim every terms in (old self).policies.by_date {
+    terms.from == from or agreed.has(terms.from) or @policies.by_date.has(terms)
   }
 
   claim result
-    == every terms in (old self).policies.changes { terms.from <= from or agreed.has(terms.from) }
+    == every terms in (old self).policies.by_date { terms.from <= from or agreed.has(terms.from) }
 
   claim result or identical(self, old self)
 

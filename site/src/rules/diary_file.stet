@@ -7,7 +7,7 @@ import ./night { Interruption }
 // There's a rota for Team to change, and an id picks out just one of a night's interruptions, or
 // just one record of time off.
 spec fn is_sound(diary: Diary) -> Bool {
-  diary.rotas.changes.size > 0
+  diary.rotas.by_date.size > 0
     and (every it in diary.time_off { diary.time_off.count(other => other.id == it.id) == 1 })
     and every _, logged in diary.log {
       every it in logged { logged.count(other => other.id == it.id) == 1 }
@@ -21,7 +21,7 @@ pub fn read_diary_file(text: Str) -> Diary? {
   }
 
   diary = try json.try_decode<Diary>(text)
-  if diary.rotas.changes.is_empty() or diary.log.any((_, logged) => repeats_an_id(logged)) {
+  if diary.rotas.by_date.is_empty() or diary.log.any((_, logged) => repeats_an_id(logged)) {
     return none
   }
 

@@ -12,7 +12,7 @@ pub fn first_night(diary: Diary) -> Date? {
     (diary.rostered(date) is not none) == (result is some(first) and first <= date)
   }
 
-  diary.rotas.changes.map(rota => rota.from).min()
+  diary.rotas.by_date.map(rota => rota.from).min()
 }
 
 // Fails with the first earlier night that has an interruption, if there is one.
@@ -56,8 +56,8 @@ fn first_interrupted(diary: Diary) -> Date? {
 }
 
 fn cut_before(edit rotas: History<Rota>, first: Date) {
-  place = rotas.changes.find_last_where(rota => rota.from <= first) else return
-  current = rotas.changes[place]
+  place = rotas.by_date.find_last_where(rota => rota.from <= first) else return
+  current = rotas.by_date[place]
   cut = Rota { ..current.value, counted_from: current.value.first_turn(current.from) }
-  rotas.changes = [Dated { from: first, value: cut }] + rotas.changes[place + 1..]
+  rotas.by_date = [Dated { from: first, value: cut }] + rotas.by_date[place + 1..]
 }

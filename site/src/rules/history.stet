@@ -1,19 +1,23 @@
 // A setting that changes on given dates, so that changing it doesn't rewrite earlier nights.
+import json { Json }
 import time { Date }
 
 pub data Dated<T> { from: Date, value: T }
 
-pub data History<T> { changes: List<Dated<T>> = [] }
+pub data History<T> { by_date: List<Dated<T>> = [] }
+
+// Saved diaries and files know it by this name.
+pub History<T: Json> is Json { by_date as "changes" }
 
 pub fn History.on<T: Copy>(self, date: Date) -> Dated<T>? {
-  @changes.last_where(change => change.from <= date)
+  @by_date.last_where(it => it.from <= date)
 }
 
 // Lists the first dates of the values that a new one from this date would discard.
 pub fn History.discarded_by<T: Copy>(self, from: Date) -> List<Date> {
-  claim every date in result { date > from and @changes.any(change => change.from == date) }
+  claim every date in result { date > from and @by_date.any(it => it.from == date) }
 
-  @changes.map(change => change.from).filter(date => date > from)
+  @by_date.map(it => it.from).filter(date => date > from)
 }
 
 // The value holds from this date on, in place of any that were to begin later.
@@ -23,10 +27,10 @@ pub fn History.set_from<T: Copy + Owned + Equal>(edit self, from: Date, value: T
   }
 
   // Apart from one that it corrects, each value is either kept or was listed as discarded.
-  claim every change in old @changes {
-    change.from == from or @changes.has(change) != (old self).discarded_by(from).has(change.from)
+  claim every it in old @by_date {
+    it.from == from or @by_date.has(it) != (old self).discarded_by(from).has(it.from)
   }
 
-  @changes.retain(change => change.from < from)
-  @changes.push(Dated { from, value })
+  @by_date.retain(it => it.from < from)
+  @by_date.push(Dated { from, value })
 }

@@ -10,10 +10,10 @@ pub data Earning { night: Date, minutes: Owed, last_day: Date?, limit: MostSaved
 // Both are kept by the date on which they count.
 pub data Ledger { earnings: Map<Date, Earning>, records: Map<Date, List<TimeOff>> }
 
-pub type Change = lapsed | earned(night: Date) | over_limit(MostSaved) | taken(TimeOff)
+pub type LineKind = lapsed | earned(night: Date) | over_limit(MostSaved) | taken(TimeOff)
 
 // `balance` is the balance after it.
-pub data Line { date: Date, change: Change, minutes: Int, balance: Int }
+pub data Line { date: Date, kind: LineKind, minutes: Int, balance: Int }
 
 pub data Lapse { minutes: Int, last_day: Date }
 
@@ -22,37 +22,37 @@ pub data Statement { past: List<Line>, balance: Int, to_come: List<Line> }
 
 // Claims use these three, since their sums can't overflow.
 spec fn total_earned(lines: [Line]) -> Int {
-  lines.sum(line => if line.change is :earned(_) { line.minutes } else { 0 })
+  lines.sum(line => if line.kind is :earned(_) { line.minutes } else { 0 })
 }
 
 spec fn total_taken(lines: [Line]) -> Int {
-  lines.sum(line => if line.change is :taken(_) { line.minutes } else { 0 })
+  lines.sum(line => if line.kind is :taken(_) { line.minutes } else { 0 })
 }
 
 spec fn total_lapsed(lines: [Line]) -> Int {
-  lines.sum(line => if line.change is :lapsed | :over_limit(_) { line.minutes } else { 0 })
+  lines.sum(line => if line.kind is :lapsed | :over_limit(_) { line.minutes } else { 0 })
 }
 
 pub fn earned_in(lines: [Line]) -> Int {
   claim result == total_earned(lines)
 
-  lines.sum(line => if line.change is :earned(_) { line.minutes } else { 0 })
+  lines.sum(line => if line.kind is :earned(_) { line.minutes } else { 0 })
 }
 
 pub fn taken_in(lines: [Line]) -> Int {
   claim result == total_taken(lines)
 
-  lines.sum(line => if line.change is :taken(_) { line.minutes } else { 0 })
+  lines.sum(line => if line.kind is :taken(_) { line.minutes } else { 0 })
 }
 
 pub fn lapsed_in(lines: [Line]) -> Int {
   claim result == total_lapsed(lines)
 
-  lines.sum(line => if line.change is :lapsed | :over_limit(_) { line.minutes } else { 0 })
+  lines.sum(line => if line.kind is :lapsed | :over_limit(_) { line.minutes } else { 0 })
 }
 
 pub fn Statement.next_lapse(self) -> Lapse? {
-  line = try @to_come.first_where(it => it.change is :lapsed)
+  line = try @to_come.first_where(it => it.kind is :lapsed)
   Lapse { minutes: line.minutes, last_day: try line.date.plus_days(-1) }
 }
 
@@ -79,7 +79,7 @@ spec fn net_of(lines: [Line]) -> Int {
 
 // If a minute that had been taken could lapse too, a lapse could overdraw the balance.
 spec fn lapses_only_what_is_left(line: Line) -> Bool {
-  if line.change is :lapsed | :over_limit(_) { line.minutes > 0 and line.balance >= 0 }
+  if line.kind is :lapsed | :over_limit(_) { line.minutes > 0 and line.balance >= 0 }
 }
 
 // The balance at the end of a day, given what was left of it that morning.
@@ -177,21 +177,16 @@ fn Ledger.post_day(self, edit account: Account, date: Date) -> List<Line> {
   var lines = List<Line>()
   lapsed = account.lapse(date)
   if lapsed > 0 {
-    lines.push(Line { date, change: :lapsed, minutes: lapsed, balance: account.balance() })
+    lines.push(Line { date, kind: :lapsed, minutes: lapsed, balance: account.balance() })
   }
 
   if @earnings.get(date) is some(it) and it.minutes > 0 {
     over = account.earn_up_to(it.limit, it.minutes, it.last_day)
     balance = account.balance()
-    lines.push(Line {
-      date,
-      change: :earned(it.night),
-      minutes: it.minutes,
-      balance: balance + over,
-    })
+    lines.push(Line { date, kind: :earned(it.night), minutes: it.minutes, balance: balance + over })
 
     if it.limit is some(limit) and over > 0 {
-      lines.push(Line { date, change: :over_limit(limit), minutes: over, balance })
+      lines.push(Line { date, kind: :over_limit(limit), minutes: over, balance })
     }
   }
 
@@ -209,7 +204,7 @@ fn Ledger.post_day(self, edit account: Account, date: Date) -> List<Line> {
     invariant every line in lines { lapses_only_what_is_left(line) }
 
     account.spend(it.minutes)
-    lines.push(Line { date, change: :taken(it), minutes: it.minutes, balance: account.balance() })
+    lines.push(Line { date, kind: :taken(it), minutes: it.minutes, balance: account.balance() })
   }
 
   lines

@@ -15,12 +15,12 @@ spec fn renamed(name: Name, from: Name, to: Name) -> Name {
 pub fn rota_mates(diary: Diary, person: Name) -> List<Name> {
   claim every other: Name {
     result.has(other)
-      == (other != person and any rota in diary.rotas.changes {
+      == (other != person and any rota in diary.rotas.by_date {
         rota.value.order.has(person) and rota.value.order.has(other)
       })
   }
 
-  orders = diary.rotas.changes.map(rota => rota.value.order).filter(order => order.has(person))
+  orders = diary.rotas.by_date.map(rota => rota.value.order).filter(order => order.has(person))
   orders.flat_map(order => order.filter(other => other != person))
 }
 
@@ -66,7 +66,7 @@ fn rename_in_rotas(edit rotas: History<Rota>, from: Name, to: Name) {
     rotas.on(date) == (old rotas).on(date).map(it => with_person_renamed(it, from, to))
   }
 
-  rotas.changes = rotas.changes.map(change => with_person_renamed(change, from, to))
+  rotas.by_date = rotas.by_date.map(rota => with_person_renamed(rota, from, to))
 }
 
 fn with_person_renamed(rota: Dated<Rota>, from: Name, to: Name) -> Dated<Rota> {

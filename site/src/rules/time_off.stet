@@ -12,23 +12,23 @@ pub const most_days_ahead = 365
 // A Length is up to 12 hours, which is the longest that a working day can be.
 pub data TimeOff { key id: Text, person: Name, date: Date, minutes: Length, note: Text = "" }
 
-pub table Refusal    | field: Str {
-  unknown_person     | "person"
-  date_out_of_range  | "date"
-  not_a_working_day  | "date"
-  no_length          | "length"
-  over_a_working_day | "length"
+pub table RecordMistake | field: Str {
+  unknown_person        | "person"
+  date_out_of_range     | "date"
+  not_a_working_day     | "date"
+  no_length             | "length"
+  over_a_working_day    | "length"
 }
 
 // A record as it's being typed.
 pub data Draft { id: Text, person: Text, date: Date?, length: Text = "", note: Text = "" }
 
 pub fn Draft.read(self) -> TimeOff {
-  person = Name.of(@person) else fail Refusal.unknown_person
-  date = @date else fail Refusal.date_out_of_range
-  typed = read_duration(@length) else fail Refusal.no_length
-  if typed < 1 { fail Refusal.no_length }
-  minutes = Length.of(typed) else fail Refusal.over_a_working_day
+  person = Name.of(@person) else fail RecordMistake.unknown_person
+  date = @date else fail RecordMistake.date_out_of_range
+  typed = read_duration(@length) else fail RecordMistake.no_length
+  if typed < 1 { fail RecordMistake.no_length }
+  minutes = Length.of(typed) else fail RecordMistake.over_a_working_day
   TimeOff { id: @id, person, date, minutes, note: unicode.trim(@note) }
 }
 
@@ -61,16 +61,16 @@ pub fn save_time_off(edit diary: Diary, record: TimeOff, today: Date) {
   claim if succeeds { diary.time_off == others + [record] }
   claim identical(diary, Diary { ..old diary, time_off: diary.time_off })
 
-  if not diary.people().has(record.person) { fail Refusal.unknown_person }
+  if not diary.people().has(record.person) { fail RecordMistake.unknown_person }
   if record.date < earliest_date or time.days_between(today, record.date) > most_days_ahead {
-    fail Refusal.date_out_of_range
+    fail RecordMistake.date_out_of_range
   }
 
   terms = policy_for_day(diary, record.date)
-  if not terms.is_working_day(record.date) { fail Refusal.not_a_working_day }
+  if not terms.is_working_day(record.date) { fail RecordMistake.not_a_working_day }
   records = diary.time_off.filter(it => it.id != record.id) + [record]
   if taken_on(records, record.person, record.date) > terms.day_length {
-    fail Refusal.over_a_working_day
+    fail RecordMistake.over_a_working_day
   }
 
   diary.time_off = records

@@ -27,7 +27,7 @@ view TeamScreen() at "/team" in Layout {
     </hgroup>
   </header>
   <div class="panels">
-    if store.diary.rotas.changes.last() is some(latest) {
+    if store.diary.rotas.by_date.last() is some(latest) {
       <RotaCard next={latest.value.from_next_handover(latest.from, local_time.today)}/>
     }
     <OthersCard/>
@@ -67,7 +67,7 @@ view RotaCard(next: Dated<Rota>) {
 }
 
 view OthersCard() {
-  live on_rota = store.diary.rotas.changes.last()?.value.order else []
+  live on_rota = store.diary.rotas.by_date.last()?.value.order else []
   live others = store.people.filter(person => not @on_rota.has(person))
 
   if not @others.is_empty() {

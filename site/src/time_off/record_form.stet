@@ -6,7 +6,7 @@ import time { Date }
 import widgets/dialog
 import ../local_time { shifted }
 import ../rules/diary { earliest_date }
-import ../rules/time_off { Draft, Refusal, most_days_ahead, policy_for_day }
+import ../rules/time_off { Draft, RecordMistake, most_days_ahead, policy_for_day }
 import ../store
 import ../words { duration }
 
@@ -31,7 +31,7 @@ pub view RecordButton(person: Str = "") {
 
 pub view RecordDialog(title: Str, initial: Draft, on.close) {
   var draft = initial
-  var refusal: Refusal? = none
+  var mistake: RecordMistake? = none
 
   // Without its note, so that typing one doesn't work the balance out again.
   live unnoted = Draft { ..@draft, note: "" }
@@ -39,7 +39,7 @@ pub view RecordDialog(title: Str, initial: Draft, on.close) {
 
   fn save() {
     save_draft(@draft) catch found {
-      @refusal = found
+      @mistake = found
       Window.focus("record-{found.field}")
       return
     }
@@ -49,12 +49,12 @@ pub view RecordDialog(title: Str, initial: Draft, on.close) {
 
   <dialog.Dialog aria-label={title} on.close={on.close()}>
     <h2>{title}</h2>
-    <form class="record" autocomplete="off" on.submit={save()} on.input={@refusal = none}>
+    <form class="record" autocomplete="off" on.submit={save()} on.input={@mistake = none}>
       <label>
         "Who"
         <select
           id="record-person"
-          aria-invalid={@refusal?.field == "person"}
+          aria-invalid={@mistake?.field == "person"}
           value={edit @draft.person}
         >
           <option value="">"Choose someone…"</option>
@@ -69,7 +69,7 @@ pub view RecordDialog(title: Str, initial: Draft, on.close) {
           required
           min="{earliest_date}"
           max="{shifted(local_time.today, most_days_ahead)}"
-          aria-invalid={@refusal?.field == "date"}
+          aria-invalid={@mistake?.field == "date"}
           value={edit @draft.date}
         />
       </label>
@@ -78,12 +78,12 @@ pub view RecordDialog(title: Str, initial: Draft, on.close) {
         <input
           id="record-length"
           placeholder="e.g. 90m or 1h 30m"
-          aria-invalid={@refusal?.field == "length"}
+          aria-invalid={@mistake?.field == "length"}
           value={edit @draft.length}
         />
       </label>
       <label>"Note" <input placeholder="Optional" value={edit @draft.note}/></label>
-      if @refusal is some(found) {
+      if @mistake is some(found) {
         <p class="danger" role="alert">{explain(found, @draft.date else local_time.today)}</p>
       } else if @balance is some(minutes) and minutes < 0 {
         <p class="alert warning" role="status">
@@ -106,8 +106,8 @@ fn save_draft(draft: Draft) {
   )
 }
 
-fn explain(refusal: Refusal, date: Date) -> Text {
-  match refusal {
+fn explain(mistake: RecordMistake, date: Date) -> Text {
+  match mistake {
     :unknown_person => "Choose someone who's in the diary."
     :date_out_of_range => "Give a date from 2000 to {most_days_ahead} days ahead."
     :not_a_working_day => "{locale.date(date, :weekday)}, {locale.date(date)} isn't a working day."

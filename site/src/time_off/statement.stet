@@ -51,7 +51,7 @@ data Row { line: Line, is_booked: Bool }
 pub Row is fields.Fields
 
 fn Row.id(self) -> Text {
-  match @line.change {
+  match @line.kind {
     :lapsed => "lapsed {@line.date}"
     :earned(night) => "earned {night}"
     :over_limit(_) => "over the limit {@line.date}"
@@ -61,7 +61,7 @@ fn Row.id(self) -> Text {
 
 fn rows_of(statement: Statement) -> List<Row> {
   past = statement.past.map(line => Row { line, is_booked: false })
-  bookings = statement.to_come.filter(line => line.change is :taken(_))
+  bookings = statement.to_come.filter(line => line.kind is :taken(_))
   (past + bookings.map(line => Row { line, is_booked: true })).reversed()
 }
 
@@ -89,8 +89,8 @@ view Lines(statement: Statement) {
       match field {
         "date" => "{locale.date(line.date)}"
         "what" => <What row={row}/>
-        "amount" => "{if line.change is :earned(_) { "+" } else { "−" }}{duration(line.minutes)}"
-        "actions" => if line.change is :taken(record) {
+        "amount" => "{if line.kind is :earned(_) { "+" } else { "−" }}{duration(line.minutes)}"
+        "actions" => if line.kind is :taken(record) {
           <Buttons record={record} on.edit={@editing = record}/>
         }
         else => if not row.is_booked { <Balance minutes={line.balance}/> }
@@ -151,7 +151,7 @@ fn remove(record: TimeOff) {
 
 view What(row: Row) {
   <span class="what">
-    match row.line.change {
+    match row.line.kind {
       :lapsed => "Lapsed"
       :earned(night) => <a href="/?night={night}">"Earned on the night of {short_date(night)}"</a>
       :over_limit(limit) => "Lapsed: over the limit of {duration(limit)}"

@@ -56,10 +56,10 @@ pub proof fn new_policy_spares_earlier_nights(
   from: Date,
   policy: Policy,
   dates: [Date],
-  changes: Map<Date, ClockChange>,
+  clock_changes: Map<Date, ClockChange>,
 ) {
-  spec after = after_new_policy(diary, from, policy).nights(dates, changes)
-  claim every i, night in diary.nights(dates, changes) {
+  spec after = after_new_policy(diary, from, policy).nights(dates, clock_changes)
+  claim every i, night in diary.nights(dates, clock_changes) {
     after[i] == if night.date < from { night } else { Night { ..night, policy } }
   }
 }

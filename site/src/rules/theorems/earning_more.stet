@@ -15,17 +15,17 @@ pub proof fn adding_never_lowers_a_balance(
   interruption: Interruption,
   person: Name,
   today: Date,
-  changes: Map<Date, ClockChange>,
+  clock_changes: Map<Date, ClockChange>,
 ) {
   require diary.interruptions_on(date).all(logged => logged.id != interruption.id)
 
   spec changed = after_saving(diary, date, interruption)
-  spec less = ledger_of(diary, person, changes)
-  spec more = ledger_of(changed, person, changes)
+  spec less = ledger_of(diary, person, clock_changes)
+  spec more = ledger_of(changed, person, clock_changes)
   claim more.statement(today).balance >= less.statement(today).balance
 
   prove every day: Date { earns_as_much_on(less, more, day) } by {
-    fuller_log_earns_as_much(diary, changed, less, more, person, changes, day)
+    fuller_log_earns_as_much(diary, changed, less, more, person, clock_changes, day)
   }
 
   earning_more_never_lowers_a_balance(less, more, today)
@@ -37,7 +37,7 @@ proof fn fuller_log_earns_as_much(
   less: Ledger,
   more: Ledger,
   person: Name,
-  changes: Map<Date, ClockChange>,
+  clock_changes: Map<Date, ClockChange>,
   morning: Date,
 ) {
   require identical(fuller, Diary { ..diary, log: fuller.log })
@@ -45,12 +45,12 @@ proof fn fuller_log_earns_as_much(
     every it in diary.interruptions_on(date) { fuller.interruptions_on(date).has(it) }
   }
 
-  require are_earnings_of(less.earnings, diary, person, changes)
-  require are_earnings_of(more.earnings, fuller, person, changes)
+  require are_earnings_of(less.earnings, diary, person, clock_changes)
+  require are_earnings_of(more.earnings, fuller, person, clock_changes)
   claim earns_as_much_on(less, more, morning)
 
   date = less.earnings.get(morning)?.night else return
-  clocks = changes.get(date) else ClockChange {}
+  clocks = clock_changes.get(date) else ClockChange {}
   (before, after) = (diary.night(date, clocks), fuller.night(date, clocks))
   prove less.earnings.get(morning) == earning_of(before)
   if before.interruptions.is_empty() {
