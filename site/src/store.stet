@@ -9,8 +9,8 @@ import ./rules/backlog { Backlog }
 import ./rules/balance
 import ./rules/changes { Change, Refused }
 import ./rules/diary { Diary }
-import ./rules/merge/merge { MergePlan }
 import ./rules/ledger { Statement }
+import ./rules/merge/merge { MergePlan }
 import ./rules/name { Name }
 import ./rules/night { Interruption, Night }
 import ./rules/policy { Policy }
@@ -65,29 +65,74 @@ pub fn announce(message: Str) {
   if is_saved() { toasts.show(message, kind: :success) }
 }
 
-fn attempt(change: Change) -> Refused? {
-  (if @backlog is none { save(change) } else { save_with_backlog(change) }) catch refused {
-    return refused
-  }
+pub fn saved_text() -> Text { Storage.get(:unsent, storage_key) else "" }
 
-  none
+// These changes are never refused.
+
+pub fn save_interruption(date: Date, interruption: Interruption) {
+  commit(:save_interruption(date, interruption))
 }
 
-fn save(change: Change) {
-  before = @saved.change(it => {
-    found = copy it
-    change.apply(edit it)
-    found
+pub fn remove_interruption(date: Date, id: Str) { commit(:remove_interruption(date, id)) }
+
+pub fn remove_time_off(id: Str) { commit(:remove_time_off(id)) }
+
+pub fn swap(agreed: Swap) { commit(:swap(agreed)) }
+
+pub fn set_rota(from: Date, rota: Rota) { commit(:set_rota(from, rota)) }
+
+pub fn rename_cause(from: Name, to: Name) { commit(:rename_cause(from, to)) }
+
+pub fn replace(other: Diary) { commit(:replace(other)) }
+
+pub fn erase() { replace(@sample) }
+
+// These can be refused, each with its own case of Refused, and then nothing changes. Failing to
+// save isn't a refusal: that change is made, and waits in the backlog.
+
+pub fn save_time_off(record: TimeOff) fails Refused {
+  attempt(:save_time_off(record, local_time.today))
+}
+
+pub fn set_policy(from: Date, policy: Policy, agreed: List<Date>) fails Refused {
+  attempt(:set_policy(from, policy, agreed))
+}
+
+pub fn move_first_night(first: Date) fails Refused { attempt(:move_first_night(first)) }
+
+pub fn rename_person(from: Name, to: Name) fails Refused { attempt(:rename_person(from, to)) }
+
+pub fn merge(plan: MergePlan) fails Refused { attempt(:merge(plan)) }
+
+pub fn replace_sample(own: Diary) fails Refused { attempt(:replace_sample(own)) }
+
+fn commit(change: Change) {
+  proved require not change.can_be_refused()
+
+  attempt(change) catch _ { panic("this change is never refused") }
+}
+
+fn attempt(change: Change) fails Refused {
+  if @backlog is none { save(change) } else { save_with_backlog(change) }
+}
+
+fn save(change: Change) fails Refused {
+  // If the save fails, the backlog has to start from the diary that's in storage. That may be newer
+  // than @saved.value, and only this closure is shown it, so the closure hands back a copy.
+  in_storage = @saved.change(newest => {
+    unchanged = copy newest
+    change.apply(edit newest)
+    unchanged
   })
 
   if @saved.has_failed {
-    var unsaved = Backlog(before)
+    var unsaved = Backlog(in_storage)
     unsaved.add(change)
     @backlog = unsaved
   }
 }
 
-fn save_with_backlog(change: Change) {
+fn save_with_backlog(change: Change) fails Refused {
   follow_other_tab()
   if edit @backlog is some(unsaved) { unsaved.add(change) }
   @saved.set(@diary)
@@ -103,42 +148,3 @@ fn follow_other_tab() {
   report_dropped(unsaved.move_onto(newest))
   @backlog = unsaved
 }
-
-pub fn save_interruption(date: Date, interruption: Interruption) {
-  _ = attempt(:save_interruption(date, interruption))
-}
-
-pub fn remove_interruption(date: Date, id: Str) { _ = attempt(:remove_interruption(date, id)) }
-
-pub fn save_time_off(record: TimeOff) {
-  if attempt(:save_time_off(record, local_time.today)) is some(:record(why)) { fail why }
-}
-
-pub fn remove_time_off(id: Str) { _ = attempt(:remove_time_off(id)) }
-
-pub fn swap(agreed: Swap) { _ = attempt(:swap(agreed)) }
-
-// Returns false if another tab has started a real diary meanwhile, and that one is kept.
-pub fn replace_sample(own: Diary) -> Bool { attempt(:replace_sample(own)) is none }
-
-pub fn set_policy(from: Date, policy: Policy, agreed: List<Date>) -> Bool {
-  attempt(:set_policy(from, policy, agreed)) is none
-}
-
-pub fn set_rota(from: Date, rota: Rota) { _ = attempt(:set_rota(from, rota)) }
-
-pub fn move_first_night(first: Date) {
-  if attempt(:move_first_night(first)) is some(:first_night(why)) { fail why }
-}
-
-pub fn rename_person(from: Name, to: Name) -> Bool { attempt(:rename_person(from, to)) is none }
-
-pub fn rename_cause(from: Name, to: Name) { _ = attempt(:rename_cause(from, to)) }
-
-pub fn merge(plan: MergePlan) -> Bool { attempt(:merge(plan)) is none }
-
-pub fn replace(other: Diary) { _ = attempt(:replace(other)) }
-
-pub fn erase() { replace(@sample) }
-
-pub fn saved_text() -> Text { Storage.get(:unsent, storage_key) else "" }

@@ -139,11 +139,13 @@ fn ask_and_save(from: Date, policy: Policy) {
   if not is_agreed { return }
 
   // The question can outlast the sample.
-  if store.diary.is_sample == was_sample and store.set_policy(from, policy, later) {
-    store.announce("The policy is saved.")
-  } else {
-    toasts.show("Another tab has just changed the terms, so these weren't saved.", kind: :error)
-  }
+  if store.diary.is_sample != was_sample { return report_other_terms() }
+  store.set_policy(from, policy, later) catch :later_terms { return report_other_terms() }
+  store.announce("The policy is saved.")
+}
+
+fn report_other_terms() {
+  toasts.show("Another tab has just changed the terms, so these weren't saved.", kind: :error)
 }
 
 view Group(

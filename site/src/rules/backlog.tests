@@ -1,6 +1,7 @@
-import ./name { Name }
-import ./merge/merge { MergePlan, differences }
+import ./changes { Refused }
 import ./fixtures { date, off, two_earnings, weekdays, woken }
+import ./merge/merge { MergePlan, differences }
+import ./name { Name }
 import ./night { Interruption }
 import ./policy { Policy }
 import ./rota { Rota }
@@ -84,6 +85,25 @@ test "an unsaved change that clashes is dropped, and what was saved stays whole"
   ]
 
   for (mine, saved) in clashing { expect outcome([mine], [saved]) == (after([saved]), [mine]) }
+}
+
+test "each change that's refused says why" {
+  refused: List<(Change, Refused)> = [
+    (:save_time_off(off("2027-02-27", 60), today), :bad_record(:not_a_working_day)),
+    (policy("1999-12-31", 50), :later_terms),
+    (:move_first_night(today), :interrupted(logged_on)),
+    (:rename_person("Ana", "Ben"), :rota_mates),
+    (:merge(MergePlan { theirs: after([edit_entry("Theirs")]) }), :list_out_of_date),
+    (:replace_sample(start), :already_started),
+  ]
+
+  for (change, why) in refused { expect refusal_of(change) == why }
+}
+
+fn refusal_of(change: Change) -> Refused? {
+  var backlog = Backlog(start)
+  backlog.add(change) catch why { return why }
+  none
 }
 
 test "an entry and a later first night can't both be kept, whichever was saved" {

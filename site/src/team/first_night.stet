@@ -23,8 +23,8 @@ view FirstNightDialog(first: Date, on.close) {
 
   fn save() {
     night = @chosen else return
-    store.move_first_night(night) catch found {
-      @interrupted = found.night
+    store.move_first_night(night) catch :interrupted(earlier) {
+      @interrupted = earlier
       return
     }
 

@@ -11,6 +11,8 @@ import ../words { record_count }
 import ./merge_warnings { MergeWarnings }
 import ./versions { Versions }
 
+const out_of_date = "Another tab has just changed a night, an entry or a record, so nothing was merged. Check the list again."
+
 pub view OpenedDialog(theirs: Diary, on.close) {
   // Made-up nights must never be mixed with real ones.
   live can_merge = not store.diary.is_sample and not theirs.is_sample
@@ -19,12 +21,17 @@ pub view OpenedDialog(theirs: Diary, on.close) {
   live mistakes = find_mistakes(@listed.entries)
   var asked_for = Choices {}
 
-  // Another tab can change the list under the dialog, so only what's still on it and allowed
-  // counts.
+  // Another tab can change the list, so a choice counts only while it's listed and allowed.
   live choices = Choices.of(@items, item => @asked_for.takes(item) and not @mistakes.has(item))
 
   fn merge() {
-    if merge_and_announce(MergePlan { theirs, shown: @listed, choices: @choices }) { on.close() }
+    plan = MergePlan { theirs, shown: @listed, choices: @choices }
+    merge_and_announce(plan) catch :list_out_of_date {
+      toasts.show(out_of_date, kind: :warning)
+      return
+    }
+
+    on.close()
   }
 
   fn replace() {
@@ -108,21 +115,12 @@ fn find_mistakes(listed: [EntryDifference]) -> Map<Item, Mistake> {
   mistakes
 }
 
-// Returns whether the merge went ahead.
-fn merge_and_announce(plan: MergePlan) -> Bool {
+fn merge_and_announce(plan: MergePlan) {
   (entries, records) = (store.diary.count_interruptions(), store.diary.time_off.size)
-  if not store.merge(plan) {
-    toasts.show(
-      "Another tab has just changed a night, an entry or a record, so nothing was merged. Check the list again.",
-      kind: :warning,
-    )
-    return false
-  }
-
+  store.merge(plan)
   store.announce(
     summary(plan, store.diary.count_interruptions() - entries, store.diary.time_off.size - records)
   )
-  true
 }
 
 fn summary(plan: MergePlan, entries_added: Int, records_added: Int) -> Text {

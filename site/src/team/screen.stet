@@ -92,7 +92,7 @@ view OthersCard() {
 view RenamePerson(person: Name) {
   // The dialog refuses it first, unless another tab has only just changed the rota.
   fn rename(to: Name) {
-    if not store.rename_person(person, to) {
+    store.rename_person(person, to) catch :rota_mates {
       toasts.show("A rota now has both {person} and {to}, so they can't be merged.", kind: :error)
     }
   }

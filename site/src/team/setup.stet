@@ -24,7 +24,8 @@ pub view SampleNotice() {
 
 view SetupDialog(on.close) {
   fn begin(rota: Dated<Rota>) {
-    if not store.replace_sample(Diary(local_time.device_zone(), rota.from, rota.value)) {
+    own = Diary(local_time.device_zone(), rota.from, rota.value)
+    store.replace_sample(own) catch :already_started {
       toasts.show("Another tab has just started a diary, so this one wasn't saved.", kind: :error)
     }
 

@@ -38,7 +38,7 @@ pub view RecordDialog(title: Str, initial: Draft, on.close) {
   live balance: Int? = store.balance_with(@unnoted.read()) catch _ { none }
 
   fn save() {
-    save_draft(@draft) catch found {
+    save_draft(@draft) catch RecordMistake(found) {
       @mistake = found
       Window.focus("record-{found.field}")
       return
@@ -100,7 +100,7 @@ pub view RecordDialog(title: Str, initial: Draft, on.close) {
 
 fn save_draft(draft: Draft) {
   record = draft.read()
-  store.save_time_off(record)
+  store.save_time_off(record) catch :bad_record(mistake) { fail mistake }
   store.announce(
     "{record.person} has {duration(record.minutes)} off on {locale.date(record.date)}."
   )
