@@ -8,6 +8,7 @@ import ./causes/screen as causes_screen
 import ./layout { Layout }
 import ./night/screen as night_screen
 import ./policy/screen as policy_screen
+import ./questions
 import ./store
 import ./team/screen as team_screen
 import ./time_off/screen as time_off_screen
@@ -18,6 +19,10 @@ claim before store.erase() { dialog.confirm returned true }
 
 // Later terms are said to be agreed to only after a yes.
 claim before store.set_policy(_, _, agreed) { agreed.is_empty() or dialog.confirm returned true }
+
+// No screen asks by itself, so none can miss that the sample came or went before the answer.
+claim never uses dialog.confirm except [questions.confirm]
+claim never uses toasts.show_with_button except [questions.offer_undo]
 
 // Nothing is announced as done unless it was saved, or was copied.
 claim before toasts.show(_, kind, _) {

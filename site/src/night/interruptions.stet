@@ -2,8 +2,8 @@
 import icons { Icon }
 import time { Date }
 import widgets/dialog
-import widgets/toasts
 import ../local_time { HoldDates }
+import ../questions
 import ../rules/blame { costs }
 import ../rules/entry { Entry }
 import ../rules/night { Interruption, Night }
@@ -16,18 +16,15 @@ import ./entry_form { EntryForm }
 action remove(date: Date, interruption: Interruption) {
   overlap if running
 
-  was_sample = store.diary.is_sample
-  store.remove_interruption(date, interruption.id)
   name = "{interruption.cause} at {interruption.at}"
+  answer = await questions.offer_undo(() => {
+    store.remove_interruption(date, interruption.id)
 
-  // A removal that wasn't saved would go with the next save, so it needs its Undo too.
-  message = if store.is_saved() { "Removed {name}." } else { "Removing {name} couldn't be saved." }
-  is_undone = await toasts.show_with_button(message, "Undo")
+    // A removal that wasn't saved would go with the next save, so it needs its Undo too.
+    if store.is_saved() { "Removed {name}." } else { "Removing {name} couldn't be saved." }
+  })
 
-  // The toast can outlast the sample, whose interruptions mustn't reach a real diary.
-  if is_undone and store.diary.is_sample == was_sample {
-    store.save_interruption(date, interruption)
-  }
+  if answer == :yes { store.save_interruption(date, interruption) }
 }
 
 pub view Interruptions(night: Night, rest: Rest) {

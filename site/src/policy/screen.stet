@@ -1,13 +1,13 @@
 // The screen where a team sets its own terms, and sees at once what they'd mean.
 import locale
 import time { Date }
-import widgets/dialog
 import widgets/toasts
 import ../discards { Discards }
 import ../layout { Layout }
 import ../local_time
 import ../night/timeline { Timeline }
 import ../night/verdict { Verdict }
+import ../questions
 import ../rules/diary { earliest_date }
 import ../rules/policy { Policy, Weekday, standard }
 import ../rules/sample { example_night }
@@ -127,19 +127,17 @@ view PolicyForm(saved: Policy, begins: Date, is_first: Bool) {
 }
 
 fn ask_and_save(from: Date, policy: Policy) {
-  (later, was_sample) = (store.diary.policies.discarded_by(from), store.diary.is_sample)
-  is_agreed = later.is_empty()
-    or await dialog.confirm(
-      "Discard the terms from {date_list(later)}?",
-      detail: "The terms that you're saving would take their place.",
-      accept: "Discard and save",
-      is_destructive: true,
-    )
+  later = store.diary.policies.discarded_by(from)
+  if not later.is_empty() {
+    question = "Discard the terms from {date_list(later)}?"
+    detail = "The terms that you're saving would take their place."
+    match await questions.confirm(question, "Discard and save", detail: detail) {
+      :yes => {}
+      :no => return
+      :too_late => return report_other_terms()
+    }
+  }
 
-  if not is_agreed { return }
-
-  // The question can outlast the sample.
-  if store.diary.is_sample != was_sample { return report_other_terms() }
   store.set_policy(from, policy, later) catch :later_terms { return report_other_terms() }
   store.announce("The policy is saved.")
 }

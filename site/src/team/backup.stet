@@ -3,8 +3,8 @@ import browser
 import icons { Icon }
 import json
 import uploads
-import widgets/dialog
 import ../local_time
+import ../questions
 import ../rules/diary { Diary }
 import ../rules/diary_file { read_diary_file }
 import ../store
@@ -60,12 +60,8 @@ fn download() {
 
 fn erase() {
   detail = "Every night, swap and policy in this browser goes, and only a downloaded file can bring them back."
-  if await dialog.confirm(
-    "Erase this diary?",
-    detail: detail,
-    accept: "Erase it",
-    is_destructive: true,
-  ) {
-    store.erase()
-  }
+  answer = await questions.confirm("Erase this diary?", "Erase it", detail: detail)
+
+  // Only a real diary can be erased, so a yes that's too late just resets the sample.
+  if answer != :no { store.erase() }
 }

@@ -1,5 +1,5 @@
 import test_tabs { BrowserTab, css, open_tab, role }
-import ../pages { log, save_from_another_tab }
+import ../pages { log, save_from_another_tab, stored }
 import ../rules/fixtures { team }
 
 with test_tabs
@@ -59,6 +59,14 @@ test "an Undo that's left over from the sample adds nothing to the new diary" {
   tab.click("Start the diary")
   tab.click("Undo")
   expect tab.is_visible("Nothing is logged, so this counts as a quiet night.")
+}
+
+test "an Undo adds nothing to a diary that this tab only found as it removed the entry" {
+  tab = open_tab("/")
+  save_from_another_tab(tab, team(), is_heard: false)
+  tab.click("Remove Billing export stalls at 02:10")
+  tab.click("Undo")
+  expect stored(tab) == team()
 }
 
 test "a diary that another tab has just started isn't overwritten" {

@@ -3,8 +3,8 @@ import fields
 import icons { Icon }
 import locale
 import extra/data_table { column }
-import widgets/dialog
 import ../layout { Layout }
+import ../questions
 import ../rules/ledger { Line, Statement, earned_in, lapsed_in, taken_in }
 import ../rules/name { Name }
 import ../rules/time_off { Draft, TimeOff }
@@ -139,11 +139,7 @@ fn describe(record: TimeOff) -> Text { "{duration(record.minutes)} on {locale.da
 // filled.
 fn remove(record: TimeOff) {
   name = "{record.person}'s {describe(record)}"
-  was_sample = store.diary.is_sample
-  is_agreed = await dialog.confirm("Remove {name}?", accept: "Remove it", is_destructive: true)
-
-  // The question can outlast the sample.
-  if is_agreed and store.diary.is_sample == was_sample {
+  if await questions.confirm("Remove {name}?", "Remove it") == :yes {
     store.remove_time_off(record.id)
     store.announce("Removed {name}.")
   }
