@@ -1,8 +1,8 @@
 // Who covered each night, where the two diaries disagree. Such a night is one of two kinds:
 //
 // - A Handover goes by the file unless I keep mine. The file has a swap on it, and I have none.
-// - A Dispute goes by my diary, so it's only warned of. We each have a swap on it, or our rotas
-//   differ and the file adds an interruption to it.
+// - A Dispute goes by my diary, so it's only warned of. We each have a swap on it, or the file has
+//   no swap there but adds an interruption.
 import time { Date }
 import ../diary { Diary }
 import ../name { Name, is_among, is_spelling_of, read_name }
