@@ -1,5 +1,5 @@
-import test_tabs { BrowserTab, css, open_tab, role }
-import ../pages { log, save_from_another_tab, stored }
+import test_tabs { BrowserTab, css, open_tab, role, wait }
+import ../pages { figures, log, save_from_another_tab, stored }
 import ../rules/fixtures { team }
 
 with test_tabs
@@ -25,6 +25,19 @@ test "a new diary has none of the sample, and last night is ready to log" {
   // Cy was typed but never added, and still gets the third week.
   tab.visit("/?night=2027-03-14")
   expect tab.texts(css(".cover b")) == ["Cy"]
+}
+
+test "README.md's first night works as shown, in the morning, the evening or just after midnight" {
+  (since_nine, is_evening) = each((0h, false), (12h, true), (15h + 10m, false))
+  tab = open_tab("/")
+  wait(since_nine)
+  tab.click("Start your own diary")
+  tab.type("Add people", "Ana, Ben, Cy")
+  tab.click("Start the diary")
+  if is_evening { tab.click("Previous night") }
+  expect tab.texts(css("h1, .cover b")) == ["Last night", "Ana"]
+  log(tab, "23:30", "30", "Disk full")
+  expect figures(tab) == ["Start work at 10:15", "6h 45m", "1h 15m", "1h 15m"]
 }
 
 test "the form shows when each turn begins, as people are moved and removed" {
