@@ -151,6 +151,7 @@ fn Ledger.post(self, edit account: Account, dates: [Date]) -> List<Line> {
 
   var lines = List<Line>()
   for done, date in dates {
+    // The lines so far account for all that has happened to the balance.
     invariant account.total() == old account.total() + net_of(lines)
     invariant total_earned(lines) == dates[..done].sum(it => @earned_on(it))
     invariant total_taken(lines) == dates[..done].sum(it => @taken_on(it))
